@@ -1,0 +1,123 @@
+// The checksummed records that all three files are made of. FORMAT.md has their layout.
+import crc
+import io
+import sha256
+
+pub const header_size = 64
+const marker_size = 20   // The magic and the mailbox id, with which every record starts.
+const checked_size = 60  // The part of the header that its CRC covers.
+
+pub table FileKind | magic: Str {
+  store            | "MBS1"
+  journal          | "MBJ1"
+  index            | "MBI1"
+}
+
+pub type MailboxId = [u8; 16]
+pub type Digest = [u8; 32]
+
+// A run of bytes in a file.
+pub data Span { offset: Size, size: Size }
+
+pub data Record { span: Span, digest: Digest, payload: [u8] }
+
+// What a scan found, apart from the records. `intact_end` is where the last intact record ends.
+pub data Condition { size: Size = 0, intact_end: Size = 0, damage: List<Span> = [] }
+
+pub data Header { magic: [u8; 4], mailbox: MailboxId, payload_size: u64, digest: Digest }
+
+// Returns a record that's only valid at this offset, in this file of this mailbox.
+pub fn encode(kind: FileKind, mailbox: MailboxId, offset: Size, payload: [u8]) -> List<u8> {
+  var record = marker(kind, mailbox)
+  record.put_le64(u64(payload.size))
+  record.extend(sha256.sha256(payload))
+  record.put_le32(header_checksum(offset, record))
+  record.extend(payload)
+  record
+}
+
+// Returns the header at the start of `bytes`, if it's whole and was written at this offset.
+pub fn parse_header(bytes: [u8], offset: Size) -> Header? {
+  if bytes.size < header_size { return none }
+  if bytes.load_le32(checked_size) != header_checksum(offset, bytes[..checked_size]) { return none }
+
+  var header = Header {
+    magic: [0; 4],
+    mailbox: [0; 16],
+    payload_size: bytes.load_le64(marker_size),
+    digest: [0; 32],
+  }
+
+  header.magic[..].copy_from(bytes[..4])
+  header.mailbox[..].copy_from(bytes[4..marker_size])
+  header.digest[..].copy_from(bytes[28..checked_size])
+  header
+}
+
+// Calls `visit` with each intact record in order, including those that come after damage. It holds
+// only one record in memory at a time.
+pub fn scan<E>(
+  file: io.File,
+  kind: FileKind,
+  mailbox: MailboxId,
+  visit: fn(Record) fails E,
+) -> Condition {
+  start = marker(kind, mailbox)
+  var condition = Condition { size: file.size() }
+  var reader = file.reader(max_bytes: condition.size)
+  while skip_to(edit reader, start) {
+    (span, digest) = buffer_record(edit reader, condition.size) else {
+      reader.skip(1)
+      continue
+    }
+
+    visit(Record { span, digest, payload: reader.buffered()[header_size..span.size] })
+    condition.note_damage_before(span.offset)
+    condition.intact_end = span.offset + span.size
+    reader.skip(span.size)
+  }
+
+  condition.note_damage_before(condition.size)
+  condition
+}
+
+fn Condition.note_damage_before(edit self, offset: Size) {
+  if offset > @intact_end {
+    @damage.push(Span { offset: @intact_end, size: offset - @intact_end })
+  }
+}
+
+// Moves to the next place where a record may start. Returns false if there's none.
+fn skip_to(edit reader: io.Reader, start: [u8]) -> Bool {
+  while reader.fill(header_size) >= header_size {
+    if reader.buffered().find_bytes(start) is some(at) {
+      reader.skip(at)
+      return true
+    }
+
+    // The last bytes are kept, since a marker may lie across two reads.
+    reader.skip(reader.buffered().size - (marker_size - 1))
+  }
+
+  false
+}
+
+// Buffers the record at the reader's position. Returns none unless it's intact.
+fn buffer_record(edit reader: io.Reader, file_size: Size) -> (Span, Digest)? {
+  offset = Size(reader.position())
+  _ = reader.fill(header_size)
+  header = try parse_header(reader.buffered(), offset)
+  payload_size = try Size.of(header.payload_size)
+  if payload_size > file_size - offset - header_size { return none }
+
+  size = header_size + payload_size
+  if reader.fill(size) < size { return none }
+  if sha256.sha256(reader.buffered()[header_size..size]) != header.digest { return none }
+  (Span { offset, size }, header.digest)
+}
+
+fn marker(kind: FileKind, mailbox: MailboxId) -> List<u8> { concat([kind.magic, mailbox]) }
+
+fn header_checksum(offset: Size, checked: [u8]) -> u32 {
+  crc.crc32(crc.crc32(0, u64(offset).le_bytes()), checked)
+}

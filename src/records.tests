@@ -1,0 +1,81 @@
+import codec
+import system { FakeDisk }
+
+with Fs, Disk, FileInfo, FileControl = FakeDisk.new()
+
+const ours: MailboxId = [7; 16]
+
+fn file_of(payloads: [List<u8>]) -> List<u8> {
+  var bytes = List<u8>()
+  for payload in payloads { bytes.append(encode(:store, ours, bytes.size, payload)) }
+  bytes
+}
+
+fn scan_bytes(bytes: [u8]) -> (List<List<u8>>, Condition) {
+  Fs.files["file"] = copy bytes
+  var payloads = List<List<u8>>()
+  condition = scan(io.open("file"), :store, ours, record => payloads.push(copy record.payload))
+  (payloads, condition)
+}
+
+test "the layout is the one in FORMAT.md" {
+  // The checksums were worked out with Python's hashlib and zlib.
+  expect codec.hex(encode(:journal, ours, 5, "abc"))
+    == "4d424a31"
+      + "07070707070707070707070707070707"
+      + "0300000000000000"
+      + "ba7816bf8f01cfea414140de5dae2223b00361a396177a9cb410ff61f20015ad"
+      + "f1be573b"
+      + "616263"
+}
+
+test "records read back" (payloads: List<List<u8>>) {
+  bytes = file_of(payloads)
+  expect scan_bytes(bytes) == (payloads, Condition { size: bytes.size, intact_end: bytes.size })
+}
+
+test "a changed byte costs just the record that it's in" {
+  var bytes = file_of(["one", "two", "six"])
+  bytes[67 + each(0..67)] ^= each(u8(1), 0x80)
+  (payloads, condition) = scan_bytes(bytes)
+  expect payloads == ["one", "six"]
+  expect condition.damage == [Span { offset: 67, size: 67 }] and condition.intact_end == 201
+}
+
+test "a file that's cut short keeps its whole records" {
+  left = each(1..67)
+  (payloads, condition) = scan_bytes(file_of(["one", "two"])[..67 + left])
+  expect payloads == ["one"]
+  expect condition.damage == [Span { offset: 67, size: left }] and condition.intact_end == 67
+}
+
+test "a record that was added after a torn one is found" {
+  var bytes = file_of([List.filled(100, u8('x'))])
+  bytes.truncate(each(1..164))
+  bytes.append(encode(:store, ours, bytes.size, "later"))
+  expect scan_bytes(bytes).0 == ["later"]
+}
+
+test "a record is found wherever the reads happen to end" {
+  var bytes = List.filled(each(1 << 13, 1 << 16, 1 << 17, 1 << 18) - each(0..=header_size), u8(0))
+  bytes.append(encode(:store, ours, bytes.size, "later"))
+  expect scan_bytes(bytes).0 == ["later"]
+}
+
+test "a record inside a damaged message isn't taken for a real one" {
+  planted = each(
+    encode(:store, [8; 16], header_size, "from a stranger"),
+    encode(:store, ours, 0, "from a backup"),
+    encode(:journal, ours, header_size, "from another file"),
+  )
+  var bytes = file_of([planted, "real"])
+  bytes[0] ^= 1
+  expect scan_bytes(bytes).0 == ["real"]
+}
+
+test "a size that's beyond the file is damage" {
+  var bytes = file_of(["one"])
+  bytes.store_le64(marker_size, each(u64(4), 1 << 55, ~u64(0)))
+  bytes.store_le32(checked_size, header_checksum(0, bytes[..checked_size]))
+  expect scan_bytes(bytes).1 == Condition { size: 67, damage: [Span { offset: 0, size: 67 }] }
+}
