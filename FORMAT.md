@@ -16,3 +16,20 @@ Each file is a series of records, with nothing between them. A record is a 64-by
 A record is *intact* if it has the right magic and mailbox id, and passes both checksums. Any other bytes are *damage*. After damage, a reader searches for the magic and the mailbox id, and carries on at the next intact record.
 
 That search may run through the text of a message, which a stranger wrote. A stranger can't plant a record there without the mailbox id, and a real record that was copied into a message has the wrong offset.
+
+An intact record whose payload doesn't follow this page wasn't caused by a crash, so a reader stops with an error.
+
+## Numbers and ids
+A generation or a message number takes 8 bytes, and is from 1 to 2^62. A *counter* is a generation followed by the next number that's free in it.
+
+A message's *id* is the SHA-256 in the header of its store record. It never changes, whatever the message's number becomes.
+
+## The store
+Records are only ever added at the end. A payload starts with a byte that gives its type.
+
+| Type | The rest of the payload |
+|-|-|
+| 1, a message | The generation and the number that it was delivered under, and then the message itself |
+| 2, a numbering | A counter, and then a number and an id for each message that was in the mailbox |
+
+A store starts with a numbering that lists no messages. Later ones are added by repairs.

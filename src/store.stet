@@ -1,0 +1,75 @@
+// The message store. It has the messages, and also one of the two copies of their numbering.
+import cursor
+import io
+import ./identity { Binding, Counter, Generation, InvalidField, MessageId, Number, UnknownRecord }
+import ./records { Condition, MailboxId, Record, Span }
+
+const message_type = 1
+const numbering_type = 2
+
+// The size of a record that holds an empty message.
+pub const min_message_size = records.header_size + 17
+
+// What the intact records of a store say. `counter` is the highest that any of them gives.
+pub data Store {
+  messages: Map<MessageId, Span> = Map(),
+  bindings: List<Binding> = [],
+  counter: Counter = Counter { generation: 1, next: 1 },
+  condition: Condition = Condition {},
+}
+
+pub fn Store.has_damaged_end(self) -> Bool { @condition.intact_end < @condition.size }
+
+pub fn load(file: io.File, mailbox: MailboxId) -> Store {
+  var store = Store {}
+  condition = records.scan(file, :store, mailbox, record => {
+    store.add(record) catch _ {
+      fail UnknownRecord { file: :store, offset: record.span.offset }
+    }
+  })
+
+  store.condition = condition
+  store
+}
+
+fn Store.add(edit self, record: Record) {
+  var input = cursor.new(record.payload)
+  match input.u8() {
+    store.message_type => {
+      generation = identity.read_generation(edit input)
+      number = identity.read_number(edit input)
+      @advance(Counter { generation, next: Number.of(number + 1) else fail InvalidField {} })
+      @bindings.push(Binding { generation, number, id: record.digest })
+      @messages[record.digest] = record.span
+    }
+    store.numbering_type => {
+      counter = identity.read_counter(edit input)
+      @advance(counter)
+      while not input.is_at_end() {
+        number = identity.read_number(edit input)
+        id = identity.read_id(edit input)
+        @bindings.push(Binding { generation: counter.generation, number, id })
+      }
+    }
+    else => fail InvalidField {}
+  }
+}
+
+fn Store.advance(edit self, counter: Counter) {
+  if @counter.is_behind(counter) { @counter = counter }
+}
+
+pub fn message_payload(generation: Generation, number: Number, message: [u8]) -> List<u8> {
+  concat([[u8(message_type)], u64(generation).le_bytes(), u64(number).le_bytes(), message])
+}
+
+pub fn numbering_payload(counter: Counter, numbers: [(Number, MessageId)]) -> List<u8> {
+  var payload: List<u8> = [numbering_type]
+  identity.put_counter(edit payload, counter)
+  for (number, id) in numbers {
+    payload.put_le64(u64(number))
+    payload.extend(id)
+  }
+
+  payload
+}
