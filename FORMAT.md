@@ -33,3 +33,18 @@ Records are only ever added at the end. A payload starts with a byte that gives 
 | 2, a numbering | A counter, and then a number and an id for each message that was in the mailbox |
 
 A store starts with a numbering that lists no messages. Later ones are added by repairs.
+
+## The journal
+Records are only ever added at the end, and each is one change to one message. A payload has the generation, the message's number in it and the message's id, and then a byte that gives its type.
+
+| Type | The rest of the payload |
+|-|-|
+| 1, set flags | A byte with the flags to set |
+| 2, clear flags | A byte with the flags to clear |
+| 3, add a label | Its name |
+| 4, remove a label | Its name |
+| 5, delete the message | Nothing |
+
+The flags are 1 for seen, 2 for answered, 4 for flagged and 8 for draft. A label's name is UTF-8, and isn't empty.
+
+A change applies to the message with that id, so it still finds its message after the generation is raised. It spells a label out, so it doesn't depend on any index's bit positions.
