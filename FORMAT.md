@@ -48,3 +48,17 @@ Records are only ever added at the end, and each is one change to one message. A
 The flags are 1 for seen, 2 for answered, 4 for flagged and 8 for draft. A label's name is UTF-8, and isn't empty.
 
 A change applies to the message with that id, so it still finds its message after the generation is raised. It spells a label out, so it doesn't depend on any index's bit positions.
+
+## The index
+The index is one record, at offset 0, and is only ever replaced as a whole. Sizes, offsets and counts take 8 bytes. Its payload has:
+1. A counter.
+2. The sizes that the store and the journal had when it was written. It takes account of everything before those offsets.
+3. The count of labels, and then the size and the name of each. The first stands for bit 0, the second for bit 1, and so on.
+4. The count of messages, and then for each:
+   - its number and its id
+   - the offset and the size of its record in the store
+   - a byte of flags
+   - the size of its label bitmap, and the bitmap, in which bit n is `1 << n % 8` of byte `n / 8`
+5. The ids of the deleted messages, up to the end. Their records are still in the store.
+
+A fresh index lists just the labels that are in use, sorted by their bytes. So a label's bit can differ from one index to the next.

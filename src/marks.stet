@@ -18,7 +18,7 @@ pub fn Marks.apply(edit self, change: Edit) {
   match change {
     :set_flags(bits) => @flags |= bits
     :clear_flags(bits) => @flags &= ~bits
-    :add_label(label) => _ = @labels.add(label)
+    :add_label(label) => @labels.add(label)
     :remove_label(label) => _ = @labels.swap_remove(label)
   }
 }
