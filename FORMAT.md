@@ -62,3 +62,10 @@ The index is one record, at offset 0, and is only ever replaced as a whole. Size
 5. The ids of the deleted messages, up to the end. Their records are still in the store.
 
 A fresh index lists just the labels that are in use, sorted by their bytes. So a label's bit can differ from one index to the next.
+
+## What the mail server has to do
+- Hold an exclusive `flock` on the folder while it writes, and run a repair after a crash before it writes again.
+- Deliver one message at a time. Add it to the store under the index's next number, and sync. Then replace the index atomically, and sync. Only then tell a client the number.
+- Add a change to the journal, and sync, before it tells a client. The index needn't be replaced for that.
+
+So any number that a client knows is in both the store and the index, and a repair can do without either copy.

@@ -1,7 +1,11 @@
 // Helpers that several modules' tests share.
 import io
-import ./identity { MessageId }
-import ./records { FileKind, MailboxId }
+import ./identity { Binding, Counter, Generation, MessageId, Number }
+import ./index { Entry, Index }
+import ./journal { Action, Change }
+import ./mailbox { Mailbox }
+import ./records { Condition, FileKind, MailboxId, Span }
+import ./store { Store }
 
 pub const ours: MailboxId = [7; 16]
 
@@ -17,4 +21,30 @@ pub fn file_of(kind: FileKind, payloads: [List<u8>]) -> io.File {
 
   io.save("file", bytes)
   io.open("file")
+}
+
+pub fn binding(generation: Generation, number: Number, name: u8) -> Binding {
+  Binding { generation, number, id: id_of(name) }
+}
+
+// Returns a healthy mailbox in generation 5, with a message for each letter, numbered from 1.
+pub fn healthy(names: Str) -> Mailbox {
+  counter = Counter { generation: 5, next: names.size + 1 }
+  size = 100 * names.size
+  var stored = Store { counter, condition: Condition { size, intact_end: size } }
+  var saved = Index { counter, store_size: size }
+  for at, name in names.bytes {
+    span = Span { offset: 100 * at, size: 100 }
+    stored.messages[id_of(name)] = span
+    stored.bindings.push(binding(5, at + 1, name))
+    saved.entries[id_of(name)] = Entry { number: at + 1, span }
+  }
+
+  Mailbox { store: stored, index: saved }
+}
+
+pub fn add_change(edit files: Mailbox, message: Binding, action: Action) {
+  offset = files.journal.condition.size
+  files.journal.changes.push(Change { offset, message, action })
+  files.journal.condition = Condition { size: offset + 100, intact_end: offset + 100 }
 }

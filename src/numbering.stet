@@ -1,0 +1,164 @@
+// Decides whether clients can keep the message numbers that they remember.
+import ./identity { Binding, Counter, Generation, MessageId, Number }
+import ./mailbox { Mailbox }
+import ./store
+
+pub data Numbering { counter: Counter, numbers: Map<MessageId, Number> }
+
+// Why the numbering can't be preserved.
+pub table Obstacle | explanation: Str {
+  requested        | "--new-generation was given"
+  unknown_next     | "there's no telling which numbers have been given out"
+  conflict         | "the files disagree about a message's number"
+  unnumbered       | "a message has no number in the latest generation"
+  returned         | "a message is back that clients were told had gone"
+}
+
+pub data NoGenerationLeft {}
+
+// Whether a client that remembers this binding is safe. Either it will see a later generation, or
+// its number means the same message as before, or nothing, and won't be given out again.
+pub spec fn Numbering.honors(self, known: Binding) -> Bool {
+  if known.generation != @counter.generation { return known.generation < @counter.generation }
+  known.number < @counter.next
+    and every id, number in @numbers { (number == known.number) == (id == known.id) }
+}
+
+// Whether each message has a number to itself, which the next delivery won't take.
+pub spec fn Numbering.is_unambiguous(self) -> Bool {
+  every id, number in @numbers {
+    number < @counter.next
+      and every other_id, other in @numbers { other != number or other_id == id }
+  }
+}
+
+// Whether no binding is beyond the counter, and no two in its generation contradict each other.
+spec fn all_agree(bindings: [Binding], counter: Counter) -> Bool {
+  every a in bindings {
+    a.generation < counter.generation
+      or (a.generation == counter.generation and a.number < counter.next and every b in bindings {
+        b.generation != a.generation or (a.number == b.number) == (a.id == b.id)
+      })
+  }
+}
+
+// Whether the files agree on a number for each live message, and on which numbers are still free.
+pub spec fn can_preserve(files: Mailbox, live: [MessageId]) -> Bool {
+  counter = safe_counter(files) else return false
+  all_agree(files.bindings(), counter) and every id in live {
+    any known in files.bindings() {
+      known.id == id and known.generation == counter.generation and not was_dropped(files, known)
+    }
+  }
+}
+
+// Returns the numbering that clients already have, with a number for each of the `live` messages.
+pub fn preserve(files: Mailbox, live: [MessageId]) -> Numbering fails Obstacle {
+  claim if succeeds {
+    every known in files.bindings() { result.honors(known) }
+  }
+
+  claim if succeeds {
+    result.is_unambiguous() and every id in live { result.numbers.has(id) }
+  }
+
+  claim if succeeds { safe_counter(files) == result.counter }
+  claim if can_preserve(files, live) { succeeds }
+
+  counter = safe_counter(files) else fail Obstacle.unknown_next
+  numbers = agreed_numbers(files.bindings(), counter)
+  for id in live {
+    number = numbers.get(id) else fail Obstacle.unnumbered
+    if was_dropped(files, Binding { generation: counter.generation, number, id }) {
+      fail Obstacle.returned
+    }
+  }
+
+  Numbering { counter, numbers }
+}
+
+// Numbers the `live` messages from 1, in a new generation. That's at least the time in
+// milliseconds, so that it's also above any earlier generation that the files have lost.
+pub fn renumber(files: Mailbox, live: [MessageId], now: Moment) -> Numbering {
+  claim if succeeds { result.counter.generation > files.latest_generation() }
+  claim if succeeds {
+    result.is_unambiguous() and every id in live { result.numbers.has(id) }
+  }
+
+  earliest = max(files.latest_generation() + 1, now.ms())
+  generation = Generation.of(earliest) else fail NoGenerationLeft {}
+  var numbers = Map<MessageId, Number>()
+  for at, id in live { numbers[id] = at + 1 }
+  Numbering { counter: Counter { generation, next: live.size + 1 }, numbers }
+}
+
+// Returns a counter that's past every number that a client may know, if one can be worked out.
+// The store and the index each have a counter, and the later one holds if its file is whole.
+pub fn safe_counter(files: Mailbox) -> Counter? {
+  claim if result is some(counter) { not counter.is_behind(files.store.counter) }
+  claim if result is some(counter) and files.index is some(saved) {
+    not counter.is_behind(saved.counter)
+  }
+
+  condition = files.store.condition
+  if files.index is some(saved) and not saved.counter.is_behind(files.store.counter) {
+    // Damage that's newer than the index should only be a torn delivery, which no client has heard
+    // of. In case the index is stale, this skips as many numbers as those bytes could have held.
+    unexplained = max(condition.size - max(condition.intact_end, saved.store_size), 0)
+    next = try Number.of(saved.counter.next + unexplained.ceil_div(store.min_message_size))
+    return Counter { ..saved.counter, next }
+  }
+
+  if files.store.has_damaged_end() { none } else { files.store.counter }
+}
+
+// Returns the numbers that the bindings give in the counter's generation.
+fn agreed_numbers(bindings: [Binding], counter: Counter) -> Map<MessageId, Number> fails Obstacle {
+  claim if succeeds {
+    numbering = Numbering { counter, numbers: result }
+    numbering.is_unambiguous() and every known in bindings { numbering.honors(known) }
+  }
+
+  claim if succeeds {
+    every known in bindings {
+      if known.generation == counter.generation { result.get(known.id) == known.number }
+    }
+  }
+
+  claim if all_agree(bindings, counter) { succeeds }
+
+  var numbers = Map<MessageId, Number>(), owners = Map<Number, MessageId>()
+  for at, Binding { generation, number, id } in bindings {
+    invariant every held, owner in owners { numbers.get(owner) == held }
+    invariant every owner, held in numbers {
+      held < counter.next
+        and owners.get(held) == owner
+        and bindings[..at].has(Binding { generation: counter.generation, number: held, id: owner })
+    }
+
+    invariant every known in bindings[..at] {
+      known.generation < counter.generation
+        or (known.generation == counter.generation and numbers.get(known.id) == known.number)
+    }
+
+    if generation < counter.generation { continue }
+
+    // A binding beyond the counter shows that the counter's file has lost its latest writes.
+    if generation > counter.generation or number >= counter.next { fail Obstacle.unknown_next }
+    if numbers.get(id) is some(other) and other != number { fail Obstacle.conflict }
+    if owners.get(number) is some(other) and other != id { fail Obstacle.conflict }
+    numbers[id] = number
+    owners[number] = id
+  }
+
+  numbers
+}
+
+// Whether an earlier repair left this message out. Clients only ask for numbers above those that
+// they've seen, so they'd never notice it under its old number.
+fn was_dropped(files: Mailbox, message: Binding) -> Bool {
+  saved = files.index else return false
+  saved.counter.generation == message.generation
+    and message.number < saved.counter.next
+    and not saved.entries.has(message.id)
+}
