@@ -7,15 +7,26 @@ import ./store { Store }
 // `index` is none if it's missing or damaged.
 pub data Mailbox { store: Store, journal: Journal = Journal {}, index: Index? = none }
 
-// Returns every statement, in any of the files, about what a number means.
-pub fn Mailbox.bindings(self) -> List<Binding> {
-  claim every binding in @store.bindings { result.has(binding) }
-  claim every change in @journal.changes { result.has(change.message) }
-  claim if @index is some(saved) {
-    every id, entry in saved.entries {
-      result.has(Binding { generation: saved.counter.generation, number: entry.number, id })
+// Whether any of the files says that this number means this message.
+pub spec fn Mailbox.states(self, known: Binding) -> Bool {
+  @store.bindings.has(known)
+    or @journal.changes.any(change => change.message == known)
+    or (@index is some(saved)
+      and saved.counter.generation == known.generation
+      and saved.entries.get(known.id)?.number == known.number)
+}
+
+// Whether the files only mention earlier generations.
+pub spec fn Mailbox.is_older_than(self, generation: Generation) -> Bool {
+  @store.counter.generation < generation
+    and (if @index is some(saved) { saved.counter.generation < generation })
+    and every known: Binding {
+      if @states(known) { known.generation < generation }
     }
-  }
+}
+
+pub fn Mailbox.bindings(self) -> List<Binding> {
+  claim every known: Binding { result.has(known) == @states(known) }
 
   stated = @store.bindings + @journal.changes.map(change => change.message)
   saved = @index else return stated
@@ -25,12 +36,14 @@ pub fn Mailbox.bindings(self) -> List<Binding> {
 
 // Returns the latest generation that any of the files mentions.
 pub fn Mailbox.latest_generation(self) -> Generation {
-  claim result >= @store.counter.generation
-  claim if @index is some(saved) { result >= saved.counter.generation }
-  claim every binding in @bindings() { result >= binding.generation }
+  claim every later: Generation {
+    if later > result { @is_older_than(later) }
+  }
 
   var latest = @store.counter.generation
   if @index is some(saved) { latest = max(latest, saved.counter.generation) }
-  for binding in @bindings() { latest = max(latest, binding.generation) }
+  stated = @bindings()
+  for binding in stated { latest = max(latest, binding.generation) }
+  prove every binding in stated { binding.generation <= latest }
   latest
 }

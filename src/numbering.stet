@@ -24,6 +24,12 @@ pub spec fn Numbering.honors(self, known: Binding) -> Bool {
     and every id, number in @numbers { (number == known.number) == (id == known.id) }
 }
 
+pub spec fn Numbering.honors_all(self, files: Mailbox) -> Bool {
+  every known: Binding {
+    if files.states(known) { @honors(known) }
+  }
+}
+
 // Whether each message has a number to itself, which the next delivery won't take.
 pub spec fn Numbering.is_unambiguous(self) -> Bool {
   every id, number in @numbers {
@@ -54,9 +60,7 @@ pub spec fn can_preserve(files: Mailbox, live: [MessageId]) -> Bool {
 
 // Returns the numbering that clients already have, with a number for each of the `live` messages.
 pub fn preserve(files: Mailbox, live: [MessageId]) -> Numbering fails Obstacle {
-  claim if succeeds {
-    every known in files.bindings() { result.honors(known) }
-  }
+  claim if succeeds { result.honors_all(files) }
 
   claim if succeeds {
     result.is_unambiguous() and every id in live { result.numbers.has(id) }
@@ -80,7 +84,10 @@ pub fn preserve(files: Mailbox, live: [MessageId]) -> Numbering fails Obstacle {
 // Numbers the `live` messages from 1, in a new generation. That's at least the time in
 // milliseconds, so that it's also above any earlier generation that the files have lost.
 pub fn renumber(files: Mailbox, live: [MessageId], now: Moment) -> Numbering {
-  claim if succeeds { result.counter.generation > files.latest_generation() }
+  claim if succeeds {
+    result.honors_all(files) and files.is_older_than(result.counter.generation)
+  }
+
   claim if succeeds {
     result.is_unambiguous() and every id in live { result.numbers.has(id) }
   }

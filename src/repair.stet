@@ -1,0 +1,212 @@
+// Reconciles the three files. This works out what a repair will write, and touches no file.
+import ./identity { Binding, MessageId }
+import ./index { Entry, Index }
+import ./journal { Change }
+import ./mailbox { Mailbox }
+import ./marks { Edit, Label, Marks }
+import ./numbering { Numbering, Obstacle }
+import ./records
+import ./store { Store }
+
+pub data Plan {
+  index: Index,
+  obstacle: Obstacle?,       // Why the generation is raised, or none if it's kept.
+  store_payload: List<u8>?,  // A numbering to add to the store, before the index is saved.
+}
+
+// Whether the old index or an intact journal record says that the message was deleted.
+spec fn was_deleted(files: Mailbox, id: MessageId) -> Bool {
+  (files.index is some(saved) and saved.deleted.has(id))
+    or any change in files.journal.changes { change.message.id == id and change.action is :delete }
+}
+
+spec fn had_label(files: Mailbox, id: MessageId, label: Label) -> Bool {
+  files.index is some(saved)
+    and saved.entries.get(id) is some(entry)
+    and entry.marks.labels.has(label)
+}
+
+spec fn was_edited(files: Mailbox, id: MessageId, step: Edit) -> Bool {
+  any change in files.journal.changes { change.message.id == id and change.action == :mark(step) }
+}
+
+spec fn has_own_labels(files: Mailbox, id: MessageId, now: Marks) -> Bool {
+  every label: Label {
+    if now.labels.has(label) {
+      had_label(files, id, label) or was_edited(files, id, :add_label(label))
+    } else {
+      not had_label(files, id, label) or was_edited(files, id, :remove_label(label))
+    }
+  }
+}
+
+pub fn plan(files: Mailbox, now: Moment, wants_new_generation: Bool) -> Plan {
+  // A number that any file gives in the fresh index's generation still means the same message, or
+  // nothing, and is never given out again.
+  claim if succeeds {
+    counter = result.index.counter
+    every known: Binding {
+      if files.states(known) and known.generation >= counter.generation {
+        known.generation == counter.generation
+          and known.number < counter.next
+          and every id, entry in result.index.entries {
+            (entry.number == known.number) == (id == known.id)
+          }
+      }
+    }
+  }
+
+  // No two messages share a number, and the next delivery won't take one that's in use.
+  claim if succeeds {
+    every id, entry in result.index.entries {
+      entry.number < result.index.counter.next and every other_id, other in result.index.entries {
+        other.number != entry.number or other_id == id
+      }
+    }
+  }
+
+  // The counter never goes back, and the generation goes up exactly when the plan says so.
+  claim if succeeds {
+    not result.index.counter.is_behind(files.store.counter)
+      and (if files.index is some(saved) { not result.index.counter.is_behind(saved.counter) })
+      and (result.obstacle is not none) == files.is_older_than(result.index.counter.generation)
+  }
+
+  // It lists exactly the stored messages that weren't deleted, and remembers those that were.
+  claim if succeeds {
+    every id: MessageId {
+      result.index.entries.has(id) == (files.store.messages.has(id) and not was_deleted(files, id))
+        and result.index.deleted.has(id) == was_deleted(files, id)
+    }
+  }
+
+  // Each number leads to its own message's bytes.
+  claim if succeeds {
+    every id, entry in result.index.entries { files.store.messages.get(id) == entry.span }
+  }
+
+  // A message has a label only if it was given it, and keeps it unless the journal takes it away.
+  claim if succeeds {
+    every id, entry in result.index.entries { has_own_labels(files, id, entry.marks) }
+  }
+
+  deleted = deleted_messages(files)
+  live = files.store.messages.keys().filter(id => not deleted.has(id))
+  (chosen, obstacle) = choose_numbering(files, live, now, wants_new_generation)
+  entries = make_entries(files, live, chosen)
+
+  // The store has to hold a second copy of the numbering, in case this index is lost in its turn.
+  store_payload: List<u8>? = if tells_numbering(files.store, chosen, live) {
+    none
+  } else {
+    store.numbering_payload(chosen.counter, entries.map((id, entry) => (entry.number, id)))
+  }
+
+  added = if store_payload is some(payload) { records.header_size + payload.size } else { 0 }
+  fresh = Index {
+    counter: chosen.counter,
+    store_size: files.store.condition.size + added,
+    journal_size: files.journal.condition.size,
+    entries,
+    deleted,
+  }
+
+  Plan { index: fresh, obstacle, store_payload }
+}
+
+fn deleted_messages(files: Mailbox) -> Set<MessageId> {
+  claim every id: MessageId { result.has(id) == was_deleted(files, id) }
+
+  var deleted = if files.index is some(saved) { copy saved.deleted } else { Set<MessageId>() }
+  for change in files.journal.changes {
+    if change.action is :delete { deleted.add(change.message.id) }
+  }
+
+  deleted
+}
+
+fn choose_numbering(
+  files: Mailbox,
+  live: [MessageId],
+  now: Moment,
+  wants_new_generation: Bool,
+) -> (Numbering, Obstacle?) {
+  claim if succeeds {
+    (chosen, obstacle) = result
+    chosen.honors_all(files)
+      and chosen.is_unambiguous()
+      and not chosen.counter.is_behind(files.store.counter)
+      and (if files.index is some(saved) { not chosen.counter.is_behind(saved.counter) })
+      and (obstacle is not none) == files.is_older_than(chosen.counter.generation)
+  }
+
+  claim if numbering.can_preserve(files, live) and not wants_new_generation {
+    succeeds and result.1 is none
+  }
+
+  claim if wants_new_generation and succeeds { result.1 is not none }
+
+  if wants_new_generation { return (numbering.renumber(files, live, now), :requested) }
+  kept = numbering.preserve(files, live) catch obstacle {
+    return (numbering.renumber(files, live, now), obstacle)
+  }
+
+  (kept, none)
+}
+
+fn make_entries(files: Mailbox, live: [MessageId], chosen: Numbering) -> Map<MessageId, Entry> {
+  claim every id: MessageId { result.has(id) == live.has(id) }
+  claim every id, entry in result {
+    chosen.numbers.get(id) == entry.number and files.store.messages.get(id) == entry.span
+  }
+
+  claim every id, entry in result { has_own_labels(files, id, entry.marks) }
+
+  marked = current_marks(files)
+  var entries = Map<MessageId, Entry>()
+  for id in live {
+    entries[id] = Entry {
+      number: chosen.numbers.get(id) else panic("every live message is numbered"),
+      span: files.store.messages.get(id) else panic("every live message is stored"),
+      marks: marked.get(id) else Marks {},
+    }
+  }
+
+  entries
+}
+
+// Returns the old index's marks, brought up to date from the journal.
+fn current_marks(files: Mailbox) -> Map<MessageId, Marks> {
+  claim every id: MessageId { has_own_labels(files, id, result.get(id) else Marks {}) }
+
+  var marked = Map<MessageId, Marks>()
+  if files.index is some(saved) {
+    for id, entry in saved.entries { marked[id] = entry.marks }
+  }
+
+  for change in files.journal.changes {
+    if change.action is :mark(step) and not is_in_index(files, change) {
+      marked.get_or_insert(change.message.id, Marks {}).apply(step)
+    }
+  }
+
+  marked
+}
+
+// Whether the old index already reflects this change. Making it again could undo a later one whose
+// record has since been damaged.
+fn is_in_index(files: Mailbox, change: Change) -> Bool {
+  saved = files.index else return false
+  change.offset < saved.journal_size and saved.entries.has(change.message.id)
+}
+
+// Whether the numbering could be recovered from the store alone.
+fn tells_numbering(stored: Store, chosen: Numbering, live: [MessageId]) -> Bool {
+  if stored.has_damaged_end() or stored.counter != chosen.counter { return false }
+  var numbered = Set<MessageId>()
+  for binding in stored.bindings {
+    if binding.generation == chosen.counter.generation { numbered.add(binding.id) }
+  }
+
+  live.all(id => numbered.has(id))
+}
