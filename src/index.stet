@@ -59,7 +59,7 @@ pub fn Index.payload(self) -> List<u8> {
   out
 }
 
-fn parse(payload: [u8]) -> Index {
+pub fn parse(payload: [u8]) -> Index {
   var input = cursor.new(payload)
   var found = Index { counter: identity.read_counter(edit input) }
   found.store_size = read_size(edit input)

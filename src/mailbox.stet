@@ -2,10 +2,16 @@
 import ./identity { Binding, Generation }
 import ./index { Index }
 import ./journal { Journal }
+import ./records { FileKind }
 import ./store { Store }
 
 // `index` is none if it's missing or damaged.
-pub data Mailbox { store: Store, journal: Journal = Journal {}, index: Index? = none }
+pub data Mailbox {
+  store: Store,
+  journal: Journal = Journal {},
+  index: Index? = none,
+  missing: List<FileKind> = [],
+}
 
 // Whether any of the files says that this number means this message.
 pub spec fn Mailbox.states(self, known: Binding) -> Bool {

@@ -1,0 +1,80 @@
+// Reads a mailbox's folder, and carries out a repair in it.
+import io
+import ./index
+import ./journal
+import ./mailbox { Mailbox }
+import ./records { FileKind, MailboxId }
+import ./repair { Plan }
+import ./store
+
+// Reasons to leave a mailbox as it is, since any index that was written could do harm.
+pub type Refusal = no_store | unreadable_store | unidentified | mixed | wrong_format(FileKind)
+
+pub fn Refusal.explanation(self) -> Text {
+  match self {
+    :no_store => "there's no store"
+    :unreadable_store => "the store has no intact record"
+    :unidentified => "none of the files starts with an intact header"
+    :mixed => "the files belong to different mailboxes"
+    :wrong_format(kind) => "the {kind.name} is another kind of file, or another version"
+  }
+}
+
+// The caller has to hold the folder's lock.
+pub fn load(folder: io.Folder) -> (MailboxId, Mailbox) {
+  store_file = open(folder, :store) else fail Refusal.no_store
+  id = identify(folder)
+  var files = Mailbox { store: store.load(store_file, id) }
+  if files.store.condition.intact_end == 0 { fail Refusal.unreadable_store }
+
+  match open(folder, :journal) {
+    some(file) => files.journal = journal.load(file, id)
+    none => files.missing.push(:journal)
+  }
+
+  match open(folder, :index) {
+    some(file) => files.index = index.load(file, id)
+    none => files.missing.push(:index)
+  }
+
+  (id, files)
+}
+
+// The index is saved last, so that it never speaks of anything that isn't safely on the disk.
+pub fn commit(folder: io.Folder, id: MailboxId, files: Mailbox, plan: Plan) {
+  folder.sync(FileKind.store.name)
+  folder.sync(FileKind.journal.name)
+  if plan.store_payload is some(payload) {
+    append_to_store(folder, id, files.store.condition.size, payload)
+  }
+
+  folder.save(FileKind.index.name, records.encode(:index, id, 0, plan.index.payload()))
+}
+
+fn append_to_store(folder: io.Folder, id: MailboxId, offset: Size, payload: [u8]) {
+  var appender = folder.open_appender(FileKind.store.name)
+  if appender.size != offset { fail appender.file.error(:changed) }
+  appender.add(records.encode(:store, id, offset, payload))
+  appender.sync()
+}
+
+// Returns the mailbox id that the files' first headers agree on. It isn't searched for further in,
+// where a message's text could supply a false one.
+fn identify(folder: io.Folder) -> MailboxId {
+  var found: MailboxId? = none
+  for kind in FileKind.all {
+    file = open(folder, kind) else continue
+    bytes = file.read_exact(0, records.header_size) else continue
+    header = records.parse_header(bytes, 0) else continue
+    if header.magic[..] != kind.magic.bytes { fail Refusal.wrong_format(kind) }
+    if found is some(other) and other != header.mailbox { fail Refusal.mixed }
+    found = header.mailbox
+  }
+
+  found else fail Refusal.unidentified
+}
+
+fn open(folder: io.Folder, kind: FileKind) -> io.File? {
+  file = folder.open(kind.name) catch io.Error { reason: :missing, .. } { return none }
+  file
+}

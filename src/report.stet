@@ -1,0 +1,73 @@
+// Tells the operator what a repair found, and what it decided.
+import ./mailbox { Mailbox }
+import ./records { Condition, FileKind }
+import ./repair { Plan }
+
+pub table Verdict  | exit_code: u8 {
+  kept             | 0
+  raised           | 1
+  kept_with_losses | 3
+}
+
+pub data Report { text: Text = "", verdict: Verdict = :kept }
+
+pub fn describe(files: Mailbox, plan: Plan) -> Report {
+  var report = Report {}
+  report.add_file(:store, files.store.condition, files.index?.store_size else 0)
+  if files.missing.has(:journal) {
+    report.add_loss("journal: missing")
+  } else {
+    report.add_file(:journal, files.journal.condition, files.index?.journal_size else 0)
+  }
+
+  if files.index is some(saved) {
+    for id, entry in saved.entries {
+      if plan.index.entries.has(id) or plan.index.deleted.has(id) { continue }
+      report.add_loss("lost: message {entry.number} of generation {saved.counter.generation}")
+    }
+  } else {
+    report.add(if files.missing.has(:index) { "index: missing" } else { "index: damaged" })
+  }
+
+  counter = plan.index.counter
+  messages = plan.index.entries.size.with_noun("message", "messages")
+  report.add("{messages}, {plan.index.deleted.size} deleted, next number {counter.next}")
+  if reason_for_raising(files, plan) is some(reason) {
+    report.add("generation raised to {counter.generation}, since {reason}")
+    report.add("clients must download everything again")
+    report.verdict = :raised
+  } else {
+    report.add("generation {counter.generation} kept")
+    report.add("clients can keep the numbers that they have from it")
+  }
+
+  report
+}
+
+fn reason_for_raising(files: Mailbox, plan: Plan) -> Str? {
+  if plan.obstacle is some(obstacle) { return obstacle.explanation }
+  saved = try files.index
+  if saved.counter.generation == plan.index.counter.generation { return none }
+  "an earlier repair raised it, but the index is from before that"
+}
+
+// `indexed_size` is how much of the file the old index took account of.
+fn Report.add_file(edit self, kind: FileKind, condition: Condition, indexed_size: Size) {
+  for span in condition.damage {
+    line = "{kind.name}: {bytes(span.size)} damaged at offset {span.offset}"
+    if span.offset + span.size > indexed_size { @add_loss(line) } else { @add(line) }
+  }
+
+  if condition.size < indexed_size {
+    @add_loss("{kind.name}: {bytes(indexed_size - condition.size)} missing from the end")
+  }
+}
+
+fn Report.add(edit self, line: Str) { @text.add("{line}\n") }
+
+fn Report.add_loss(edit self, line: Str) {
+  @add(line)
+  @verdict = :kept_with_losses
+}
+
+fn bytes(count: Int) -> Text { count.with_noun("byte", "bytes") }
