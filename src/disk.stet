@@ -1,6 +1,6 @@
 // Reads a mailbox's folder, and carries out a repair in it.
 import io
-import ./index
+import ./index { Index }
 import ./journal
 import ./mailbox { Mailbox }
 import ./records { FileKind, MailboxId }
@@ -38,6 +38,12 @@ pub fn load(folder: io.Folder) -> (MailboxId, Mailbox) {
   }
 
   (id, files)
+}
+
+// Returns none if the index is missing or damaged. It's replaced atomically, so this needs no lock.
+pub fn load_index(folder: io.Folder) -> Index? {
+  file = try open(folder, :index)
+  index.load(file, identify(folder))
 }
 
 // The index is saved last, so that it never speaks of anything that isn't safely on the disk.

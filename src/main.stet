@@ -4,6 +4,7 @@ import io
 import system
 import ./disk
 import ./identity { UnknownRecord }
+import ./listing
 import ./numbering { NoGenerationLeft }
 import ./repair
 import ./report { Report }
@@ -16,6 +17,7 @@ data Options { command: Command }
 
 type Command =
   | repair(mailbox: cli.File, RepairOptions)  // write a fresh index
+  | show(mailbox: cli.File)                   // list what the index says
 
 data RepairOptions {
   dry_run: Bool,         // only report what a repair would do
@@ -24,6 +26,8 @@ data RepairOptions {
 
 Options is cli.Cli { command as "COMMAND" }
 RepairOptions is cli.Cli { dry_run as "-n --dry-run" }
+
+data NoIndex {}
 
 fn repair_mailbox(path: Path, options: RepairOptions) -> Report {
   claim if options.dry_run { disk.commit never called }
@@ -50,6 +54,10 @@ fn run(command: Command) -> (Text, u8) {
       summary = repair_mailbox(mailbox.path(), options)
       (summary.text, summary.verdict.exit_code)
     }
+    :show(mailbox) => {
+      saved = disk.load_index(io.Folder.open_to_read(mailbox.path())) else fail NoIndex {}
+      (listing.of(saved), 0)
+    }
   }
 }
 
@@ -59,6 +67,7 @@ fn main() -> u8 {
     message = match e {
       io.Error(failure) => "{failure}"
       disk.Refusal(refusal) => refusal.explanation()
+      NoIndex(_) => "the index is missing or damaged, so repair the mailbox first"
       NoGenerationLeft(_) => "the generation can't be raised any further"
       UnknownRecord(record) =>
         "the {record.file.name} has an intact record at offset {record.offset} that makes no sense"

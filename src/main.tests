@@ -165,3 +165,22 @@ test "a mailbox that can't be trusted is left alone" with scenarios {
       == CommandResult { exit_code: 2, stderr: "reindex: \"nowhere\": no such file or folder\n" }
   })
 }
+
+test "show lists the index as it stands" with scenarios {
+  with_mailbox(() => {
+    record_change(1, :delete)
+    record_change(2, :mark(:set_flags(0b0101)))
+    for label in ["work", "to do"] { record_change(2, :mark(:add_label(label))) }
+    heading = "generation 5, next number 4\n"
+    expect run_command("show box").stdout
+      == "{heading}1 f90c255e229b\n2 b62fc194a853\n3 cb5159af5286\n"
+
+    _ = run_command("repair box")
+    lines = "{heading}2 b62fc194a853 seen flagged \"to do\" \"work\"\n3 cb5159af5286\n"
+    expect run_command("show box") == CommandResult { stdout: lines }
+
+    flip(:index, 70)
+    message = "reindex: the index is missing or damaged, so repair the mailbox first\n"
+    expect run_command("show box") == CommandResult { exit_code: 2, stderr: message }
+  })
+}
