@@ -8,6 +8,7 @@ import ./listing
 import ./numbering { NoGenerationLeft }
 import ./repair
 import ./report { Report }
+import ./sample
 
 const failed_exit_code = 2
 const output_lost_exit_code = 4
@@ -18,6 +19,7 @@ data Options { command: Command }
 type Command =
   | repair(mailbox: cli.File, RepairOptions)  // write a fresh index
   | show(mailbox: cli.File)                   // list what the index says
+  | sample(folder: cli.File)                  // make a small mailbox that needs a repair
 
 data RepairOptions {
   dry_run: Bool,         // only report what a repair would do
@@ -57,6 +59,10 @@ fn run(command: Command) -> (Text, u8) {
     :show(mailbox) => {
       saved = disk.load_index(io.Folder.open_to_read(mailbox.path())) else fail NoIndex {}
       (listing.of(saved), 0)
+    }
+    :sample(folder) => {
+      sample.create(folder.path())
+      ("", 0)
     }
   }
 }

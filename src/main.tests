@@ -184,3 +184,11 @@ test "show lists the index as it stands" with scenarios {
     expect run_command("show box") == CommandResult { exit_code: 2, stderr: message }
   })
 }
+
+test "a sample never overwrites a mailbox" with scenarios {
+  with_mailbox(() => {
+    before = all_files()
+    outcome = run_command("sample box")
+    expect outcome.exit_code == 2 and outcome.stderr.contains("empty") and all_files() == before
+  })
+}

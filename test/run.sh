@@ -24,3 +24,22 @@ expect_text out usage
 mkdir empty
 expect_exit 2 repair empty
 expect_text err "there's no store"
+
+# This is the session in README.md.
+expect_exit 0 sample demo
+expect_exit 3 repair demo
+expect_text out 'generation 1 kept'
+expect_exit 0 show demo
+diff out - <<END
+generation 1, next number 6
+2 2f07f700b6cd seen "travel"
+3 de1ef6c22882 "work"
+END
+
+rm demo/index
+truncate -s -1 demo/store
+expect_exit 1 repair demo
+expect_text out 'clients must download everything again'
+expect_exit 0 show demo
+expect_text out '1 2f07f700b6cd seen "travel"'
+expect_text out '2 de1ef6c22882 "work"'
