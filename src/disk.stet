@@ -48,6 +48,16 @@ pub fn load_index(folder: io.Folder) -> Index? {
 
 // The index is saved last, so that it never speaks of anything that isn't safely on the disk.
 pub fn commit(folder: io.Folder, id: MailboxId, files: Mailbox, plan: Plan) {
+  claim before io.Folder.save(path: name) { name == "index" }
+  claim before io.Folder.save(_) { plan.store_payload is none or io.Appender.sync returned _ }
+  claim never uses files except [
+    io.Folder.sync,
+    io.Folder.save,
+    io.Folder.open_appender,
+    io.Appender.add,
+    io.Appender.sync,
+  ]
+
   folder.sync(FileKind.store.name)
   folder.sync(FileKind.journal.name)
   if plan.store_payload is some(payload) {

@@ -10,6 +10,15 @@ import ./repair
 import ./report { Report }
 import ./sample
 
+// The only changes to any file are a repair's and a new sample's.
+claim never uses files except [
+  files.read,
+  io.Folder.open_to_edit,
+  io.Folder.lock,
+  disk.commit,
+  sample.create,
+]
+
 const failed_exit_code = 2
 const output_lost_exit_code = 4
 
@@ -32,6 +41,10 @@ RepairOptions is cli.Cli { dry_run as "-n --dry-run" }
 data NoIndex {}
 
 fn repair_mailbox(path: Path, options: RepairOptions) -> Report {
+  claim before disk.commit(plan: saved) {
+    last repair.plan returned made and identical(made, saved)
+  }
+
   claim if options.dry_run { disk.commit never called }
   claim if succeeds and not options.dry_run { disk.commit returned _ }
 

@@ -1,5 +1,9 @@
 // These tests run the real main on a simulated machine.
-import server/scenarios { CommandResult, read_file_bytes, remove_file, run_command, write_file }
+import tasks
+import server/scenarios {
+  CommandResult, check_concurrent, power_loss, read_file_bytes, remove_file, run_command,
+  write_file,
+}
 import ./fake_server {
   append, contents, create, current_index, deliver, flip, record_change, truncate,
 }
@@ -190,5 +194,76 @@ test "a sample never overwrites a mailbox" with scenarios {
     before = all_files()
     outcome = run_command("sample box")
     expect outcome.exit_code == 2 and outcome.stderr.contains("empty") and all_files() == before
+  })
+}
+
+// Deletes message 1, labels message 2 and tears message 3, so a repair has to write to two files.
+fn crash() {
+  record_change(1, :delete)
+  record_change(2, :mark(:add_label("work")))
+  truncate(:store, 300)
+}
+
+fn expect_only_second_message(number: Int) {
+  lines = run_command("show box").stdout.lines().map(line => Text(line))
+  expect lines[1..] == ["{number} b62fc194a853 \"work\""]
+}
+
+test "a repair that's interrupted anywhere can be run again" with scenarios {
+  with_mailbox(() => {
+    crash()
+    has_index = each(true, false)
+    if not has_index { remove_file("box/index") }
+    (stored, journaled) = (contents(:store), contents(:journal))
+    first = simulate(() => run_command("repair box"))
+
+    // Once a repair has given its verdict, clients may rely on it.
+    if first.exit_code is not 1 | 3 { expect run_command("repair box").exit_code is 0 | 1 | 3 }
+    power_loss()
+    expect contents(:store).starts_with(stored) and contents(:journal) == journaled
+    fresh = current_index()
+    expect if has_index {
+      fresh.counter.generation == 5 and fresh.counter.next >= 4
+    } else {
+      fresh.counter.generation > 5
+    }
+
+    expect_only_second_message(if has_index { 2 } else { 1 })
+
+    // The store's copy of the numbering has lasted too.
+    remove_file("box/index")
+    _ = run_command("repair box")
+    expect current_index() == fresh
+  })
+}
+
+test "a torn delivery that the next record happens to complete does no harm" with scenarios {
+  with_mailbox(() => {
+    // The missing byte is the first of the magic, with which the repair's own record starts.
+    append(:store, store.message_payload(5, 4, "9 PM"))
+    truncate(:store, contents(:store).size - 1)
+    expect run_command("repair box").exit_code == 3
+    expect run_command("repair box").stdout.contains("since a message is back")
+    expect current_index().entries.size == 4
+  })
+}
+
+test "two commands at once act as if one ran after the other" with scenarios {
+  with_mailbox(() => {
+    crash()
+    check_concurrent(
+      each("repair box", "repair -n box", "show box"),
+      each("repair box", "repair -n box", "show box"),
+    )
+  })
+}
+
+test "several repairs at once raise the generation only once" with scenarios {
+  with_mailbox(() => {
+    crash()
+    remove_file("box/index")
+    codes = simulate(only: [], () => tasks.map_index(3, _ => run_command("repair box").exit_code))
+    expect codes.sorted() == [0, 0, 1]
+    expect_only_second_message(1)
   })
 }
