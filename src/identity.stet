@@ -17,6 +17,8 @@ pub data Binding { generation: Generation, number: Number, id: MessageId }
 pub data Counter { generation: Generation, next: Number }
 
 pub fn Counter.is_behind(self, other: Counter) -> Bool {
+  claim result == ((@generation, @next) < (other.generation, other.next))
+
   @generation < other.generation or (@generation == other.generation and @next < other.next)
 }
 

@@ -45,6 +45,7 @@ fn repair_mailbox(path: Path, options: RepairOptions) -> Report {
     last repair.plan returned made and identical(made, saved)
   }
 
+  claim sample.create never called
   claim if options.dry_run { disk.commit never called }
   claim if succeeds and not options.dry_run { disk.commit returned _ }
 

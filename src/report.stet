@@ -31,7 +31,8 @@ pub fn describe(files: Mailbox, plan: Plan) -> Report {
 
   counter = plan.index.counter
   messages = plan.index.entries.size.with_noun("message", "messages")
-  report.add("{messages}, {plan.index.deleted.size} deleted, next number {counter.next}")
+  deleted = plan.index.deleted.size.with_commas()
+  report.add("{messages}, {deleted} deleted, next number {counter.next}")
   if reason_for_raising(files, plan) is some(reason) {
     report.add("generation raised to {counter.generation}, since {reason}")
     report.add("clients must download everything again")
