@@ -13,7 +13,7 @@ Each file is a series of records, with nothing between them. A record is a 64-by
 | 4 | The CRC-32 (as in gzip) of the record's offset in its file, as 8 bytes, followed by the 60 bytes above |
 | … | The payload |
 
-A record is *intact* if it has the right magic and mailbox id, and passes both checksums. Any other bytes are *damage*. After damage, a reader searches for the magic and the mailbox id, and carries on at the next intact record.
+A record is *intact* if it has the right magic and mailbox id, and passes both checksums. Any other bytes are *damage*. After damage, a reader searches for the magic and the mailbox id, and carries on at the next intact record. After an intact record, it starts that search 19 bytes before the record's end, in case the record was torn and the start of the next one happened to complete it.
 
 That search may run through the text of a message, which a stranger wrote. A stranger can't plant a record there without the mailbox id, and a real record that was copied into a message has the wrong offset.
 

@@ -74,7 +74,9 @@ pub fn scan<E>(
     visit(Record { span, digest, payload: reader.buffered()[header_size..span.size] })
     condition.note_damage_before(span.offset)
     condition.intact_end = span.offset + span.size
-    reader.skip(span.size)
+
+    // If this record was torn, the next one's first bytes may have happened to complete it.
+    reader.skip(span.size - (marker_size - 1))
   }
 
   condition.note_damage_before(condition.size)

@@ -79,3 +79,12 @@ test "a size that's beyond the file is damage" {
   bytes.store_le32(checked_size, header_checksum(0, bytes[..checked_size]))
   expect scan_bytes(bytes).1 == Condition { size: 67, damage: [Span { offset: 0, size: 67 }] }
 }
+
+test "a record is found even if its first bytes happen to complete a torn one" {
+  lost = each(1..=4)
+  torn = concat(["TEA", "MBS1".bytes[..lost]])
+  var bytes = file_of([torn])
+  bytes.truncate(bytes.size - lost)
+  bytes.append(encode(:store, ours, bytes.size, "later"))
+  expect scan_bytes(bytes) == ([torn, "later"], Condition { size: 136, intact_end: 136 })
+}
