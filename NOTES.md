@@ -1,9 +1,10 @@
 # Notes
 
 ## Open questions
-- **The spec invents the three files but doesn't give their layout,** so this project does. The promises below depend on the mail server writing them in the agreed order.
+- **The spec invents the three files but doesn't give their layout,** so FORMAT.md does. The rules below depend on the mail server writing them in the order that it gives.
 - **May a repair write anything but the index?** It adds a record to the end of the store when the store alone wouldn't tell the numbering. Otherwise a raised generation would live only in the index, and losing that later could bring old numbers back.
 - **What is "the intact part" of a journal that's damaged in the middle?** It's taken to be every record that passes its checksums, including those after the damage, since that keeps the most deletions.
+- **Should a lost index always raise the generation?** It doesn't here if the store's last record is intact, since the store has the numbers too. The price is that a store which has also lost whole records from its end, without a trace, goes unnoticed unless the journal mentions them. README.md says to pass `--new-generation` then.
 
 ## Rules that must always hold
 1. Within one generation, a message number never comes to mean a different message.
@@ -12,3 +13,16 @@
 4. My labels keep their names, whichever bits they're stored in.
 5. Every intact message that I haven't deleted is in the fresh index.
 6. A repair never destroys a stored message or a journal record, and one that's interrupted can be run again.
+
+## Other rules
+- The generation is raised if the store's end is damaged while the index is lost or behind it, if the journal mentions a number or a generation beyond both, if the files disagree about a number, if a message has no number in the latest generation, or if a message is back that an earlier repair had left out.
+- A raised generation is the time in milliseconds, or one more than the latest in the files if that's higher. So if every record of the latest generation is destroyed, rules 1 and 2 rely on the clock not having gone back.
+- A raise numbers the messages from 1, in the store's order. Flags, labels and deletions carry over.
+- Damage at the store's end that's newer than the index uses up one number for each 81 bytes, rounded up, so numbers can have gaps.
+- A message whose record is damaged is left out of the index, and its number isn't used again in that generation.
+- A change in a damaged journal record is lost, unless the index already had it. So a deleted message comes back if both records of its deletion are destroyed.
+- Damaged bytes stay in the store and the journal, and every repair lists them. They only cause exit code 3 if they're newer than the index, or have cost it a message.
+- A missing journal counts as an empty one and as a loss, and isn't created.
+- A repair is refused, with nothing written, if the store is missing or has no intact record, if no file starts with an intact header, if the files are from different mailboxes or of the wrong kind, or if an intact record doesn't follow FORMAT.md. It's also refused if one of the files is a symbolic link.
+- A repair waits for whoever holds the folder's lock.
+- Label names are compared byte for byte, so `work` and `Work` are two labels.
