@@ -5,6 +5,7 @@ import ./helpers { ours }
 import ./identity { Binding, Counter, Generation, Number }
 import ./index { Entry, Index }
 import ./journal { Action }
+import ./marks { Label }
 import ./records { FileKind, Span }
 import ./store
 
@@ -27,8 +28,40 @@ pub fn append(kind: FileKind, payload: [u8]) {
 
 pub fn current_index() -> Index { index.parse(contents(:index)[records.header_size..]) }
 
+// A repair would never choose these bits. The order is reversed, and every other name is unused.
+fn label_names(fresh: Index) -> List<Label> {
+  used = Set.of(fresh.entries.values().flat_map(entry => entry.marks.labels.keys()))
+  var names = List<Label>()
+  for label in used.keys().sorted().reversed() { names.extend([Label("unused {label}"), label]) }
+  names
+}
+
+// This follows FORMAT.md by itself, so that it doesn't share a mistake with the program's writer.
 fn save_index(fresh: Index) {
-  write_file("box/index", records.encode(:index, ours, 0, fresh.payload()))
+  names = label_names(fresh)
+  Counter { generation, next } = fresh.counter
+  var out = numbers([generation, next, fresh.store_size, fresh.journal_size, names.size])
+  for name in names { out.append(concat([numbers([name.size]), name])) }
+
+  out.append(numbers([fresh.entries.size]))
+  for id, entry in fresh.entries {
+    var bitmap = List.filled(names.size.ceil_div(8), u8(0))
+    for bit, name in names {
+      if entry.marks.labels.has(name) { bitmap[bit / 8] |= u8(1) << (bit % 8) }
+    }
+
+    out.append(concat([numbers([entry.number]), id, numbers([entry.span.offset, entry.span.size])]))
+    out.append(concat([[entry.marks.flags], numbers([bitmap.size]), bitmap]))
+  }
+
+  for id in fresh.deleted { out.extend(id) }
+  write_file("box/index", records.encode(:index, ours, 0, out))
+}
+
+fn numbers(values: [Int]) -> List<u8> {
+  var out = List<u8>()
+  for value in values { out.put_le64(u64(value)) }
+  out
 }
 
 pub fn create(generation: Generation) {
@@ -60,4 +93,23 @@ pub fn record_change(number: Number, action: Action) {
     message = Binding { generation: current.counter.generation, number, id }
     append(:journal, journal.payload(message, action))
   }
+}
+
+// Replaces the index with one that has the changes which were recorded since it was written.
+pub fn catch_up(changes: [(Number, Action)]) {
+  var fresh = current_index()
+  ids = Map.of_pairs(fresh.entries.map((id, entry) => (entry.number, id)))
+  for (number, action) in changes {
+    id = ids[number]
+    match action {
+      :mark(step) => fresh.entries[id].marks.apply(step)
+      :delete => {
+        _ = fresh.entries.swap_remove(id)
+        fresh.deleted.add(id)
+      }
+    }
+  }
+
+  fresh.journal_size = contents(:journal).size
+  save_index(fresh)
 }

@@ -1,27 +1,42 @@
 // Runs a mailbox through a generated life of deliveries, changes, crashes and repairs, and checks
 // the rules in NOTES.md against what its clients were told.
 import server/scenarios { read_file_bytes, remove_file, run_command, wait, write_file }
-import ./fake_server { append, contents, create, current_index, deliver, record_change, truncate }
-import ./index { Index }
-import ./journal
+import ./fake_server {
+  append, catch_up, contents, create, current_index, deliver, record_change, truncate,
+}
+import ./identity { Number }
+import ./index { Entry, Index }
+import ./journal { Action }
 import ./main
+import ./marks { Label }
 import ./records { FileKind }
 import ./store
 
-type Name = home | tax | work
+const label_names: List<Label> =
+  ["home", "work", "Work", "work ", "été"] + List.filled_by(15, i => Label("list {i}"))
 
+// The first number picks a message. `label` adds or removes a run of `label_names`.
 type Step =
   | deliver
   | delete(u8)
-  | label(u8, Name, Bool)
-  | flag_seen(u8, Bool)
+  | label(u8, Run, Bool)
+  | flag(u8, u8, Bool)
+  | catch_up
   | crash(Crash)
   | one_fault(FileKind, Harm)
+
+data Run { first: u8, more: u8 }
 
 // A number picks a byte of the file, or one of the earlier indexes.
 type Harm = unharmed | changed(u16) | cut(u16) | last_record_gone | removed | stale(u8)
 type Delivery = idle | torn(u8) | unindexed
-data Crash { delivery: Delivery, store: Harm, journal: Harm, index: Harm }
+
+data Crash {
+  delivery: Delivery = :idle,
+  store: Harm = :unharmed,
+  journal: Harm = :unharmed,
+  index: Harm = :unharmed,
+}
 
 // The bytes that were added to a file. They're intact as long as they're still there.
 data Written { kind: FileKind, offset: Size, bytes: List<u8> }
@@ -36,34 +51,43 @@ fn Written.is_intact(self) -> Bool {
   contents(@kind).slice(@offset, @offset + @bytes.size) == @bytes[..]
 }
 
-data Mail {
-  record: Written,
-  deletion: Written? = none,
-  is_indexed_as_deleted: Bool = false,
-  is_seen: Bool = false,
-  labels: Set<Text> = Set(),
-  labels_ever: Set<Text> = Set(),
+// What a client should see of a message.
+data State { is_deleted: Bool = false, flags: u8 = 0, labels: Set<Label> = Set() }
+
+fn State.apply(edit self, action: Action) {
+  match action {
+    :delete => @is_deleted = true
+    :mark(:set_flags(bits)) => @flags |= bits
+    :mark(:clear_flags(bits)) => @flags -= @flags & bits
+    :mark(:add_label(name)) => @labels.add(name)
+    :mark(:remove_label(name)) => @labels.retain(label => label != name)
+  }
 }
+
+// `wanted` has every change that was made, whether or not a file still has it.
+data Mail { record: Written, changes: List<(Written, Action)> = [], wanted: State = State {} }
+
+// An index that was once in place, and what it should hold.
+data Snapshot { bytes: List<u8> = [], journal_size: Size = 0, states: Map<Text, State> = Map() }
 
 // A message is known by its text, which is unique, and not by the program's id for it.
 type World {
-  first_record: List<u8>,
+  first_record: Written,
   mail: Map<Text, Mail> = Map(),
   told: Map<(Int, Int), Text> = Map(),
   generation: Int = 5,
-  old_indexes: List<List<u8>> = [],
+  indexed: Snapshot = Snapshot {},
+  old_indexes: List<Snapshot> = [],
+  unindexed_changes: List<(Number, Action)> = [],
   was_journal_harmed: Bool = false,
 }
 
-// What a client would download: each number, and the text that the index leads to.
-fn served(current: Index) -> List<(Int, Text)> {
+// What a client would download: each entry, and the text that it leads to.
+fn served(current: Index) -> List<(Text, Entry)> {
   stored = contents(:store)
   current.entries.map((_, entry) => {
     start = entry.span.offset
-    (
-      Int(entry.number),
-      stored[start + store.min_message_size..start + entry.span.size].utf8_lossy(),
-    )
+    (stored[start + store.min_message_size..start + entry.span.size].utf8_lossy(), entry)
   })
 }
 
@@ -71,44 +95,57 @@ fn World.sync_clients(edit self) {
   current = current_index()
   expect current.counter.generation >= @generation
   @generation = current.counter.generation
-  for (number, text) in served(current) {
-    expect @told.get_or_insert((@generation, number), text) == text
+  for (text, entry) in served(current) {
+    expect @told.get_or_insert((@generation, entry.number), text) == text
   }
 
   expect @told.all((key, _) => key.0 != @generation or key.1 < current.counter.next)
-  @old_indexes.push(contents(:index))
+  @indexed.bytes = contents(:index)
+  @old_indexes.push(@indexed)
 }
 
-fn World.change(edit self, pick: u8, action: journal.Action) {
-  live = served(current_index()).filter(((_, text)) => @mail[text].deletion is none)
+fn World.change(edit self, pick: u8, action: Action) {
+  live = served(current_index())
+    .filter(((_, entry)) => not @unindexed_changes.has((entry.number, :delete)))
   if live.is_empty() { return }
-  (number, text) = live[Int(pick) % live.size]
-  record = written(:journal, () => record_change(number, action))
-  edit mail = @mail[text]
-  match action {
-    :delete => mail.deletion = record
-    :mark(:set_flags(_)) => mail.is_seen = true
-    :mark(:clear_flags(_)) => mail.is_seen = false
-    :mark(:remove_label(name)) => _ = mail.labels.swap_remove(name)
-    :mark(:add_label(name)) => {
-      mail.labels.add(name)
-      mail.labels_ever.add(name)
-    }
-  }
+  (text, entry) = live[Int(pick) % live.size]
+  record = written(:journal, () => record_change(entry.number, action))
+  @unindexed_changes.push((entry.number, action))
+  @mail[text].changes.push((record, action))
+  @mail[text].wanted.apply(action)
 }
 
-fn World.deliver(edit self, delivery: Delivery?) {
-  text = "mail {@mail.size}."
-  next = current_index().counter
-  record = written(:store, () => {
-    if delivery is none {
-      _ = deliver(text)
-    } else {
-      append(:store, store.message_payload(next.generation, next.next, text))
-    }
-  })
+fn World.catch_up(edit self) {
+  catch_up(@unindexed_changes)
+  for (number, action) in @unindexed_changes {
+    @indexed.states[@told[(@generation, number)]].apply(action)
+  }
 
-  if delivery is some(:torn(at)) {
+  @note_journal_indexed()
+  @sync_clients()
+}
+
+fn World.note_journal_indexed(edit self) {
+  @unindexed_changes.clear()
+  @indexed.journal_size = contents(:journal).size
+}
+
+fn World.next_text(self) -> Text { "mail {@mail.size}." }
+
+fn World.deliver(edit self) {
+  text = @next_text()
+  @mail[text] = Mail { record: written(:store, () => _ = deliver(text)) }
+  @indexed.states[text] = State {}
+  @sync_clients()
+}
+
+fn World.start_delivery(edit self, delivery: Delivery) {
+  if delivery == :idle { return }
+  text = @next_text()
+  next = current_index().counter
+  payload = store.message_payload(next.generation, next.next, text)
+  record = written(:store, () => append(:store, payload))
+  if delivery is :torn(at) {
     truncate(:store, record.offset + Int(at) % record.bytes.size)
   }
 
@@ -116,29 +153,30 @@ fn World.deliver(edit self, delivery: Delivery?) {
 }
 
 // Returns whether it did anything. Only an index can be stale, and a store isn't removed.
-fn World.harm(self, kind: FileKind, harm: Harm) -> Bool {
+fn World.harm(edit self, kind: FileKind, harm: Harm) -> Bool {
   path = "box/{kind.name}"
   var bytes = contents(kind)
   match harm {
     :changed(at) if bytes.size > 0 => bytes[Int(at) % bytes.size] +%= 1
     :cut(at) if bytes.size > 0 => bytes.truncate(bytes.size - 1 - Int(at) % bytes.size)
     :last_record_gone if bytes.size > 0 => bytes.truncate(bytes.find_last_bytes(kind.magic) else 0)
-    :stale(at) if kind == :index => bytes = @old_indexes[Int(at) % @old_indexes.size]
-    :removed if kind != :store and read_file_bytes(path) is not none => {
-      remove_file(path)
-      return true
+    :stale(at) if kind == :index => {
+      @indexed = @old_indexes[Int(at) % @old_indexes.size]
+      bytes = @indexed.bytes
     }
+    :removed if kind != :store and read_file_bytes(path) is not none => {}
     else => return false
   }
 
-  write_file(path, bytes)
+  if harm == :removed { remove_file(path) } else { write_file(path, bytes) }
+  if kind == :index and harm is not :stale(_) { @indexed = Snapshot {} }
   true
 }
 
 // Returns false if the mailbox is beyond repair.
 fn World.crash_and_repair(edit self, crash: Crash) -> Bool {
-  first_record = Written { kind: :store, offset: 0, bytes: @first_record }
-  if crash.delivery != :idle { @deliver(crash.delivery) }
+  deleted = @indexed.states.keys().filter(text => @indexed.states[text].is_deleted)
+  @start_delivery(crash.delivery)
   is_store_harmed = @harm(:store, crash.store) or crash.delivery is :torn(_)
   if @harm(:journal, crash.journal) { @was_journal_harmed = true }
   is_index_harmed = @harm(:index, crash.index)
@@ -152,80 +190,99 @@ fn World.crash_and_repair(edit self, crash: Crash) -> Bool {
   outcome = run_command(if is_rolled_back { "repair box --new-generation" } else { "repair box" })
   expect contents(:store).starts_with(stored) and contents(:journal) == journaled
   if outcome.exit_code == 2 {
-    expect not first_record.is_intact()
+    expect not @first_record.is_intact()
     return false
   }
 
-  // A deleted message can come back once both records of that are gone, and may need a number.
   fresh = current_index()
+  @recover_states()
+  @check_messages(fresh)
+
+  // A deleted message can come back once both records of that are gone, and may need a number.
+  is_any_back = served(fresh).any(((text, _)) => deleted.has(text))
   is_raised = fresh.counter.generation != @generation
   if is_raised { expect outcome.exit_code == 1 }
-  if not (is_index_harmed and (is_store_harmed or @was_journal_harmed)) { expect not is_raised }
+  if not (is_index_harmed and (is_store_harmed or is_any_back)) { expect not is_raised }
 
-  @check_messages(fresh, is_index_harmed)
   @sync_clients()
   true
 }
 
-fn World.check_messages(edit self, fresh: Index, is_index_harmed: Bool) {
-  listed = served(fresh).map(((_, text)) => text)
-  expect listed.all(text => @mail.has(text)) and Set.of(listed).size == listed.size
-  for text, edit mail in @mail {
-    is_deleted = (mail.deletion is some(record) and record.is_intact())
-      or (mail.is_indexed_as_deleted and not is_index_harmed)
-    if is_deleted or not mail.record.is_intact() {
-      expect not listed.has(text)
-    } else if mail.deletion is none {
-      expect listed.has(text)
+// Works out what a fresh index should hold, from the old one and the records that are left.
+fn World.recover_states(edit self) {
+  var states = Map<Text, State>()
+  for text, mail in @mail {
+    var state = @indexed.states.get(text) else State {}
+    indexed_size = if @indexed.states.has(text) { @indexed.journal_size } else { 0 }
+    for (record, action) in mail.changes {
+      is_due = record.offset >= indexed_size or action == :delete
+      if is_due and record.is_intact() { state.apply(action) }
     }
 
-    mail.is_indexed_as_deleted = is_deleted
-    at = listed.find(text) else continue
-    marks = fresh.entries.values()[at].marks
-    labels = Set.of(marks.labels.map(label => Text(label)))
-    expect mail.labels_ever.has_all(labels)
-    if not @was_journal_harmed {
-      expect labels == mail.labels and (marks.flags == 1) == mail.is_seen
-    }
+    if state.is_deleted or mail.record.is_intact() { states[text] = state }
+  }
+
+  @indexed.states = states
+  @note_journal_indexed()
+}
+
+fn World.check_messages(self, fresh: Index) {
+  listed = served(fresh)
+  live = @indexed.states.keys().filter(text => not @indexed.states[text].is_deleted)
+  expect listed.map(((text, _)) => text).sorted() == live.sorted()
+  for (text, entry) in listed {
+    state = State { flags: entry.marks.flags, labels: entry.marks.labels }
+    expect state == @indexed.states[text]
+    if not @was_journal_harmed { expect state == @mail[text].wanted }
   }
 }
 
-fn live_through(steps: [Step]) {
-  var world = World { first_record: written(:store, () => create(5)).bytes }
-  for _ in 0..3 {
-    world.deliver(none)
-    world.sync_clients()
-  }
-
-  quiet = Crash { delivery: :idle, store: :unharmed, journal: :unharmed, index: :unharmed }
-  for step in steps + [:crash(quiet)] {
-    var crash: Crash? = none
-    match step {
-      :deliver => {
-        world.deliver(none)
-        world.sync_clients()
-      }
-      :delete(pick) => world.change(pick, :delete)
-      :label(pick, name, true) => world.change(pick, :mark(:add_label(name.name)))
-      :label(pick, name, false) => world.change(pick, :mark(:remove_label(name.name)))
-      :flag_seen(pick, true) => world.change(pick, :mark(:set_flags(1)))
-      :flag_seen(pick, false) => world.change(pick, :mark(:clear_flags(1)))
-      :crash(faults) => crash = faults
-      :one_fault(:store, harm) => crash = Crash { ..quiet, store: harm }
-      :one_fault(:journal, harm) => crash = Crash { ..quiet, journal: harm }
-      :one_fault(:index, harm) => crash = Crash { ..quiet, index: harm }
+// Returns false if the mailbox is beyond repair.
+fn World.take_step(edit self, step: Step) -> Bool {
+  match step {
+    :deliver => @deliver()
+    :delete(pick) => @change(pick, :delete)
+    :label(pick, run, is_added) => for i in 0..=Int(run.more) % label_names.size {
+      name = label_names[(run.first + i) % label_names.size]
+      @change(pick, :mark(if is_added { :add_label(name) } else { :remove_label(name) }))
     }
-
-    if crash is some(faults) and not world.crash_and_repair(faults) { return }
+    :flag(pick, bits, true) => @change(pick, :mark(:set_flags(bits)))
+    :flag(pick, bits, false) => @change(pick, :mark(:clear_flags(bits)))
+    :catch_up => @catch_up()
+    :crash(faults) => return @crash_and_repair(faults)
+    :one_fault(:store, harm) => return @crash_and_repair(Crash { store: harm })
+    :one_fault(:journal, harm) => return @crash_and_repair(Crash { journal: harm })
+    :one_fault(:index, harm) => return @crash_and_repair(Crash { index: harm })
   }
+
+  true
+}
+
+// Every history starts with three deliveries, and ends with a repair.
+fn live_through(steps: [Step]) {
+  scenarios.run(main.main, autostart: false, files: [("box/journal", "")], () => {
+    var world = World { first_record: written(:store, () => create(5)) }
+    for _ in 0..3 { world.deliver() }
+    for step in steps + [:crash(Crash {})] {
+      if not world.take_step(step) { return }
+    }
+  })
 }
 
 test "the rules hold through any history" (steps: List<Step>) with scenarios {
   set_time_limit(120s)
-  scenarios.run(
-    main.main,
-    autostart: false,
-    files: [("box/journal", "")],
-    () => live_through(steps),
-  )
+  live_through(steps)
+}
+
+test "marks that the server has indexed outlast the journal, as their bits move" with scenarios {
+  live_through([
+    :label(0, Run { first: 0, more: 19 }, true),
+    :label(1, Run { first: 7, more: 9 }, true),
+    :flag(1, 0b1111, true),
+    :flag(1, 0b0101, false),
+    :catch_up,
+    :label(0, Run { first: 2, more: 6 }, false),
+    :one_fault(:journal, each<Harm>(:unharmed, :removed, :cut(900), :changed(3800))),
+    :delete(0),
+  ])
 }
