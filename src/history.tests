@@ -4,7 +4,7 @@ import server/scenarios { read_file_bytes, remove_file, run_command, wait, write
 import ./fake_server {
   append, catch_up, contents, create, current_index, deliver, record_change, truncate,
 }
-import ./identity { Number }
+import ./identity { Counter, Number }
 import ./index { Entry, Index }
 import ./journal { Action }
 import ./main
@@ -22,13 +22,22 @@ type Step =
   | label(u8, Run, Bool)
   | flag(u8, u8, Bool)
   | catch_up
+  | raise
   | crash(Crash)
   | one_fault(FileKind, Harm)
 
 data Run { first: u8, more: u8 }
 
-// A number picks a byte of the file, or one of the earlier indexes.
-type Harm = unharmed | changed(u16) | cut(u16) | last_record_gone | removed | stale(u8)
+// A number picks a byte of the file or of its last record, or one of the earlier indexes.
+type Harm =
+  | unharmed
+  | changed(u16)
+  | last_record_changed(u8)
+  | cut(u16)
+  | last_record_gone
+  | removed
+  | stale(u8)
+
 type Delivery = idle | torn(u8) | unindexed
 
 data Crash {
@@ -68,14 +77,19 @@ fn State.apply(edit self, action: Action) {
 data Mail { record: Written, changes: List<(Written, Action)> = [], wanted: State = State {} }
 
 // An index that was once in place, and what it should hold.
-data Snapshot { bytes: List<u8> = [], journal_size: Size = 0, states: Map<Text, State> = Map() }
+data Snapshot {
+  bytes: List<u8> = [],
+  counter: Counter? = none,
+  journal_size: Size = 0,
+  states: Map<Text, State> = Map(),
+}
 
 // A message is known by its text, which is unique, and not by the program's id for it.
 type World {
-  first_record: Written,
+  store_records: List<(Written, Counter)>,  // Each has the counter that it left the store with.
   mail: Map<Text, Mail> = Map(),
   told: Map<(Int, Int), Text> = Map(),
-  generation: Int = 5,
+  told_counter: Counter,
   indexed: Snapshot = Snapshot {},
   old_indexes: List<Snapshot> = [],
   unindexed_changes: List<(Number, Action)> = [],
@@ -93,14 +107,16 @@ fn served(current: Index) -> List<(Text, Entry)> {
 
 fn World.sync_clients(edit self) {
   current = current_index()
-  expect current.counter.generation >= @generation
-  @generation = current.counter.generation
+  expect not current.counter.is_behind(@told_counter)
+  @told_counter = current.counter
+  generation = current.counter.generation
   for (text, entry) in served(current) {
-    expect @told.get_or_insert((@generation, entry.number), text) == text
+    expect @told.get_or_insert((generation, entry.number), text) == text
   }
 
-  expect @told.all((key, _) => key.0 != @generation or key.1 < current.counter.next)
+  expect @told.all((key, _) => key.0 != generation or key.1 < current.counter.next)
   @indexed.bytes = contents(:index)
+  @indexed.counter = current.counter
   @old_indexes.push(@indexed)
 }
 
@@ -118,7 +134,7 @@ fn World.change(edit self, pick: u8, action: Action) {
 fn World.catch_up(edit self) {
   catch_up(@unindexed_changes)
   for (number, action) in @unindexed_changes {
-    @indexed.states[@told[(@generation, number)]].apply(action)
+    @indexed.states[@told[(@told_counter.generation, number)]].apply(action)
   }
 
   @note_journal_indexed()
@@ -134,7 +150,9 @@ fn World.next_text(self) -> Text { "mail {@mail.size}." }
 
 fn World.deliver(edit self) {
   text = @next_text()
-  @mail[text] = Mail { record: written(:store, () => _ = deliver(text)) }
+  record = written(:store, () => _ = deliver(text))
+  @store_records.push((record, current_index().counter))
+  @mail[text] = Mail { record }
   @indexed.states[text] = State {}
   @sync_clients()
 }
@@ -142,13 +160,14 @@ fn World.deliver(edit self) {
 fn World.start_delivery(edit self, delivery: Delivery) {
   if delivery == :idle { return }
   text = @next_text()
-  next = current_index().counter
-  payload = store.message_payload(next.generation, next.next, text)
+  Counter { generation, next } = current_index().counter
+  payload = store.message_payload(generation, next, text)
   record = written(:store, () => append(:store, payload))
   if delivery is :torn(at) {
     truncate(:store, record.offset + Int(at) % record.bytes.size)
   }
 
+  @store_records.push((record, Counter { generation, next: next + 1 }))
   @mail[text] = Mail { record }
 }
 
@@ -156,10 +175,12 @@ fn World.start_delivery(edit self, delivery: Delivery) {
 fn World.harm(edit self, kind: FileKind, harm: Harm) -> Bool {
   path = "box/{kind.name}"
   var bytes = contents(kind)
+  last = bytes.find_last_bytes(kind.magic) else 0
   match harm {
     :changed(at) if bytes.size > 0 => bytes[Int(at) % bytes.size] +%= 1
+    :last_record_changed(at) if bytes.size > 0 => bytes[last + Int(at) % (bytes.size - last)] +%= 1
     :cut(at) if bytes.size > 0 => bytes.truncate(bytes.size - 1 - Int(at) % bytes.size)
-    :last_record_gone if bytes.size > 0 => bytes.truncate(bytes.find_last_bytes(kind.magic) else 0)
+    :last_record_gone if bytes.size > 0 => bytes.truncate(last)
     :stale(at) if kind == :index => {
       @indexed = @old_indexes[Int(at) % @old_indexes.size]
       bytes = @indexed.bytes
@@ -173,6 +194,34 @@ fn World.harm(edit self, kind: FileKind, harm: Harm) -> Bool {
   true
 }
 
+// Whether the store and the index have both lost the counter that clients were told, and are just
+// as a crash might have left them before then. No program could tell, so the operator has to.
+fn World.looks_like_earlier_crash(self) -> Bool {
+  (last, stored) = @store_records.last_where(((record, _)) => record.is_intact()) else return false
+  ends_cleanly = last.offset + last.bytes.size == contents(:store).size
+  stored.is_behind(@told_counter) and match @indexed.counter {
+    none => ends_cleanly
+    some(saved) => saved.is_behind(@told_counter) and (ends_cleanly or not saved.is_behind(stored))
+  }
+}
+
+// Returns the exit code.
+fn World.repair(edit self, wants_new_generation: Bool) -> Int {
+  (stored, journaled) = (contents(:store), contents(:journal))
+  command = if wants_new_generation { "repair box --new-generation" } else { "repair box" }
+  wait(1s)
+  var exit_code = 0
+  added = written(:store, () => exit_code = run_command(command).exit_code)
+  expect contents(:store).starts_with(stored) and contents(:journal) == journaled
+  if exit_code == 2 { return exit_code }
+
+  fresh = current_index()
+  if not added.bytes.is_empty() { @store_records.push((added, fresh.counter)) }
+  @recover_states()
+  @check_messages(fresh)
+  exit_code
+}
+
 // Returns false if the mailbox is beyond repair.
 fn World.crash_and_repair(edit self, crash: Crash) -> Bool {
   deleted = @indexed.states.keys().filter(text => @indexed.states[text].is_deleted)
@@ -181,27 +230,18 @@ fn World.crash_and_repair(edit self, crash: Crash) -> Bool {
   if @harm(:journal, crash.journal) { @was_journal_harmed = true }
   is_index_harmed = @harm(:index, crash.index)
 
-  // README.md asks for the option in these cases, in which both copies may be silently out of date.
-  is_rolled_back = is_index_harmed
-    and (crash.store is :cut(_) | :last_record_gone
-      or (crash.index is :stale(_) and is_store_harmed))
-  (stored, journaled) = (contents(:store), contents(:journal))
-  wait(1s)
-  outcome = run_command(if is_rolled_back { "repair box --new-generation" } else { "repair box" })
-  expect contents(:store).starts_with(stored) and contents(:journal) == journaled
-  if outcome.exit_code == 2 {
-    expect not @first_record.is_intact()
+  is_rolled_back = crash.store is :cut(_) | :last_record_gone and @looks_like_earlier_crash()
+  exit_code = @repair(wants_new_generation: is_rolled_back)
+  if exit_code == 2 {
+    expect not @store_records[0].0.is_intact()
     return false
   }
 
-  fresh = current_index()
-  @recover_states()
-  @check_messages(fresh)
-
   // A deleted message can come back once both records of that are gone, and may need a number.
+  fresh = current_index()
   is_any_back = served(fresh).any(((text, _)) => deleted.has(text))
-  is_raised = fresh.counter.generation != @generation
-  if is_raised { expect outcome.exit_code == 1 }
+  is_raised = fresh.counter.generation != @told_counter.generation
+  if is_raised { expect exit_code == 1 }
   if not (is_index_harmed and (is_store_harmed or is_any_back)) { expect not is_raised }
 
   @sync_clients()
@@ -249,6 +289,11 @@ fn World.take_step(edit self, step: Step) -> Bool {
     :flag(pick, bits, true) => @change(pick, :mark(:set_flags(bits)))
     :flag(pick, bits, false) => @change(pick, :mark(:clear_flags(bits)))
     :catch_up => @catch_up()
+    :raise => {
+      expect @repair(wants_new_generation: true) == 1
+      expect current_index().counter.generation > @told_counter.generation
+      @sync_clients()
+    }
     :crash(faults) => return @crash_and_repair(faults)
     :one_fault(:store, harm) => return @crash_and_repair(Crash { store: harm })
     :one_fault(:journal, harm) => return @crash_and_repair(Crash { journal: harm })
@@ -261,7 +306,9 @@ fn World.take_step(edit self, step: Step) -> Bool {
 // Every history starts with three deliveries, and ends with a repair.
 fn live_through(steps: [Step]) {
   scenarios.run(main.main, autostart: false, files: [("box/journal", "")], () => {
-    var world = World { first_record: written(:store, () => create(5)) }
+    counter = Counter { generation: 5, next: 1 }
+    first_record = written(:store, () => create(counter.generation))
+    var world = World { store_records: [(first_record, counter)], told_counter: counter }
     for _ in 0..3 { world.deliver() }
     for step in steps + [:crash(Crash {})] {
       if not world.take_step(step) { return }
@@ -285,4 +332,17 @@ test "marks that the server has indexed outlast the journal, as their bits move"
     :one_fault(:journal, each<Harm>(:unharmed, :removed, :cut(900), :changed(3800))),
     :delete(0),
   ])
+}
+
+// Generated steps seldom aim at the store's end and at a recent index together.
+test "the rules hold when the store's end and the index are both harmed" with scenarios {
+  set_time_limit(120s)
+  earlier = each<List<Step>>([], [:raise, :deliver], [:crash(Crash { delivery: :torn(70) })])
+  crash = Crash {
+    delivery: each<Delivery>(:idle, :torn(10), :torn(85), :unindexed),
+    store: each<Harm>(:unharmed, :last_record_changed(70), :cut(0), :cut(100), :last_record_gone),
+    index: each<Harm>(:removed, :stale(0), :stale(1), :stale(2), :stale(3)),
+  }
+
+  live_through(earlier + [:crash(crash), :one_fault(:index, :removed), :deliver])
 }

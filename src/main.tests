@@ -77,6 +77,19 @@ test "a torn delivery keeps the generation, and is only a loss once" with scenar
   })
 }
 
+test "a torn delivery raises the generation unaided, if the index is stale" with scenarios {
+  with_mailbox(() => {
+    old_index = contents(:index)
+    _ = deliver("ten")
+    append(:store, store.message_payload(5, 5, "end"))
+    truncate(:store, 450)
+    write_file("box/index", old_index)
+    findings = "store: 33 bytes damaged at offset 417\n4 messages, 0 deleted, next number 5"
+    expect run_command("repair box")
+      == raised(findings, "there's no telling which numbers have been given out")
+  })
+}
+
 test "a lost message's number stays retired, even if the index is lost next" with scenarios {
   with_mailbox(() => {
     truncate(:store, 249)
