@@ -18,7 +18,7 @@
 - The generation is raised if the store's end is damaged while the index is lost or behind it, if the journal mentions a number or a generation beyond both, if the files disagree about a number, if a message has no number in the latest generation, or if a message is back that an earlier repair had left out.
 - A raised generation is the time in milliseconds, or one more than the latest in the files if that's higher. So if every record of the latest generation is destroyed, rules 1 and 2 rely on the clock not having gone back.
 - A raise numbers the messages from 1, in the store's order. Flags, labels and deletions carry over.
-- Damage at the store's end that's newer than the index uses up one number for each 81 bytes, rounded up, so numbers can have gaps.
+- Damage at the store's end uses up one number for each 81 bytes, rounded up, so numbers can have gaps.
 - A message whose record is damaged is left out of the index, and its number isn't used again in that generation.
 - A change in a damaged journal record is lost, unless the index already had it. So a deleted message comes back if both records of its deletion are destroyed.
 - Damaged bytes stay in the store and the journal, and every repair lists them. They only cause exit code 3 if they're newer than the index, or have cost it a message.

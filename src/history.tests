@@ -346,3 +346,14 @@ test "the rules hold when the store's end and the index are both harmed" with sc
 
   live_through(earlier + [:crash(crash), :one_fault(:index, :removed), :deliver])
 }
+
+test "an index from before the store was cut doesn't vouch for a later delivery" with scenarios {
+  live_through(
+    List.filled<Step>(4, :deliver) + [
+      :one_fault(:store, :cut(527)),
+      :deliver,
+      :crash(Crash { store: :last_record_changed(82), index: :stale(6) }),
+      :deliver,
+    ]
+  )
+}

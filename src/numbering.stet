@@ -107,12 +107,11 @@ pub fn safe_counter(files: Mailbox) -> Counter? {
     not counter.is_behind(saved.counter)
   }
 
-  condition = files.store.condition
   if files.index is some(saved) and not saved.counter.is_behind(files.store.counter) {
-    // Damage that's newer than the index should only be a torn delivery, which no client has heard
-    // of. In case the index is stale, this skips as many numbers as those bytes could have held.
-    unexplained = max(condition.size - max(condition.intact_end, saved.store_size), 0)
-    next = try Number.of(saved.counter.next + unexplained.ceil_div(store.min_message_size))
+    // In case the index is stale, this skips as many numbers as the damaged end could have held.
+    // The size in the index doesn't excuse any of it, since the store may have been cut since.
+    held = files.store.damaged_end().size.ceil_div(store.min_message_size)
+    next = try Number.of(saved.counter.next + held)
     return Counter { ..saved.counter, next }
   }
 

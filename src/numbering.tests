@@ -23,6 +23,7 @@ test "a torn end retires as many numbers as it could have held" {
   (torn, next) = each((1, 4), (81, 4), (82, 5), (810, 13))
   var files = healthy("ab")
   files.store.condition.size += torn
+  if edit files.index is some(saved) { saved.store_size = each(200, 5000) }
   expect preserve_all(files) == numbering(5, next, [('a', 1), ('b', 2)])
 }
 

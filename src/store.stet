@@ -20,6 +20,11 @@ pub data Store {
 
 pub fn Store.has_damaged_end(self) -> Bool { @condition.intact_end < @condition.size }
 
+// Returns all that comes after the last intact record.
+pub fn Store.damaged_end(self) -> Span {
+  Span { offset: @condition.intact_end, size: max(@condition.size - @condition.intact_end, 0) }
+}
+
 pub fn load(file: io.File, mailbox: MailboxId) -> Store {
   var store = Store {}
   condition = records.scan(file, :store, mailbox, record => {
