@@ -34,6 +34,8 @@ Records are only ever added at the end. A payload starts with a byte that gives 
 
 A store starts with a numbering that lists no messages. Later ones are added by repairs.
 
+A repair also looks for the remains of a numbering in the damage after the last intact record, allowing for one wrong byte in the magic and the mailbox id. It only uses those to notice that the index is out of date.
+
 ## The journal
 Records are only ever added at the end, and each is one change to one message. A payload has the generation, the message's number in it and the message's id, and then a byte that gives its type.
 

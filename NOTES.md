@@ -15,7 +15,7 @@
 6. A repair never destroys a stored message or a journal record, and one that's interrupted can be run again.
 
 ## Other rules
-- The generation is raised if the store's end is damaged while the index is lost or behind it, if the journal mentions a number or a generation beyond both, if the files disagree about a number, if a message has no number in the latest generation, or if a message is back that an earlier repair had left out.
+- The generation is raised if the store's end is damaged while the index is lost or behind it, if that damage still reads like a numbering that shows the index to be stale, if the journal mentions a number or a generation beyond both, if the files disagree about a number, if a message has no number in the latest generation, or if a message is back that an earlier repair had left out.
 - A raised generation is the time in milliseconds, or one more than the latest in the files if that's higher. So if every record of the latest generation is destroyed, rules 1 and 2 rely on the clock not having gone back.
 - A raise numbers the messages from 1, in the store's order. Flags, labels and deletions carry over.
 - Damage at the store's end uses up one number for each 81 bytes, rounded up, so numbers can have gaps.

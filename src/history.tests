@@ -1,5 +1,6 @@
 // Runs a mailbox through a generated life of deliveries, changes, crashes and repairs, and checks
 // the rules in NOTES.md against what its clients were told.
+import random
 import server/scenarios { read_file_bytes, remove_file, run_command, wait, write_file }
 import ./fake_server {
   append, catch_up, contents, create, current_index, deliver, record_change, truncate,
@@ -80,6 +81,7 @@ data Mail { record: Written, changes: List<(Written, Action)> = [], wanted: Stat
 data Snapshot {
   bytes: List<u8> = [],
   counter: Counter? = none,
+  store_size: Size = 0,
   journal_size: Size = 0,
   states: Map<Text, State> = Map(),
 }
@@ -117,6 +119,7 @@ fn World.sync_clients(edit self) {
   expect @told.all((key, _) => key.0 != generation or key.1 < current.counter.next)
   @indexed.bytes = contents(:index)
   @indexed.counter = current.counter
+  @indexed.store_size = contents(:store).size
   @old_indexes.push(@indexed)
 }
 
@@ -205,6 +208,24 @@ fn World.looks_like_earlier_crash(self) -> Bool {
   }
 }
 
+// Whether the index is from before the store was cut, and a numbering from after that is damaged,
+// in a place where the index has no message. That passes for damage which the index knew of.
+fn World.has_lost_trace_of_cut(self) -> Bool {
+  saved = @indexed.counter else return false
+  @store_records.any(((record, counter)) => {
+    is_on_message = @indexed.states.any((text, state) => {
+      message = @mail[text].record
+      not state.is_deleted and 0 <= record.offset - message.offset < message.bytes.size
+    })
+
+    is_lost_numbering = record.bytes[records.header_size] == 2 and not record.is_intact()
+    is_lost_numbering
+      and saved.is_behind(counter)
+      and record.offset < @indexed.store_size
+      and not is_on_message
+  })
+}
+
 // Returns the exit code.
 fn World.repair(edit self, wants_new_generation: Bool) -> Int {
   (stored, journaled) = (contents(:store), contents(:journal))
@@ -230,8 +251,8 @@ fn World.crash_and_repair(edit self, crash: Crash) -> Bool {
   if @harm(:journal, crash.journal) { @was_journal_harmed = true }
   is_index_harmed = @harm(:index, crash.index)
 
-  is_rolled_back = crash.store is :cut(_) | :last_record_gone and @looks_like_earlier_crash()
-  exit_code = @repair(wants_new_generation: is_rolled_back)
+  is_cut = crash.store is :cut(_) | :last_record_gone or @has_lost_trace_of_cut()
+  exit_code = @repair(wants_new_generation: is_cut and @looks_like_earlier_crash())
   if exit_code == 2 {
     expect not @store_records[0].0.is_intact()
     return false
@@ -321,6 +342,43 @@ test "the rules hold through any history" (steps: List<Step>) with scenarios {
   live_through(steps)
 }
 
+fn one_of<T: Copy>(edit rng: random.Rng, items: [T]) -> T { items[rng.below(items.size)] }
+
+// Generated steps soon ruin the store, so these only harm the part that's been added lately.
+fn crash_near_end(edit rng: random.Rng) -> Crash {
+  (byte, old_index) = (u8(rng.below(256)), u8(rng.below(256)))
+  Crash {
+    delivery: one_of<Delivery>(edit rng, [:idle, :idle, :torn(byte), :unindexed]),
+    store: one_of<Harm>(edit rng, [
+      :unharmed,
+      :last_record_changed(byte),
+      :last_record_changed(byte % 82),
+      :cut(byte),
+      :last_record_gone,
+    ]),
+    index: one_of<Harm>(edit rng, [:unharmed, :unharmed, :removed, :stale(old_index)]),
+  }
+}
+
+test "the rules hold through a long run of crashes" (seed: Int) with scenarios {
+  set_time_limit(120s)
+  var rng = random.new(seed), steps = List<Step>()
+  for _ in 0..8 {
+    pick = u8(rng.below(256))
+    steps.push(:deliver)
+    steps.push(one_of<Step>(edit rng, [
+      :deliver,
+      :delete(pick),
+      :flag(pick, pick, true),
+      :catch_up,
+      :raise,
+    ]))
+    for _ in 0..=rng.below(2) { steps.push(:crash(crash_near_end(edit rng))) }
+  }
+
+  live_through(steps)
+}
+
 test "marks that the server has indexed outlast the journal, as their bits move" with scenarios {
   live_through([
     :label(0, Run { first: 0, more: 19 }, true),
@@ -337,7 +395,8 @@ test "marks that the server has indexed outlast the journal, as their bits move"
 // Generated steps seldom aim at the store's end and at a recent index together.
 test "the rules hold when the store's end and the index are both harmed" with scenarios {
   set_time_limit(120s)
-  earlier = each<List<Step>>([], [:raise, :deliver], [:crash(Crash { delivery: :torn(70) })])
+  earlier =
+    each<List<Step>>([], [:raise], [:raise, :deliver], [:crash(Crash { delivery: :torn(70) })])
   crash = Crash {
     delivery: each<Delivery>(:idle, :torn(10), :torn(85), :unindexed),
     store: each<Harm>(:unharmed, :last_record_changed(70), :cut(0), :cut(100), :last_record_gone),
@@ -356,4 +415,29 @@ test "an index from before the store was cut doesn't vouch for a later delivery"
       :deliver,
     ]
   )
+}
+
+test "a stale index doesn't undo a repair whose numbering is damaged" with scenarios {
+  set_time_limit(120s)
+  earlier = each<List<Step>>(
+    [:raise],
+    [:crash(Crash { delivery: :torn(30), index: :removed })],
+    List.filled<Step>(4, :deliver) + [:one_fault(:store, :cut(527))],
+  )
+  crash = Crash { store: :last_record_changed(u8(each(0..=81))), index: :stale(2) }
+  live_through(earlier + [:crash(crash)])
+}
+
+test "one changed byte doesn't make an unindexed delivery pass for a numbering" with scenarios {
+  live_through([
+    :crash(Crash { delivery: :unindexed, store: :last_record_changed(u8(each(0..=81))) }),
+  ])
+}
+
+test "a current index isn't doubted for a numbering that was damaged before it" with scenarios {
+  live_through([
+    :raise,
+    :one_fault(:store, :last_record_changed(u8(each(64..=81)))),
+    :one_fault(:store, each<Harm>(:last_record_gone, :cut(0), :last_record_changed(20))),
+  ])
 }

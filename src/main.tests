@@ -77,6 +77,18 @@ test "a torn delivery keeps the generation, and is only a loss once" with scenar
   })
 }
 
+test "a delivery that was left as zeros keeps the generation" with scenarios {
+  with_mailbox(() => {
+    // It has the size of a numbering.
+    append(:store, store.message_payload(5, 4, "x".repeat(40)))
+    var stored = contents(:store)
+    stored[333 + each(0, 20, 28, 64, 65, 73)..].fill(0)
+    write_file("box/store", stored)
+    findings = "store: 121 bytes damaged at offset 333\n3 messages, 0 deleted, next number 6"
+    expect run_command("repair box") == kept(3, findings)
+  })
+}
+
 test "a torn delivery raises the generation unaided, if the index is stale" with scenarios {
   with_mailbox(() => {
     old_index = contents(:index)

@@ -1,7 +1,8 @@
 // Decides whether clients can keep the message numbers that they remember.
 import ./identity { Binding, Counter, Generation, MessageId, Number }
+import ./index { Index }
 import ./mailbox { Mailbox }
-import ./store
+import ./store { DamagedNumbering, Store }
 
 pub data Numbering { counter: Counter, numbers: Map<MessageId, Number> }
 
@@ -108,14 +109,28 @@ pub fn safe_counter(files: Mailbox) -> Counter? {
   }
 
   if files.index is some(saved) and not saved.counter.is_behind(files.store.counter) {
+    if files.store.damaged_numberings.any(lost => is_later(lost, files.store, saved)) {
+      return none
+    }
+
     // In case the index is stale, this skips as many numbers as the damaged end could have held.
     // The size in the index doesn't excuse any of it, since the store may have been cut since.
-    held = files.store.damaged_end().size.ceil_div(store.min_message_size)
-    next = try Number.of(saved.counter.next + held)
+    next = try Number.of(saved.counter.next + room_for_messages(files.store.damaged_end().size))
     return Counter { ..saved.counter, next }
   }
 
   if files.store.has_damaged_end() { none } else { files.store.counter }
+}
+
+fn room_for_messages(bytes: Size) -> Size { bytes.ceil_div(store.min_message_size) }
+
+// Whether this numbering is newer than the index, and isn't one that a repair with that index could
+// have written. If the index has a message in its place, the store was cut in between.
+fn is_later(lost: DamagedNumbering, stored: Store, saved: Index) -> Bool {
+  next = saved.counter.next + room_for_messages(max(lost.offset - stored.condition.intact_end, 0))
+  (lost.generation != u64(saved.counter.generation) or lost.next > u64(next))
+    and (lost.offset >= saved.store_size
+      or saved.entries.any((_, entry) => 0 <= lost.offset - entry.span.offset < entry.span.size))
 }
 
 // Returns the numbers that the bindings give in the counter's generation.

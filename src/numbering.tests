@@ -33,6 +33,17 @@ test "a torn end without a current index may hide any number" {
   expect preserve_all(files) fails Obstacle.unknown_next
 }
 
+test "a damaged numbering shows that the index is stale, unless the index would have led to it" {
+  var files = healthy("ab")
+  files.store.condition.size += 810
+  files.store.damaged_numberings = [DamagedNumbering { offset: 281, generation: 5, next: 4 }]
+  expect preserve_all(files).counter == Counter { generation: 5, next: 13 }
+
+  edit lost = files.store.damaged_numberings[0]
+  if each(true, false) { lost.next = 5 } else { lost.generation = each(u64(4), 6) }
+  expect preserve_all(files) fails Obstacle.unknown_next
+}
+
 test "the journal can show that both other files have lost writes" {
   var files = healthy("ab")
   add_change(edit files, each(binding(5, 3, 'c'), binding(6, 1, 'a')), :delete)

@@ -26,6 +26,9 @@ pub data Condition { size: Size = 0, intact_end: Size = 0, damage: List<Span> = 
 
 pub data Header { magic: [u8; 4], mailbox: MailboxId, payload_size: u64, digest: Digest }
 
+// What's left of a damaged record. Any of it may be wrong. `head` is the start of its payload.
+pub data Remnant { offset: Size, payload_size: u64, head: List<u8> }
+
 // Returns a record that's only valid at this offset, in this file of this mailbox.
 pub fn encode(kind: FileKind, mailbox: MailboxId, offset: Size, payload: [u8]) -> List<u8> {
   var record = marker(kind, mailbox)
@@ -81,6 +84,63 @@ pub fn scan<E>(
 
   condition.note_damage_before(condition.size)
   condition
+}
+
+// Finds the records in some damage that still have `head_size` bytes of their payload, and at most
+// one wrong byte in their marker.
+pub fn remnants(
+  file: io.File,
+  kind: FileKind,
+  mailbox: MailboxId,
+  damage: Span,
+  head_size: Size,
+) -> List<Remnant> {
+  start = marker(kind, mailbox)
+  size = header_size + head_size
+  var found = List<Remnant>()
+  var reader = file.reader(at: damage.offset, max_bytes: damage.size)
+  while skip_to_likeness(edit reader, start) {
+    offset = Size(reader.position())
+
+    // Then the one before was torn, and what seemed to be its head belongs to this one.
+    if found.last() is some(earlier) and offset < earlier.offset + size { _ = found.pop() }
+    if reader.fill(size) >= size {
+      bytes = reader.buffered()
+      payload_size = bytes.load_le64(marker_size)
+      found.push(Remnant { offset, payload_size, head: copy bytes[header_size..size] })
+    }
+
+    reader.skip(1)
+  }
+
+  found
+}
+
+// Moves to the next place that's within one byte of being `start`. Returns false if there's none.
+fn skip_to_likeness(edit reader: io.Reader, start: [u8]) -> Bool {
+  while reader.fill(marker_size) >= marker_size {
+    places = reader.buffered().size - (marker_size - 1)
+    for at in 0..places {
+      if is_nearly(reader.buffered()[at..at + marker_size], start) {
+        reader.skip(at)
+        return true
+      }
+    }
+
+    reader.skip(places)
+  }
+
+  false
+}
+
+fn is_nearly(bytes: [u8], start: [u8]) -> Bool {
+  var wrong = 0
+  for at, byte in start {
+    if bytes[at] != byte { wrong += 1 }
+    if wrong > 1 { return false }
+  }
+
+  true
 }
 
 fn Condition.note_damage_before(edit self, offset: Size) {

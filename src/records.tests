@@ -88,3 +88,25 @@ test "a record is found even if its first bytes happen to complete a torn one" {
   bytes.append(encode(:store, ours, bytes.size, "later"))
   expect scan_bytes(bytes) == ([torn, "later"], Condition { size: 136, intact_end: 136 })
 }
+
+fn remnants_of(bytes: [u8]) -> List<Remnant> {
+  Fs.files["file"] = copy bytes
+  remnants(io.open("file"), :store, ours, Span { offset: 0, size: bytes.size }, 3)
+}
+
+test "a remnant is found wherever the reads happen to end, despite one wrong byte" {
+  offset = each(1 << 13, 1 << 16) - each(0..=marker_size)
+  var bytes = List.filled(offset, u8(0)) + encode(:store, ours, offset, "later")
+  bytes[offset + each(0, 19)] ^= 1
+  expect remnants_of(bytes) == [Remnant { offset, payload_size: 5, head: copy "lat".bytes }]
+
+  bytes[offset + 10] ^= 1
+  expect remnants_of(bytes) == []
+}
+
+test "a torn record doesn't take its head from the next one" {
+  left = each(1..=68)
+  bytes = file_of(["first"])[..left] + encode(:store, ours, left, "later")[..67]
+  heads = remnants_of(bytes).map(remnant => remnant.head.utf8_lossy())
+  expect heads.join(" ") == if left < 67 { "lat" } else { "fir lat" }
+}

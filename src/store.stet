@@ -2,20 +2,27 @@
 import cursor
 import io
 import ./identity { Binding, Counter, Generation, InvalidField, MessageId, Number, UnknownRecord }
-import ./records { Condition, MailboxId, Record, Span }
+import ./records { Condition, MailboxId, Record, Remnant, Span }
 
 const message_type = 1
 const numbering_type = 2
+const head_size = 17  // Every payload starts with a type, a generation and a number.
+const pair_size = 40  // A number and an id.
 
 // The size of a record that holds an empty message.
-pub const min_message_size = records.header_size + 17
+pub const min_message_size = records.header_size + head_size
 
-// What the intact records of a store say. `counter` is the highest that any of them gives.
+// A damaged record that reads like a numbering. Its counter is only a warning, and is never used.
+pub data DamagedNumbering { offset: Size, generation: u64, next: u64 }
+
+// What the intact records of a store say. `counter` is the highest that any of them gives, and
+// `damaged_numberings` are those that come after them all.
 pub data Store {
   messages: Map<MessageId, Span> = Map(),
   bindings: List<Binding> = [],
   counter: Counter = Counter { generation: 1, next: 1 },
   condition: Condition = Condition {},
+  damaged_numberings: List<DamagedNumbering> = [],
 }
 
 pub fn Store.has_damaged_end(self) -> Bool { @condition.intact_end < @condition.size }
@@ -34,7 +41,17 @@ pub fn load(file: io.File, mailbox: MailboxId) -> Store {
   })
 
   store.condition = condition
+  remnants = records.remnants(file, :store, mailbox, store.damaged_end(), head_size)
+  store.damaged_numberings = remnants.filter_map(as_numbering)
   store
+}
+
+// If the type is what's damaged, this goes by the size. Zeros are a write that never arrived.
+fn as_numbering(remnant: Remnant) -> DamagedNumbering? {
+  Remnant { offset, payload_size, head } = remnant
+  if head[0] == message_type or head.all(byte => byte == 0) { return none }
+  if head[0] != numbering_type and payload_size % pair_size != head_size { return none }
+  DamagedNumbering { offset, generation: head.load_le64(1), next: head.load_le64(9) }
 }
 
 fn Store.add(edit self, record: Record) {
