@@ -3,7 +3,7 @@ import ./identity { Binding, MessageId }
 import ./index { Entry, Index }
 import ./journal { Change }
 import ./mailbox { Mailbox }
-import ./marks { Edit, Label, Marks }
+import ./marks { Edit, Marks }
 import ./numbering { Numbering, Obstacle }
 import ./records
 import ./store { Store }
@@ -20,24 +20,25 @@ spec fn was_deleted(files: Mailbox, id: MessageId) -> Bool {
     or any change in files.journal.changes { change.message.id == id and change.action is :delete }
 }
 
-spec fn had_label(files: Mailbox, id: MessageId, label: Label) -> Bool {
-  files.index is some(saved)
-    and saved.entries.get(id) is some(entry)
-    and entry.marks.labels.has(label)
-}
-
-spec fn was_edited(files: Mailbox, id: MessageId, step: Edit) -> Bool {
-  any change in files.journal.changes { change.message.id == id and change.action == :mark(step) }
-}
-
-spec fn has_own_labels(files: Mailbox, id: MessageId, now: Marks) -> Bool {
-  every label: Label {
-    if now.labels.has(label) {
-      had_label(files, id, label) or was_edited(files, id, :add_label(label))
-    } else {
-      not had_label(files, id, label) or was_edited(files, id, :remove_label(label))
-    }
+// The edits to a message that the old index doesn't have yet, in the order that they were made.
+spec fn new_edits(saved: Index?, changes: [Change], id: MessageId) -> [Edit] {
+  last = changes.last() else return []
+  earlier = new_edits(saved, changes[..changes.size - 1], id)
+  is_indexed = saved is some(known) and known.entries.has(id) and last.offset < known.journal_size
+  if last.message.id == id and last.action is :mark(step) and not is_indexed {
+    earlier + [step]
+  } else {
+    earlier
   }
+}
+
+spec fn old_marks(saved: Index?, id: MessageId) -> Marks {
+  known = saved else return Marks {}
+  known.entries.get(id)?.marks else Marks {}
+}
+
+spec fn is_up_to_date(saved: Index?, changes: [Change], id: MessageId, now: Marks) -> Bool {
+  now.follows(old_marks(saved, id), new_edits(saved, changes, id))
 }
 
 pub fn plan(files: Mailbox, now: Moment, wants_new_generation: Bool) -> Plan {
@@ -85,10 +86,15 @@ pub fn plan(files: Mailbox, now: Moment, wants_new_generation: Bool) -> Plan {
     every id, entry in result.index.entries { files.store.messages.get(id) == entry.span }
   }
 
-  // A message has a label only if it was given it, and keeps it unless the journal takes it away.
+  // Each flag and label is as the journal's latest new edit to it says, or else as it was.
   claim if succeeds {
-    every id, entry in result.index.entries { has_own_labels(files, id, entry.marks) }
+    every id, entry in result.index.entries {
+      is_up_to_date(files.index, files.journal.changes, id, entry.marks)
+    }
   }
+
+  // The next repair will take up the journal where this one leaves off.
+  claim if succeeds { result.index.journal_size == files.journal.condition.size }
 
   deleted = deleted_messages(files)
   live = files.store.messages.keys().filter(id => not deleted.has(id))
@@ -160,7 +166,9 @@ fn make_entries(files: Mailbox, live: [MessageId], chosen: Numbering) -> Map<Mes
     chosen.numbers.get(id) == entry.number and files.store.messages.get(id) == entry.span
   }
 
-  claim every id, entry in result { has_own_labels(files, id, entry.marks) }
+  claim every id, entry in result {
+    is_up_to_date(files.index, files.journal.changes, id, entry.marks)
+  }
 
   marked = current_marks(files)
   var entries = Map<MessageId, Entry>()
@@ -177,14 +185,24 @@ fn make_entries(files: Mailbox, live: [MessageId], chosen: Numbering) -> Map<Mes
 
 // Returns the old index's marks, brought up to date from the journal.
 fn current_marks(files: Mailbox) -> Map<MessageId, Marks> {
-  claim every id: MessageId { has_own_labels(files, id, result.get(id) else Marks {}) }
+  claim every id: MessageId {
+    is_up_to_date(files.index, files.journal.changes, id, result.get(id) else Marks {})
+  }
 
   var marked = Map<MessageId, Marks>()
   if files.index is some(saved) {
     for id, entry in saved.entries { marked[id] = entry.marks }
   }
 
-  for change in files.journal.changes {
+  prove every id: MessageId {
+    identical(marked.get(id) else Marks {}, old_marks(files.index, id))
+  }
+
+  for at, change in files.journal.changes {
+    invariant every id: MessageId {
+      is_up_to_date(files.index, files.journal.changes[..at], id, marked.get(id) else Marks {})
+    }
+
     if change.action is :mark(step) and not is_in_index(files, change) {
       marked.get_or_insert(change.message.id, Marks {}).apply(step)
     }
