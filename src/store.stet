@@ -54,7 +54,19 @@ fn as_numbering(remnant: Remnant) -> DamagedNumbering? {
   DamagedNumbering { offset, generation: head.load_le64(1), next: head.load_le64(9) }
 }
 
-fn Store.add(edit self, record: Record) {
+pub fn Store.add(edit self, record: Record) {
+  // A numbering reads back as it was written.
+  claim every counter: Counter {
+    every numbers: List<(Number, MessageId)> {
+      if record.payload == numbering_bytes(counter, numbers) {
+        succeeds
+          and @bindings == old @bindings + bindings_of(counter.generation, numbers)
+          and @counter == (if (old @counter).is_behind(counter) { counter } else { old @counter })
+          and identical(@messages, old @messages)
+      }
+    }
+  }
+
   var input = cursor.new(record.payload)
   match input.u8() {
     store.message_type => {
@@ -67,14 +79,44 @@ fn Store.add(edit self, record: Record) {
     store.numbering_type => {
       counter = identity.read_counter(edit input)
       @advance(counter)
-      while not input.is_at_end() {
-        number = identity.read_number(edit input)
-        id = identity.read_id(edit input)
-        @bindings.push(Binding { generation: counter.generation, number, id })
-      }
+      read_bindings(edit input, counter.generation, edit @bindings)
     }
     else => fail InvalidField {}
   }
+}
+
+fn read_bindings(edit input: cursor.Cursor, generation: Generation, edit bindings: List<Binding>) {
+  claim every numbers: List<(Number, MessageId)> {
+    if old input.rest == numbers.flat_map(pair_bytes) {
+      succeeds and bindings == old bindings + bindings_of(generation, numbers)
+    }
+  }
+
+  spec var done = 0
+  while not input.is_at_end() {
+    invariant every numbers: List<(Number, MessageId)> {
+      if old input.rest == numbers.flat_map(pair_bytes) {
+        0 <= done <= numbers.size
+          and input.rest == numbers[done..].flat_map(pair_bytes)
+          and bindings == old bindings + bindings_of(generation, numbers[..done])
+      }
+    }
+
+    (number, id) = read_pair(edit input)
+    bindings.push(Binding { generation, number, id })
+    spec done += 1
+  }
+}
+
+fn read_pair(edit input: cursor.Cursor) -> (Number, MessageId) {
+  claim every pair: (Number, MessageId) {
+    if (old input.rest).starts_with(pair_bytes(pair)) {
+      succeeds and result == pair and old input.rest == pair_bytes(pair) + input.rest
+    }
+  }
+
+  number = identity.read_number(edit input)
+  (number, identity.read_id(edit input))
 }
 
 fn Store.advance(edit self, counter: Counter) {
@@ -85,11 +127,29 @@ pub fn message_payload(generation: Generation, number: Number, message: [u8]) ->
   concat([[u8(message_type)], u64(generation).le_bytes(), u64(number).le_bytes(), message])
 }
 
+spec fn pair_bytes(pair: (Number, MessageId)) -> List<u8> {
+  claim result.size == pair_size
+
+  identity.int_bytes(pair.0) + pair.1[..]
+}
+
+pub spec fn numbering_bytes(counter: Counter, numbers: [(Number, MessageId)]) -> List<u8> {
+  [u8(2)] + identity.counter_bytes(counter) + numbers.flat_map(pair_bytes)
+}
+
+pub spec fn bindings_of(generation: Generation, numbers: [(Number, MessageId)]) -> List<Binding> {
+  numbers.map(((number, id)) => Binding { generation, number, id })
+}
+
 pub fn numbering_payload(counter: Counter, numbers: [(Number, MessageId)]) -> List<u8> {
+  claim result == numbering_bytes(counter, numbers)
+
   var payload: List<u8> = [numbering_type]
   identity.put_counter(edit payload, counter)
-  for (number, id) in numbers {
-    payload.put_le64(u64(number))
+  for at, (number, id) in numbers {
+    invariant payload == numbering_bytes(counter, numbers[..at])
+
+    identity.put_int(edit payload, number)
     payload.extend(id)
   }
 
