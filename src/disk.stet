@@ -48,8 +48,19 @@ pub fn load_index(folder: io.Folder) -> Index? {
 
 // The index is saved last, so that it never speaks of anything that isn't safely on the disk.
 pub fn commit(folder: io.Folder, id: MailboxId, files: Mailbox, plan: Plan) {
-  claim before io.Folder.save(path: name) { name == "index" }
+  claim before io.Folder.save(path: name, data: bytes, durable: is_durable) {
+    name == "index" and is_durable and bytes == records.encode(:index, id, 0, plan.index.payload())
+  }
+
+  claim before io.Folder.open_appender(_, name) { name == "store" }
+  claim before io.Appender.add(appender, bytes) {
+    plan.store_payload is some(payload)
+      and bytes == records.encode(:store, id, appender.size, payload)
+  }
+
+  claim before io.Appender.sync(_) { io.Appender.add returned _ }
   claim before io.Folder.save(_) { plan.store_payload is none or io.Appender.sync returned _ }
+  claim if succeeds { io.Folder.save returned _ }
   claim never uses files except [
     io.Folder.sync,
     io.Folder.save,

@@ -29,6 +29,14 @@ pub fn load(file: io.File, mailbox: MailboxId) -> Index? {
   found
 }
 
+pub fn Index.numbers(self) -> List<(Number, MessageId)> {
+  claim every pair: (Number, MessageId) {
+    result.has(pair) == (@entries.get(pair.1)?.number == pair.0)
+  }
+
+  @entries.map((id, entry) => (entry.number, id))
+}
+
 pub fn Index.label_table(self) -> LabelTable {
   var used = Set<Label>()
   for _, entry in @entries { used.add_all(entry.marks.labels) }

@@ -41,6 +41,19 @@ spec fn is_up_to_date(saved: Index?, changes: [Change], id: MessageId, now: Mark
   now.follows(old_marks(saved, id), new_edits(saved, changes, id))
 }
 
+// Whether the store alone gives the index's counter, and the number of each of its messages.
+spec fn has_copy(stored: Store, fresh: Index) -> Bool {
+  stored.condition.intact_end >= stored.condition.size
+    and stored.counter == fresh.counter
+    and every id, entry in fresh.entries {
+      stored.bindings.has(Binding {
+        generation: fresh.counter.generation,
+        number: entry.number,
+        id,
+      })
+    }
+}
+
 pub fn plan(files: Mailbox, now: Moment, wants_new_generation: Bool) -> Plan {
   // A number that any file gives in the fresh index's generation still means the same message, or
   // nothing, and is never given out again.
@@ -96,27 +109,39 @@ pub fn plan(files: Mailbox, now: Moment, wants_new_generation: Bool) -> Plan {
   // The next repair will take up the journal where this one leaves off.
   claim if succeeds { result.index.journal_size == files.journal.condition.size }
 
+  // A numbering is added to the store exactly when it has no copy, and it's the fresh index's.
+  claim if succeeds {
+    (result.store_payload is none) == has_copy(files.store, result.index)
+  }
+
+  claim if succeeds and result.store_payload is some(payload) {
+    payload == store.numbering_bytes(result.index.counter, result.index.numbers())
+  }
+
+  // The index gives the size that the store will have.
+  claim if succeeds {
+    added = if result.store_payload is some(payload) { 64 + payload.size } else { 0 }
+    result.index.store_size == files.store.condition.size + added
+  }
+
   deleted = deleted_messages(files)
   live = files.store.messages.keys().filter(id => not deleted.has(id))
   (chosen, obstacle) = choose_numbering(files, live, now, wants_new_generation)
-  entries = make_entries(files, live, chosen)
-
-  // The store has to hold a second copy of the numbering, in case this index is lost in its turn.
-  store_payload: List<u8>? = if tells_numbering(files.store, chosen, live) {
-    none
-  } else {
-    store.numbering_payload(chosen.counter, entries.map((id, entry) => (entry.number, id)))
-  }
-
-  added = if store_payload is some(payload) { records.header_size + payload.size } else { 0 }
-  fresh = Index {
+  var fresh = Index {
     counter: chosen.counter,
-    store_size: files.store.condition.size + added,
+    store_size: files.store.condition.size,
     journal_size: files.journal.condition.size,
-    entries,
+    entries: make_entries(files, live, chosen),
     deleted,
   }
 
+  if tells_numbering(files.store, fresh) {
+    return Plan { index: fresh, obstacle, store_payload: none }
+  }
+
+  // The store has to hold a second copy of the numbering, in case this index is lost in its turn.
+  store_payload = store.numbering_payload(fresh.counter, fresh.numbers())
+  fresh.store_size += records.header_size + store_payload.size
   Plan { index: fresh, obstacle, store_payload }
 }
 
@@ -219,12 +244,19 @@ fn is_in_index(files: Mailbox, change: Change) -> Bool {
 }
 
 // Whether the numbering could be recovered from the store alone.
-fn tells_numbering(stored: Store, chosen: Numbering, live: [MessageId]) -> Bool {
-  if stored.has_damaged_end() or stored.counter != chosen.counter { return false }
-  var numbered = Set<MessageId>()
-  for binding in stored.bindings {
-    if binding.generation == chosen.counter.generation { numbered.add(binding.id) }
+fn tells_numbering(stored: Store, fresh: Index) -> Bool {
+  claim result == has_copy(stored, fresh)
+
+  if stored.has_damaged_end() or stored.counter != fresh.counter { return false }
+  generation = fresh.counter.generation
+  var current = Set<Binding>()
+  for at, binding in stored.bindings {
+    invariant every known: Binding {
+      current.has(known) == (known.generation == generation and stored.bindings[..at].has(known))
+    }
+
+    if binding.generation == generation { current.add(binding) }
   }
 
-  live.all(id => numbered.has(id))
+  fresh.entries.all((id, entry) => current.has(Binding { generation, number: entry.number, id }))
 }
