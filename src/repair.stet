@@ -1,7 +1,9 @@
 // Reconciles the three files. This works out what a repair will write, and touches no file.
+part proofs/repair
+
 import ./identity { Binding, MessageId }
 import ./index { Entry, Index }
-import ./journal { Change }
+import ./journal { Change, Journal }
 import ./mailbox { Mailbox }
 import ./marks { Edit, Marks }
 import ./numbering { Numbering, Obstacle }
