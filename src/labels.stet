@@ -10,6 +10,8 @@ pub type LabelTable { pub readonly names: List<Label> = [], bits: Map<Label, Siz
 
 // Gives each label a bit, in alphabetical order.
 pub fn LabelTable.new(labels: Set<Label>) -> LabelTable {
+  claim every label in labels { result.names.has(label) }
+
   var table = LabelTable {}
   for label in labels.keys().sorted() { table.add(label) }
   table
@@ -21,6 +23,28 @@ fn LabelTable.add(edit self, label: Label) {
   @names.push(label)
 }
 
+// Whether each bit that's set has a name.
+pub spec fn is_named(bitmap: [u8], names: [Label]) -> Bool {
+  opaque
+
+  every bit in names.size..bitmap.size * 8 { not has_bit(bitmap, bit) }
+}
+
+// Whether the names of the bits that are set are exactly these labels.
+pub spec fn stands_for(bitmap: [u8], names: [Label], labels: Set<Label>) -> Bool {
+  opaque
+
+  claim if result { is_named(bitmap, names) }
+
+  is_named(bitmap, names) and every label: Label {
+    labels.has(label) == any bit in 0..names.size { has_bit(bitmap, bit) and names[bit] == label }
+  }
+}
+
+spec fn has_bit(bitmap: [u8], bit: Int) -> Bool {
+  0 <= bit < bitmap.size * 8 and (bitmap[bit / 8] >> (bit % 8)) & 1 == 1
+}
+
 // Returns the shortest bitmap for these labels, which must all be in the table.
 pub fn LabelTable.pack(self, labels: Set<Label>) -> List<u8> {
   // A bit is set exactly when the message has the label that it stands for.
@@ -29,6 +53,7 @@ pub fn LabelTable.pack(self, labels: Set<Label>) -> List<u8> {
   }
 
   claim every label in labels { @names.has(label) }
+  claim stands_for(result, @names, labels)
 
   var bitmap = List<u8>()
   for label in labels {
@@ -52,6 +77,9 @@ pub fn unpack(names: [Label], bitmap: [u8]) -> Set<Label> {
     }
   }
 
+  claim succeeds == is_named(bitmap, names)
+  claim if succeeds { stands_for(bitmap, names, result) }
+
   var labels = Set<Label>()
   for bit in 0..bitmap.size * 8 {
     if is_set(bitmap, bit) { labels.add(names.get(bit) else fail InvalidField {}) }
@@ -68,6 +96,8 @@ pub fn keeps_names(table: LabelTable, labels: Set<Label>) -> Bool {
 }
 
 fn is_set(bitmap: [u8], bit: Size) -> Bool {
+  claim result == has_bit(bitmap, bit)
+
   bitmap.get(bit / 8) is some(byte) and (byte >> (bit % 8)) & 1 == 1
 }
 
