@@ -1,7 +1,7 @@
 // The journal of flag changes and deletions.
 import cursor
 import io
-import ./identity { Binding, InvalidField, UnknownRecord }
+import ./identity { Binding, InvalidField, UnknownRecord, int_bytes }
 import ./marks { Edit }
 import ./records { Condition, MailboxId, Record }
 
@@ -25,7 +25,30 @@ pub fn load(file: io.File, mailbox: MailboxId) -> Journal {
   Journal { changes, condition }
 }
 
+spec fn change_bytes(message: Binding, action: Action) -> List<u8> {
+  int_bytes(message.generation) + int_bytes(message.number) + message.id[..] + action_bytes(action)
+}
+
+spec fn action_bytes(action: Action) -> List<u8> {
+  match action {
+    :mark(:set_flags(bits)) => [1, bits]
+    :mark(:clear_flags(bits)) => [2, bits]
+    :mark(:add_label(label)) => [u8(3)] + label.bytes
+    :mark(:remove_label(label)) => [u8(4)] + label.bytes
+    :delete => [5]
+  }
+}
+
 fn parse(record: Record) -> Change {
+  // A change reads back as it was written, so a deletion is never taken for anything else.
+  claim every message: Binding {
+    every action: Action {
+      if record.payload == change_bytes(message, action) {
+        succeeds and result == Change { offset: record.span.offset, message, action }
+      }
+    }
+  }
+
   var input = cursor.new(record.payload)
   generation = identity.read_generation(edit input)
   number = identity.read_number(edit input)
@@ -43,9 +66,11 @@ fn parse(record: Record) -> Change {
 }
 
 pub fn payload(message: Binding, action: Action) -> List<u8> {
+  claim result == change_bytes(message, action)
+
   var out = List<u8>()
-  out.put_le64(u64(message.generation))
-  out.put_le64(u64(message.number))
+  identity.put_int(edit out, message.generation)
+  identity.put_int(edit out, message.number)
   out.extend(message.id)
   match action {
     :mark(:set_flags(bits)) => out.extend([1, bits])

@@ -55,6 +55,23 @@ fn as_numbering(remnant: Remnant) -> DamagedNumbering? {
 }
 
 pub fn Store.add(edit self, record: Record) {
+  // A message is found under the number that it was delivered with, and the counter moves past it.
+  claim every known: Binding {
+    head = [u8(1)] + identity.int_bytes(known.generation) + identity.int_bytes(known.number)
+    if record.payload.starts_with(head) and record.digest == known.id and known.number < 1 << 62 {
+      succeeds
+        and @bindings == old @bindings + [known]
+        and @messages.get(known.id) == record.span
+        and (@counter.generation, @counter.next) > (known.generation, known.number)
+    }
+  }
+
+  // No record takes the counter back, or affects another message.
+  claim not @counter.is_behind(old @counter)
+  claim every id: MessageId {
+    id == record.digest or @messages.get(id) == (old @messages).get(id)
+  }
+
   // A numbering reads back as it was written.
   claim every counter: Counter {
     every numbers: List<(Number, MessageId)> {
