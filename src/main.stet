@@ -41,6 +41,12 @@ RepairOptions is cli.Cli { dry_run as "-n --dry-run" }
 data NoIndex {}
 
 fn repair_mailbox(path: Path, options: RepairOptions) -> Report {
+  claim before repair.plan(files: given, wants_new_generation: is_wanted) {
+    is_wanted == options.new_generation
+      and last disk.load returned loaded
+      and identical(loaded.1, given)
+  }
+
   claim before disk.commit(plan: saved) {
     last repair.plan returned made and identical(made, saved)
   }

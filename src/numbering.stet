@@ -49,6 +49,17 @@ spec fn all_agree(bindings: [Binding], counter: Counter) -> Bool {
   }
 }
 
+// Whether a counter leaves a number for each message that the store's damaged end could have held.
+// Only an index that's as far on as the store can say where those numbers start.
+pub spec fn is_past_damage(counter: Counter, files: Mailbox) -> Bool {
+  damaged = files.store.condition.size - files.store.condition.intact_end
+  damaged <= 0
+    or (files.index is some(saved)
+      and not saved.counter.is_behind(files.store.counter)
+      and counter.generation == saved.counter.generation
+      and (counter.next - saved.counter.next) * 81 >= damaged)
+}
+
 // Whether the files agree on a number for each live message, and on which numbers are still free.
 pub spec fn can_preserve(files: Mailbox, live: [MessageId]) -> Bool {
   counter = safe_counter(files) else return false
@@ -106,6 +117,30 @@ pub fn safe_counter(files: Mailbox) -> Counter? {
   claim if result is some(counter) { not counter.is_behind(files.store.counter) }
   claim if result is some(counter) and files.index is some(saved) {
     not counter.is_behind(saved.counter)
+  }
+
+  claim if result is some(counter) { is_past_damage(counter, files) }
+
+  // Either a store whose end is intact, or an index that nothing shows to be stale, is enough.
+  claim if files.store.condition.intact_end == files.store.condition.size
+      and files.store.damaged_numberings.is_empty() {
+    result is not none
+  }
+
+  claim if files.index is some(saved)
+      and not saved.counter.is_behind(files.store.counter)
+      and files.store.damaged_numberings.is_empty()
+      and saved.counter.next + files.store.condition.size <= 1 << 62 {
+    result is not none
+  }
+
+  // A generation isn't kept if what's left of a newer numbering gives another.
+  claim if result is some(counter)
+      and files.store.has_damaged_end()
+      and files.index is some(saved) {
+    every lost in files.store.damaged_numberings {
+      lost.offset < saved.store_size or lost.generation == counter.generation
+    }
   }
 
   if files.index is some(saved) and not saved.counter.is_behind(files.store.counter) {

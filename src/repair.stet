@@ -88,6 +88,18 @@ pub fn plan(files: Mailbox, now: Moment, wants_new_generation: Bool) -> Plan {
       and (result.obstacle is not none) == files.is_older_than(result.index.counter.generation)
   }
 
+  // The numbers of messages that were destroyed at the store's end aren't given out again.
+  claim if succeeds and result.obstacle is none {
+    numbering.is_past_damage(result.index.counter, files)
+  }
+
+  // The generation is raised on request, and is otherwise kept if it can be.
+  claim if succeeds and wants_new_generation { result.obstacle is not none }
+  claim if not wants_new_generation
+      and numbering.can_preserve(files, live_messages(files.store, deleted_messages(files))) {
+    succeeds and result.obstacle is none
+  }
+
   // It lists exactly the stored messages that weren't deleted, and remembers those that were.
   claim if succeeds {
     every id: MessageId {
@@ -127,7 +139,7 @@ pub fn plan(files: Mailbox, now: Moment, wants_new_generation: Bool) -> Plan {
   }
 
   deleted = deleted_messages(files)
-  live = files.store.messages.keys().filter(id => not deleted.has(id))
+  live = live_messages(files.store, deleted)
   (chosen, obstacle) = choose_numbering(files, live, now, wants_new_generation)
   var fresh = Index {
     counter: chosen.counter,
@@ -158,6 +170,14 @@ fn deleted_messages(files: Mailbox) -> Set<MessageId> {
   deleted
 }
 
+fn live_messages(stored: Store, deleted: Set<MessageId>) -> List<MessageId> {
+  claim every id: MessageId {
+    result.has(id) == (stored.messages.has(id) and not deleted.has(id))
+  }
+
+  stored.messages.keys().filter(id => not deleted.has(id))
+}
+
 fn choose_numbering(
   files: Mailbox,
   live: [MessageId],
@@ -178,6 +198,7 @@ fn choose_numbering(
   }
 
   claim if wants_new_generation and succeeds { result.1 is not none }
+  claim if succeeds and result.1 is none { numbering.is_past_damage(result.0.counter, files) }
 
   if wants_new_generation { return (numbering.renumber(files, live, now), :requested) }
   kept = numbering.preserve(files, live) catch obstacle {
