@@ -60,6 +60,10 @@ pub fn commit(folder: io.Folder, id: MailboxId, files: Mailbox, plan: Plan) {
 
   claim before io.Appender.sync(_) { io.Appender.add returned _ }
   claim before io.Folder.save(_) { plan.store_payload is none or io.Appender.sync returned _ }
+  claim before io.Folder.save(_) {
+    io.Folder.sync(_, "store") returned _ and io.Folder.sync(_, "journal") returned _
+  }
+
   claim if succeeds { io.Folder.save returned _ }
   claim never uses files except [
     io.Folder.sync,

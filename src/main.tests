@@ -124,6 +124,7 @@ test "deletions on both sides of the journal's damage stay in force" with scenar
     remove_file("box/journal")
     expect run_command("repair box")
       == kept(3, "journal: missing\n1 message, 2 deleted, next number 4")
+    expect read_file_bytes("box/journal") is none
   })
 }
 
@@ -192,6 +193,13 @@ test "a mailbox that can't be trusted is left alone" with scenarios {
     expect_refusal("there's no store")
     expect run_command("repair nowhere")
       == CommandResult { exit_code: 2, stderr: "reindex: \"nowhere\": no such file or folder\n" }
+  })
+}
+
+test "a mailbox that has run out of generations is left alone" with scenarios {
+  with_mailbox(() => {
+    append(:store, store.message_payload(1 << 62, 1, "ten"))
+    expect_refusal("the generation can't be raised any further")
   })
 }
 

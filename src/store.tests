@@ -39,3 +39,20 @@ test "an intact record that makes no sense is refused" {
   )
   expect load(file_of(:store, [payload]), ours) fails UnknownRecord { file: :store, offset: 0 }
 }
+
+test "a damaged numbering is known by its type, or else by its size" {
+  (kind, extra, is_numbering) =
+    each((2, 40, true), (2, 3, true), (9, 40, true), (9, 3, false), (1, 40, false))
+  var payload =
+    numbering_payload(Counter { generation: 9, next: 2 }, []) + List.filled(extra, u8(1))
+  payload[0] = u8(kind)
+  var bytes = records.encode(:store, ours, 0, payload)
+  bytes[30] ^= 1
+  io.save("file", bytes)
+  found = load(io.open("file"), ours).damaged_numberings
+  expect if is_numbering {
+    found == [DamagedNumbering { offset: 0, generation: 9, next: 2 }]
+  } else {
+    found == []
+  }
+}

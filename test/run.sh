@@ -43,3 +43,32 @@ expect_text out 'clients must download everything again'
 expect_exit 0 show demo
 expect_text out '1 2f07f700b6cd seen "travel"'
 expect_text out '2 de1ef6c22882 "work"'
+
+# A mailbox is left alone if any of its files is a symbolic link.
+for name in store journal index; do
+  expect_exit 0 sample "box-$name"
+  mv "box-$name/$name" "box-$name/real"
+  ln -s real "box-$name/$name"
+  cksum "box-$name"/* > before
+  expect_exit 2 repair "box-$name"
+  expect_text err link
+  cksum "box-$name"/* | diff before -
+done
+
+# A repair whose report is lost has still been made.
+expect_exit 0 sample unreported
+code=0
+"$PROGRAM" repair unreported > /dev/full 2> err || code=$?
+[ "$code" = 4 ] || { echo "expected exit code 4, but got $code"; exit 1; }
+expect_exit 0 repair unreported
+
+# A repair waits for the lock that a mail server takes.
+expect_exit 0 sample locked
+cksum locked/* > before
+exec 9< locked
+python3 -c 'import fcntl; fcntl.flock(9, fcntl.LOCK_EX)'
+(exec 9<&-; expect_exit 3 repair locked) &
+sleep 1
+cksum locked/* | diff before -
+exec 9<&-
+wait $!
