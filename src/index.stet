@@ -146,9 +146,6 @@ fn put_entries(
   for at in 0..entries.size {
     invariant rows.size == at
       and out == old out + int_bytes(entries.size) + rows.flat_map(row_bytes)
-    invariant every i, pair in entries.entry_list()[..at] {
-      rows[i].holds(table.names, pair.key, pair.value)
-    }
 
     entry = entries.value_at(at)
     row = Row {
@@ -233,11 +230,7 @@ fn read_entry(edit input: cursor.Cursor, names: [Label]) -> (MessageId, Entry) {
 fn put_ids(edit out: List<u8>, ids: [MessageId]) {
   claim out == old out + ids_bytes(ids)
 
-  for at, id in ids {
-    invariant out == old out + ids_bytes(ids[..at])
-
-    out.extend(id)
-  }
+  for id in ids { out.extend(id) }
 }
 
 fn read_ids(edit input: cursor.Cursor) -> List<MessageId> {

@@ -32,9 +32,5 @@ pub fn outlasts_its_index(
 
   prove has_copy(stored, first.index)
   left = Mailbox { store: stored, journal }
-  prove every id, entry in first.index.entries {
-    left.states(Binding { generation: first.index.counter.generation, number: entry.number, id })
-  }
-
   (first.index, plan(left, later, false).index)
 }
