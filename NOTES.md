@@ -5,6 +5,7 @@
 - **May a repair write anything but the index?** It adds a record to the end of the store when the store alone wouldn't tell the numbering. Otherwise a raised generation would live only in the index, and losing that later could bring old numbers back.
 - **What is "the intact part" of a journal that's damaged in the middle?** It's taken to be every record that passes its checksums, including those after the damage, since that keeps the most deletions.
 - **Should a lost index always raise the generation?** It doesn't here if the store's last record is intact, since the store has the numbers too. The price is that a store which has also lost whole records from its end, without a trace, goes unnoticed unless the journal mentions them. README.md says to pass `--new-generation` then.
+- **Should damage at the store's end always raise the generation, in case the index is stale too?** It doesn't here, or every torn delivery would cost a download. It does if the damage still reads like a numbering that the index can't account for. The price is that a stale index can undo a repair, and so break rules 1 and 2, if that repair's numbering is also damaged so that it reads as something else, or lies where an index from before a cut has no message. A server that follows FORMAT.md never leaves such an index, and README.md says to pass `--new-generation` after restoring one.
 
 ## Rules that must always hold
 1. Within one generation, a message number never comes to mean a different message.
@@ -21,6 +22,7 @@
 - Damage at the store's end uses up one number for each 81 bytes, rounded up, so numbers can have gaps.
 - A message whose record is damaged is left out of the index, and its number isn't used again in that generation.
 - A change in a damaged journal record is lost, unless the index already had it. So a deleted message comes back if both records of its deletion are destroyed.
+- Which changes an index already has goes by their offsets. So if an index comes back from before the journal was cut, later flag and label changes are skipped as far as the size that it gives. Deletions never are.
 - Damaged bytes stay in the store and the journal, and every repair lists them. They only cause exit code 3 if they're newer than the index, or have cost it a message.
 - A missing journal counts as an empty one and as a loss, and isn't created.
 - A repair is refused, with nothing written, if the store is missing or has no intact record, if no file starts with an intact header, if the files are from different mailboxes or of the wrong kind, or if an intact record doesn't follow FORMAT.md. It's also refused if one of the files is a symbolic link.

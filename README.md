@@ -35,22 +35,31 @@ After `rm demo/index; truncate -s -1 demo/store`, nothing says which numbers are
 | 3 | The generation is kept, but a message or a change may have been lost. The report says where. |
 | 4 | The work is done, but the report couldn't be printed. |
 
-**Pass `--new-generation` after restoring any of the files from a backup,** or if the store may have been cut short while the index was also lost or out of date. Files that have gone back in time together can look perfectly healthy.
+**Pass `--new-generation` after restoring any of the files from a backup,** or if the store may have been cut short while the index was also lost or out of date. Files that have gone back in time together can look perfectly healthy. The same goes for an index that's out of date when the store's end has been overwritten beyond recognition, which looks like a torn delivery.
 
 A repair of 2 million messages and 9 million changes (3.3 GB) took about 10 seconds and 2.6 GB of memory. It holds only one message's text at a time.
 
 ## What's proved
 These hold for whatever was read from the intact records, whenever a fresh index is worked out:
 - A number that any of the files gives in the fresh index's generation still means the same message or nothing, and is below the next number. No two messages share a number.
-- The generation is never lower than one that the files mention. When a repair raises it, it's higher than all of them.
+- The generation is never lower than one that the files mention. When a repair raises it, as it always does on request, it's higher than all of them.
+- Otherwise it's kept if the store's end is intact, the files agree on the numbers, and no message is back that a repair had left out. A damaged end keeps it too, if the index isn't behind the store, no damaged numbering was found, and there are numbers to spare.
+- If it's kept despite a damaged end, the next number is past the index's by as many messages as the damage could have held.
 - The fresh index lists exactly the stored messages that neither the journal nor the old index says were deleted, and it remembers those deletions.
-- A message has only labels that the old index or the journal gave it, and keeps those from the old index unless the journal has a removal. Packing labels into a bitmap and unpacking it with the same table gives the same names.
+- Each flag and each label is as the last change to it says, among the journal's changes that the old index doesn't have. If there's no such change, it's as the old index had it.
+- A numbering is added to the store exactly when the store alone wouldn't give the fresh index's counter and numbers, and it holds just those. So if that index is lost and the store isn't harmed, the next repair gives its messages the same numbers and reuses none, or else raises the generation.
 
-It's also proved that a repair writes only by appending and by replacing the index, and that a dry run does neither.
+These hold for the payloads of records:
+- An index that's written reads back the same, with each message's number, flags and label names. So does one that follows FORMAT.md with any other choice of bits.
+- A change or a numbering reads back as it was written, and a message is found under the number that it was delivered with.
+
+It's also proved that a repair only appends that numbering to the store and replaces the index with the fresh one, that it syncs the other two files before it replaces the index, and that a dry run writes nothing.
+
+The proofs are about calls that return, so they don't rule out a panic. They stop at a record's payload, and say nothing of what a disk does.
 
 ## What's only tested
-- Finding the intact records in a damaged file, and reading and writing the three formats. A Python script checks those against FORMAT.md, on 100,000 messages.
-- That the numbers of messages whose records were destroyed aren't given out again, and that the generation is kept when only one file is harmed. A model of the clients checks both, through generated histories of deliveries, changes, crashes and repairs.
-- That flag and label changes are replayed in the right order.
-- That a repair appends only to the store, survives a kill, a power cut or a full disk at any point, and takes turns with other repairs.
-- The report and the exit codes.
+- Records' headers and checksums, finding the intact records in a damaged file, and gathering what they say. A Python script checks those against FORMAT.md, on 100,000 messages.
+- Recognizing a damaged numbering, and noticing that a message is back.
+- That the rules hold for what clients were told, even if the files have since lost it. A model of the clients checks the numbers, deletions, flags and labels through generated histories of deliveries, changes, crashes and repairs, and that the generation is kept when only one file is harmed. A crash there changes a byte, cuts or removes a file, or brings back an old index. It's followed by `--new-generation` only if the store has been cut, and it and the index look just as an earlier crash might have left them.
+- That a repair survives a kill, a power cut or a full disk at any point, and takes turns with other repairs and with the mail server.
+- The refusals, the report and the exit codes.
