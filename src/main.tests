@@ -249,6 +249,7 @@ test "a repair that's interrupted anywhere can be run again" with scenarios {
     if not has_index { remove_file("box/index") }
     (stored, journaled) = (contents(:store), contents(:journal))
     first = simulate(() => run_command("repair box"))
+    left_by_first = contents(:store)
 
     // Once a repair has given its verdict, clients may rely on it.
     if first.exit_code is not 1 | 3 { expect run_command("repair box").exit_code is 0 | 1 | 3 }
@@ -263,10 +264,34 @@ test "a repair that's interrupted anywhere can be run again" with scenarios {
 
     expect_only_second_message(if has_index { 2 } else { 1 })
 
-    // The store's copy of the numbering has lasted too.
+    // The store's copy of the numbering has lasted too, but for the case in the next test.
+    is_copy_lost = first.exit_code == 2 and not contents(:store).starts_with(left_by_first)
     remove_file("box/index")
     _ = run_command("repair box")
-    expect current_index() == fresh
+    if is_copy_lost {
+      expect current_index().counter.generation > fresh.counter.generation
+    } else {
+      expect current_index() == fresh
+    }
+  })
+}
+
+test "a numbering that a failing disk only seemed to keep just costs another raise" with scenarios {
+  with_mailbox(() => {
+    crash()
+    remove_file("box/index")
+
+    // The record can be neither synced nor cut off. It reads back, so the next repair can't tell.
+    faults = "error(Disk.sync_yielding, 3, failed(other)), error(Disk.size, 3, failed(other)), late_power_loss(after_failed_sync, 1)"
+    expect simulate(replay: faults, () => run_command("repair box")).exit_code == 2
+    expect run_command("repair box").exit_code == 3
+    power_loss()
+    told = current_index().counter.generation
+
+    remove_file("box/index")
+    expect run_command("repair box").exit_code == 1
+    expect current_index().counter.generation > told
+    expect_only_second_message(1)
   })
 }
 
