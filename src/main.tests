@@ -265,7 +265,7 @@ test "a repair that's interrupted anywhere can be run again" with scenarios {
     expect_only_second_message(if has_index { 2 } else { 1 })
 
     // The store's copy of the numbering has lasted too, but for the case in the next test.
-    is_copy_lost = first.exit_code == 2 and not contents(:store).starts_with(left_by_first)
+    is_copy_lost = first.exit_code is not 1 | 3 and not contents(:store).starts_with(left_by_first)
     remove_file("box/index")
     _ = run_command("repair box")
     if is_copy_lost {
