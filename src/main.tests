@@ -102,6 +102,20 @@ test "a torn delivery raises the generation unaided, if the index is stale" with
   })
 }
 
+test "a torn end raises the generation if only the journal shows the index is stale"
+    with scenarios {
+  with_mailbox(() => {
+    old_index = contents(:index)
+    for text in ["ten", "end"] { _ = deliver(text) }
+    record_change(4, :mark(:set_flags(1)))
+    truncate(:store, 343)
+    write_file("box/index", old_index)
+    findings = "store: 10 bytes damaged at offset 333\n3 messages, 0 deleted, next number 4"
+    expect run_command("repair box")
+      == raised(findings, "there's no telling which numbers have been given out")
+  })
+}
+
 test "a lost message's number stays retired, even if the index is lost next" with scenarios {
   with_mailbox(() => {
     truncate(:store, 249)
