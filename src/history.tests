@@ -89,6 +89,7 @@ data Snapshot {
 // A message is known by its text, which is unique, and not by the program's id for it.
 type World {
   store_records: List<(Written, Counter)>,  // Each has the counter that it left the store with.
+  journal_records: List<(Written, Counter)> = [],  // Each has the counter just past its message.
   mail: Map<Text, Mail> = Map(),
   told: Map<(Int, Int), Text> = Map(),
   told_counter: Counter,
@@ -129,6 +130,7 @@ fn World.change(edit self, pick: u8, action: Action) {
   if live.is_empty() { return }
   (text, entry) = live[Int(pick) % live.size]
   record = written(:journal, () => record_change(entry.number, action))
+  @journal_records.push((record, Counter { ..@told_counter, next: entry.number + 1 }))
   @unindexed_changes.push((entry.number, action))
   @mail[text].changes.push((record, action))
   @mail[text].wanted.apply(action)
@@ -197,10 +199,17 @@ fn World.harm(edit self, kind: FileKind, harm: Harm) -> Bool {
   true
 }
 
-// Whether the store and the index have both lost the counter that clients were told, and are just
-// as a crash might have left them before then. No program could tell, so the operator has to.
+// Whether the files have all lost the counter that clients were told, and are just as a crash might
+// have left them before then. No program could tell, so the operator has to.
 fn World.looks_like_earlier_crash(self) -> Bool {
   (last, stored) = @store_records.last_where(((record, _)) => record.is_intact()) else return false
+  is_journal_ahead = @journal_records.any(((record, counter)) => {
+    record.is_intact()
+      and stored.is_behind(counter)
+      and (@indexed.counter else stored).is_behind(counter)
+  })
+
+  if is_journal_ahead { return false }
   ends_cleanly = last.offset + last.bytes.size == contents(:store).size
   stored.is_behind(@told_counter) and match @indexed.counter {
     none => ends_cleanly
@@ -404,6 +413,17 @@ test "the rules hold when the store's end and the index are both harmed" with sc
   }
 
   live_through(earlier + [:crash(crash), :one_fault(:index, :removed), :deliver])
+}
+
+test "the rules hold when only the journal remembers a delivery" with scenarios {
+  set_time_limit(120s)
+  pick = u8(each(1..5))
+  crash = Crash {
+    store: :cut(u16(each(0..8) * 40)),
+    index: each<Harm>(:removed, :stale(1), :stale(2), :stale(3)),
+  }
+
+  live_through([:deliver, :deliver, :flag(pick, 1, true), :crash(crash), :deliver])
 }
 
 test "an index from before the store was cut doesn't vouch for a later delivery" with scenarios {

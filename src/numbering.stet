@@ -49,13 +49,21 @@ spec fn all_agree(bindings: [Binding], counter: Counter) -> Bool {
   }
 }
 
+// Whether a counter is past every number that the journal mentions.
+spec fn covers_journal(counter: Counter, files: Mailbox) -> Bool {
+  every change in files.journal.changes {
+    (change.message.generation, change.message.number) < (counter.generation, counter.next)
+  }
+}
+
 // Whether a counter leaves a number for each message that the store's damaged end could have held.
-// Only an index that's as far on as the store can say where those numbers start.
+// Only an index that's as far on as the other files can say where those numbers start.
 pub spec fn is_past_damage(counter: Counter, files: Mailbox) -> Bool {
   damaged = files.store.condition.size - files.store.condition.intact_end
   damaged <= 0
     or (files.index is some(saved)
       and not saved.counter.is_behind(files.store.counter)
+      and covers_journal(saved.counter, files)
       and counter.generation == saved.counter.generation
       and (counter.next - saved.counter.next) * 81 >= damaged)
 }
