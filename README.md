@@ -43,7 +43,7 @@ A repair of 2 million messages and 9 million changes (3.3 GB) took about 10 seco
 These hold for whatever was read from the intact records, whenever a fresh index is worked out:
 - A number that any of the files gives in the fresh index's generation still means the same message or nothing, and is below the next number. No two messages share a number.
 - The generation is never lower than one that the files mention. When a repair raises it, as it always does on request, it's higher than all of them.
-- Otherwise it's kept if the store's end is intact, the files agree on the numbers, and no message is back that a repair had left out. A damaged end keeps it too, if the index isn't behind the store, no damaged numbering was found, and there are numbers to spare.
+- Otherwise it's kept if the store's end is intact, the files agree on the numbers, and no message is back that a repair had left out. A damaged end keeps it too, if the index isn't behind the store, the journal mentions no number beyond it, no damaged numbering was found, and there are numbers to spare.
 - If it's kept despite a damaged end, the next number is past the index's by as many messages as the damage could have held.
 - The fresh index lists exactly the stored messages that neither the journal nor the old index says were deleted, and it remembers those deletions.
 - Each flag and each label is as the last change to it says, among the journal's changes that the old index doesn't have. If there's no such change, it's as the old index had it.
@@ -60,6 +60,6 @@ The proofs are about calls that return, so they don't rule out a panic. They sto
 ## What's only tested
 - Records' headers and checksums, finding the intact records in a damaged file, and gathering what they say. A Python script checks those against FORMAT.md, on 100,000 messages.
 - Recognizing a damaged numbering, and noticing that a message is back.
-- That the rules hold for what clients were told, even if the files have since lost it. A model of the clients checks the numbers, deletions, flags and labels through generated histories of deliveries, changes, crashes and repairs, and that the generation is kept when only one file is harmed. A crash there changes a byte, cuts or removes a file, or brings back an old index. It's followed by `--new-generation` only if the store has been cut, and it and the index look just as an earlier crash might have left them.
+- That the rules hold for what clients were told, even if the files have since lost it. A model of the clients checks the numbers, deletions, flags and labels through generated histories of deliveries, changes, crashes and repairs, and that the generation is kept when only one file is harmed. A crash there changes a byte, cuts or removes a file, or brings back an old index. It's followed by `--new-generation` only if the store has been cut, and the three files look just as an earlier crash might have left them.
 - That a repair survives a kill, a power cut or a full disk at any point, and takes turns with other repairs and with the mail server.
 - The refusals, the report and the exit codes.

@@ -1,7 +1,7 @@
 // The journal of flag changes and deletions.
 import cursor
 import io
-import ./identity { Binding, InvalidField, UnknownRecord, int_bytes }
+import ./identity { Binding, Counter, InvalidField, UnknownRecord, int_bytes }
 import ./marks { Edit }
 import ./records { Condition, MailboxId, Record }
 
@@ -11,6 +11,13 @@ pub data Change { offset: Size, message: Binding, action: Action }
 
 // The changes in a journal's intact records, in the order that they were made.
 pub data Journal { changes: List<Change> = [], condition: Condition = Condition {} }
+
+// Whether it mentions a number that hadn't been given out as of this counter.
+pub fn Journal.is_ahead_of(self, counter: Counter) -> Bool {
+  @changes.any(change => {
+    (change.message.generation, change.message.number) >= (counter.generation, counter.next)
+  })
+}
 
 pub fn load(file: io.File, mailbox: MailboxId) -> Journal {
   var changes = List<Change>()

@@ -137,6 +137,7 @@ pub fn safe_counter(files: Mailbox) -> Counter? {
 
   claim if files.index is some(saved)
       and not saved.counter.is_behind(files.store.counter)
+      and covers_journal(saved.counter, files)
       and files.store.damaged_numberings.is_empty()
       and saved.counter.next + files.store.condition.size <= 1 << 62 {
     result is not none
@@ -152,6 +153,7 @@ pub fn safe_counter(files: Mailbox) -> Counter? {
   }
 
   if files.index is some(saved) and not saved.counter.is_behind(files.store.counter) {
+    if files.store.has_damaged_end() and files.journal.is_ahead_of(saved.counter) { return none }
     if files.store.damaged_numberings.any(lost => is_later(lost, files.store, saved)) {
       return none
     }
