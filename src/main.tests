@@ -159,6 +159,21 @@ test "losing both copies of the counter raises the generation, for good" with sc
   })
 }
 
+test "two raises don't give one generation when the clock is behind it" with scenarios {
+  with_mailbox(() => {
+    append(:store, store.message_payload(1 << 60, 1, "ten"))
+    expect run_command("repair box").exit_code == 1
+    told = current_index().counter.generation
+
+    // With the first message gone, number 1 goes to the second.
+    flip(:store, 100)
+    flip(:store, contents(:store).size - 1)
+    remove_file("box/index")
+    expect run_command("repair box").exit_code == 1
+    expect current_index().counter.generation > told
+  })
+}
+
 test "a raise is still reported if the old index comes back" with scenarios {
   with_mailbox(() => {
     old_index = contents(:index)
