@@ -5,7 +5,7 @@ import server/scenarios { read_file_bytes, remove_file, run_command, wait, write
 import ./fake_server {
   append, catch_up, contents, create, current_index, deliver, record_change, truncate,
 }
-import ./identity { Counter, Number }
+import ./identity { Counter, Generation, Number }
 import ./index { Entry, Index }
 import ./journal { Action }
 import ./main
@@ -334,10 +334,10 @@ fn World.take_step(edit self, step: Step) -> Bool {
 }
 
 // Every history starts with three deliveries, and ends with a repair.
-fn live_through(steps: [Step]) {
+fn live_through(steps: [Step], generation: Generation = 5) {
   scenarios.run(main.main, autostart: false, files: [("box/journal", "")], () => {
-    counter = Counter { generation: 5, next: 1 }
-    first_record = written(:store, () => create(counter.generation))
+    counter = Counter { generation, next: 1 }
+    first_record = written(:store, () => create(generation))
     var world = World { store_records: [(first_record, counter)], told_counter: counter }
     for _ in 0..3 { world.deliver() }
     for step in steps + [:crash(Crash {})] {
@@ -386,6 +386,21 @@ test "the rules hold through a long run of crashes" (seed: Int) with scenarios {
   }
 
   live_through(steps)
+}
+
+// Nothing is cut here, since only the clock can make up for a numbering that has left no trace.
+test "the rules hold in generations that are ahead of the clock" (seed: Int) with scenarios {
+  set_time_limit(120s)
+  var rng = random.new(seed), steps = List<Step>()
+  for _ in 0..8 {
+    steps.push(one_of<Step>(edit rng, [:deliver, :raise]))
+    for _ in 0..=rng.below(3) {
+      harm: Harm = :last_record_changed(u8(rng.below(256)))
+      steps.push(:crash(Crash { ..crash_near_end(edit rng), store: harm }))
+    }
+  }
+
+  live_through(steps, generation: 1 << 60)
 }
 
 test "marks that the server has indexed outlast the journal, as their bits move" with scenarios {

@@ -68,6 +68,14 @@ pub spec fn is_past_damage(counter: Counter, files: Mailbox) -> Bool {
       and (counter.next - saved.counter.next) * 81 >= damaged)
 }
 
+// Whether a raised generation is also above those of earlier raises that the files have lost. If
+// the clock is no help, it leaves one for each offset at which a damaged numbering could start.
+pub spec fn is_past_lost_raises(generation: Generation, files: Mailbox, now: Moment) -> Bool {
+  generation >= now.ms()
+    and (now.ms() > files.latest_generation()
+      or generation > files.store.counter.generation + files.store.damaged_end().size)
+}
+
 // Whether the files agree on a number for each live message, and on which numbers are still free.
 pub spec fn can_preserve(files: Mailbox, live: [MessageId]) -> Bool {
   counter = safe_counter(files) else return false
@@ -111,6 +119,8 @@ pub fn renumber(files: Mailbox, live: [MessageId], now: Moment) -> Numbering {
   claim if succeeds {
     result.is_unambiguous() and every id in live { result.numbers.has(id) }
   }
+
+  claim if succeeds { is_past_lost_raises(result.counter.generation, files, now) }
 
   earliest = max(files.latest_generation() + 1, now.ms())
   generation = Generation.of(earliest) else fail NoGenerationLeft {}

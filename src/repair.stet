@@ -93,6 +93,11 @@ pub fn plan(files: Mailbox, now: Moment, wants_new_generation: Bool) -> Plan {
     numbering.is_past_damage(result.index.counter, files)
   }
 
+  // Nor are the generations of numberings that were destroyed.
+  claim if succeeds and result.obstacle is not none {
+    numbering.is_past_lost_raises(result.index.counter.generation, files, now)
+  }
+
   // The generation is raised on request, and is otherwise kept if it can be.
   claim if succeeds and wants_new_generation { result.obstacle is not none }
   claim if not wants_new_generation
@@ -199,6 +204,9 @@ fn choose_numbering(
 
   claim if wants_new_generation and succeeds { result.1 is not none }
   claim if succeeds and result.1 is none { numbering.is_past_damage(result.0.counter, files) }
+  claim if succeeds and result.1 is not none {
+    numbering.is_past_lost_raises(result.0.counter.generation, files, now)
+  }
 
   if wants_new_generation { return (numbering.renumber(files, live, now), :requested) }
   kept = numbering.preserve(files, live) catch obstacle {
