@@ -66,6 +66,7 @@ The index is one record, at offset 0, and is only ever replaced as a whole. Size
 A fresh index lists just the labels that are in use, sorted by their bytes. So a label's bit can differ from one index to the next.
 
 ## What the mail server has to do
+- Start a mailbox at a generation that's below the time in milliseconds since 1970, such as 1. A repair uses the time to get past generations that the files have lost.
 - Hold an exclusive `flock` on the folder while it writes, and run a repair after a crash before it writes again.
 - Deliver one message at a time. Add it to the store under the index's next number, and sync. Then replace the index atomically, and sync. Only then tell a client the number.
 - Add a change to the journal, and sync, before it tells a client. The index needn't be replaced for that.

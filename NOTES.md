@@ -6,6 +6,7 @@
 - **What is "the intact part" of a journal that's damaged in the middle?** It's taken to be every record that passes its checksums, including those after the damage, since that keeps the most deletions.
 - **Should a lost index always raise the generation?** It doesn't here if the store's last record is intact, since the store has the numbers too. The price is that a store which has also lost whole records from its end, without a trace, goes unnoticed unless the journal mentions them. README.md says to pass `--new-generation` then.
 - **Should damage at the store's end always raise the generation, in case the index is stale too?** It doesn't here, or every torn delivery would cost a download. It does if the damage still reads like a numbering that the index can't account for. The price is that a stale index can undo a repair, and so break rules 1 and 2, if that repair's numbering is also damaged so that it reads as something else, or lies where an index from before a cut has no message. A server that follows FORMAT.md never leaves such an index, and README.md says to pass `--new-generation` after restoring one.
+- **Should a raise be refused when the clock isn't ahead of the generation?** It isn't here, since that would leave the mailbox unusable. The price is that rules 1 and 2 rely on the clock once no intact record of an earlier raise is left. If the clock has gone back since then, the generation can go down. If it's behind the generation and that raise has left no trace, as when a backup is restored, the same generation can be given twice.
 
 ## Rules that must always hold
 1. Within one generation, a message number never comes to mean a different message.
@@ -17,7 +18,7 @@
 
 ## Other rules
 - The generation is raised if the store's end is damaged while the index is lost or behind it, if that damage still reads like a numbering that shows the index to be stale, if the journal mentions a number or a generation beyond both, if the files disagree about a number, if a message has no number in the latest generation, or if a message is back that an earlier repair had left out.
-- A raised generation is the time in milliseconds, or one more than the latest in the files if that's higher. So if every record of the latest generation is destroyed, rules 1 and 2 rely on the clock not having gone back.
+- A raised generation is the time in milliseconds, if that's above the latest in the files. Otherwise it's the first that's above both that one and the store's plus the size of its damaged end.
 - A raise numbers the messages from 1, in the store's order. Flags, labels and deletions carry over.
 - Damage at the store's end uses up one number for each 81 bytes, rounded up, so numbers can have gaps.
 - A message whose record is damaged is left out of the index, and its number isn't used again in that generation.

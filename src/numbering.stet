@@ -109,8 +109,7 @@ pub fn preserve(files: Mailbox, live: [MessageId]) -> Numbering fails Obstacle {
   Numbering { counter, numbers }
 }
 
-// Numbers the `live` messages from 1, in a new generation. That's at least the time in
-// milliseconds, so that it's also above any earlier generation that the files have lost.
+// Numbers the `live` messages from 1, in a new generation.
 pub fn renumber(files: Mailbox, live: [MessageId], now: Moment) -> Numbering {
   claim if succeeds {
     result.honors_all(files) and files.is_older_than(result.counter.generation)
@@ -122,7 +121,10 @@ pub fn renumber(files: Mailbox, live: [MessageId], now: Moment) -> Numbering {
 
   claim if succeeds { is_past_lost_raises(result.counter.generation, files, now) }
 
-  earliest = max(files.latest_generation() + 1, now.ms())
+  // The time is used whenever it will do, since a later raise could fall below one that ran ahead.
+  latest = files.latest_generation()
+  latest_lost = files.store.counter.generation + files.store.damaged_end().size
+  earliest = if now.ms() > latest { now.ms() } else { max(latest, latest_lost) + 1 }
   generation = Generation.of(earliest) else fail NoGenerationLeft {}
   var numbers = Map<MessageId, Number>()
   for at, id in live { numbers[id] = at + 1 }
