@@ -187,6 +187,19 @@ test "a raise is still reported if the old index comes back" with scenarios {
   })
 }
 
+test "a raise is still reported if it stopped before it had rebuilt the index" with scenarios {
+  with_mailbox(() => {
+    remove_file("box/index")
+    truncate(:store, 300)
+    _ = run_command("repair box")
+    remove_file("box/index")
+    findings =
+      "store: 51 bytes damaged at offset 249\nindex: missing\n2 messages, 0 deleted, next number 3"
+    expect run_command("repair box")
+      == raised(findings, "an earlier repair raised it, and may not have finished")
+  })
+}
+
 test "a dry run writes nothing" with scenarios {
   with_mailbox(() => {
     remove_file("box/index")
