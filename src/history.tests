@@ -272,6 +272,7 @@ fn World.crash_and_repair(edit self, crash: Crash) -> Bool {
   is_any_back = served(fresh).any(((text, _)) => deleted.has(text))
   is_raised = fresh.counter.generation != @told_counter.generation
   if is_raised { expect exit_code == 1 }
+  if exit_code == 1 { expect is_raised or is_index_harmed }
   if not (is_index_harmed and (is_store_harmed or is_any_back)) { expect not is_raised }
 
   @sync_clients()

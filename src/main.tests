@@ -200,6 +200,24 @@ test "a raise is still reported if it stopped before it had rebuilt the index" w
   })
 }
 
+test "a raise isn't reported again once the server has used its generation" with scenarios {
+  with_mailbox(() => {
+    _ = run_command("repair box --new-generation")
+    if each(true, false) { _ = deliver("ten") } else { record_change(1, :delete) }
+    remove_file("box/index")
+    expect run_command("repair box").exit_code == 0
+  })
+}
+
+test "a new mailbox's first numbering isn't taken for a raise" with scenarios {
+  scenarios.run(main, autostart: false, files: [("box/journal", "")], () => {
+    create(5)
+    remove_file("box/index")
+    expect run_command("repair box")
+      == kept(0, "index: missing\n0 messages, 0 deleted, next number 1")
+  })
+}
+
 test "a dry run writes nothing" with scenarios {
   with_mailbox(() => {
     remove_file("box/index")
@@ -294,7 +312,12 @@ test "a repair that's interrupted anywhere can be run again" with scenarios {
     left_by_first = contents(:store)
 
     // Once a repair has given its verdict, clients may rely on it.
-    if first.exit_code is not 1 | 3 { expect run_command("repair box").exit_code is 0 | 1 | 3 }
+    if first.exit_code is not 1 | 3 {
+      is_raise_unfinished = contents(:index).is_empty()
+      exit_code = run_command("repair box").exit_code
+      expect if is_raise_unfinished { exit_code == 1 } else { exit_code is 0 | 3 }
+    }
+
     power_loss()
     expect contents(:store).starts_with(stored) and contents(:journal) == journaled
     fresh = current_index()
