@@ -19,6 +19,7 @@
 ## Other rules
 - The generation is raised if the store's end is damaged while the index is lost or behind it, if that damage still reads like a numbering that shows the index to be stale, if the journal mentions a number or a generation beyond both, if the files disagree about a number, if a message has no number in the latest generation, or if a message is back that an earlier repair had left out.
 - A raised generation is the time in milliseconds, if that's above the latest in the files. Otherwise it's the first that's above both that one and the store's plus the size of its damaged end.
+- An earlier repair's raise is reported again, with exit code 1, if the index is from before it, or if the index is lost and no delivery or change has been found in that generation.
 - A raise numbers the messages from 1, in the store's order. Flags, labels and deletions carry over.
 - Damage at the store's end uses up one number for each 81 bytes, rounded up, so numbers can have gaps.
 - A message whose record is damaged is left out of the index, and its number isn't used again in that generation.

@@ -35,6 +35,8 @@ After `rm demo/index; truncate -s -1 demo/store`, nothing says which numbers are
 | 3 | The generation is kept, but a message or a change may have been lost. The report says where. |
 | 4 | The work is done, but the report couldn't be printed. |
 
+A repair that's stopped, or loses its output, just after it has saved the index may have raised the generation without saying so. A rerun then reports that generation as kept, so compare it with the one that clients have.
+
 **Pass `--new-generation` after restoring any of the files from a backup,** or if the store may have been cut short while the index was also lost or out of date. Files that have gone back in time together can look perfectly healthy. The same goes for an index that's out of date when the store's end has been overwritten beyond recognition, which looks like a torn delivery.
 
 A repair of 2 million messages and 9 million changes (3.3 GB) took about 10 seconds and 2.6 GB of memory. It holds only one message's text at a time.

@@ -349,7 +349,7 @@ test "a numbering that a failing disk only seemed to keep just costs another rai
     // The record can be neither synced nor cut off. It reads back, so the next repair can't tell.
     faults = "error(Disk.sync_yielding, 3, failed(other)), error(Disk.size, 3, failed(other)), late_power_loss(after_failed_sync, 1)"
     expect simulate(replay: faults, () => run_command("repair box")).exit_code == 2
-    expect run_command("repair box").exit_code == 3
+    expect run_command("repair box").exit_code == 1
     power_loss()
     told = current_index().counter.generation
 

@@ -47,9 +47,15 @@ pub fn describe(files: Mailbox, plan: Plan) -> Report {
 
 fn reason_for_raising(files: Mailbox, plan: Plan) -> Str? {
   if plan.obstacle is some(obstacle) { return obstacle.explanation }
-  saved = try files.index
-  if saved.counter.generation == plan.index.counter.generation { return none }
-  "an earlier repair raised it, but the index is from before that"
+  generation = plan.index.counter.generation
+  if files.index is some(saved) {
+    if saved.counter.generation == generation { return none }
+    return "an earlier repair raised it, but the index is from before that"
+  }
+
+  is_in_journal = files.journal.changes.any(change => change.message.generation == generation)
+  if is_in_journal or not files.store.is_newly_raised { return none }
+  "an earlier repair raised it, and may not have finished"
 }
 
 // `indexed_size` is how much of the file the old index took account of.

@@ -100,8 +100,8 @@ generation, *rest = read_index()
 renumbered = [(at + 1, *message[1:]) for at, message in enumerate(live)]
 assert generation > GENERATION and rest == [len(live) + 1, renumbered, deleted]
 
-# Without the index, the marks are just those that the journal has.
+# Without the index, the raise is reported again, and the marks are just those that the journal has.
 os.remove("box/index")
-run(3, "repair", "box")
+run(1, "repair", "box")
 from_journal = [(*message[:4], 1, {b"new"}) for message in renumbered]
 assert read_index() == (generation, len(live) + 1, from_journal, deleted)
