@@ -174,6 +174,27 @@ test "two raises don't give one generation when the clock is behind it" with sce
   })
 }
 
+// Ends the store with a numbering at offset 333, and brings back the index from before that. The
+// numbering either raises the generation, or retires 4 to 9, which were cut off.
+fn outdate_index(by_raising: Bool) {
+  old_index = contents(:index)
+  for _ in 4..=9 { _ = deliver("ten") }
+  truncate(:store, 333)
+  _ = run_command(if by_raising { "repair box --new-generation" } else { "repair box" })
+  write_file("box/index", old_index)
+}
+
+test "a stale index doesn't undo a numbering whose type or next number is lowered" with scenarios {
+  with_mailbox(() => {
+    (by_raising, at) = each((true, 64), (false, 73))
+    outdate_index(by_raising)
+    var stored = contents(:store)
+    stored[333 + at] = 1
+    write_file("box/store", stored)
+    expect run_command("repair box").exit_code == 1
+  })
+}
+
 test "a raise is still reported if the old index comes back" with scenarios {
   with_mailbox(() => {
     old_index = contents(:index)
