@@ -195,6 +195,26 @@ test "a stale index doesn't undo a numbering whose type or next number is lowere
   })
 }
 
+test "a stale index is noticed whatever a byte of the numbering's head becomes" with scenarios {
+  run_as_written()
+  set_time_limit(120s)
+  with_mailbox(() => {
+    outdate_index(by_raising: each(true, false))
+    whole = contents(:store)
+    at = 333 + each(64..81)
+    for bits in 1..=255 {
+      var stored = copy whole
+      stored[at] ^= u8(bits)
+      write_file("box/store", stored)
+
+      // The one head that the index accounts for is the one that a repair with it would write.
+      is_expected =
+        stored[333 + 64..].starts_with(store.numbering_payload(current_index().counter, []))
+      expect run_command("repair -n box").exit_code == if is_expected { 3 } else { 1 }
+    }
+  })
+}
+
 test "a raise is still reported if the old index comes back" with scenarios {
   with_mailbox(() => {
     old_index = contents(:index)
