@@ -185,7 +185,8 @@ fn room_for_messages(bytes: Size) -> Size { bytes.ceil_div(store.min_message_siz
 // have written. If the index has a message in its place, the store was cut in between.
 fn is_later(lost: DamagedNumbering, stored: Store, saved: Index) -> Bool {
   next = saved.counter.next + room_for_messages(max(lost.offset - stored.condition.intact_end, 0))
-  (lost.generation != u64(saved.counter.generation) or lost.next > u64(next))
+  (lost.generation != u64(saved.counter.generation)
+      or not (u64(saved.counter.next) <= lost.next <= u64(next)))
     and (lost.offset >= saved.store_size
       or saved.entries.any((_, entry) => 0 <= lost.offset - entry.span.offset < entry.span.size))
 }

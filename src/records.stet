@@ -116,6 +116,18 @@ pub fn remnants(
   found
 }
 
+// Whether a damaged record would be intact if its payload started with this byte.
+pub fn is_mended_by(file: io.File, offset: Size, first_byte: u8) -> Bool {
+  bytes = file.read_exact(offset, header_size) else return false
+  header = parse_header(bytes, offset) else return false
+  size = Size.of(header.payload_size) else return false
+  if size == 0 or size > file.size() - offset - header_size { return false }
+
+  var payload = file.read_exact(offset + header_size, size) else return false
+  payload[0] = first_byte
+  sha256.sha256(payload) == header.digest
+}
+
 // Moves to the next place that's within one byte of being `start`. Returns false if there's none.
 fn skip_to_likeness(edit reader: io.Reader, start: [u8]) -> Bool {
   while reader.fill(marker_size) >= marker_size {

@@ -44,15 +44,20 @@ pub fn load(file: io.File, mailbox: MailboxId) -> Store {
 
   store.condition = condition
   remnants = records.remnants(file, :store, mailbox, store.damaged_end(), head_size)
-  store.damaged_numberings = remnants.filter_map(as_numbering)
+  store.damaged_numberings = remnants.filter_map(remnant => as_numbering(file, remnant))
   store
 }
 
-// If the type is what's damaged, this goes by the size. Zeros are a write that never arrived.
-fn as_numbering(remnant: Remnant) -> DamagedNumbering? {
+// If the type is what's damaged, this goes by the size, and also by the checksum if it has become a
+// message's. Zeros are a write that never arrived.
+fn as_numbering(file: io.File, remnant: Remnant) -> DamagedNumbering? {
   Remnant { offset, payload_size, head } = remnant
-  if head[0] == message_type or head.all(byte => byte == 0) { return none }
+  if head.all(byte => byte == 0) { return none }
   if head[0] != numbering_type and payload_size % pair_size != head_size { return none }
+  if head[0] == message_type and not records.is_mended_by(file, offset, numbering_type) {
+    return none
+  }
+
   DamagedNumbering { offset, generation: head.load_le64(1), next: head.load_le64(9) }
 }
 
