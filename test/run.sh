@@ -55,6 +55,26 @@ for name in store journal index; do
   cksum "box-$name"/* | diff before -
 done
 
+# A rebuilt index is no easier to read than the store, and one that's replaced keeps its mode.
+expect_mode() {
+  ls -l "$1" > out
+  expect_text out "$2"
+}
+
+umask 022
+expect_exit 0 sample private
+expect_exit 3 repair private
+for modes in 600:-rw------- 660:-rw-rw---- 440:-rw-r-----; do
+  chmod "${modes%:*}" private/store
+  rm private/index
+  expect_exit 3 repair private
+  expect_mode private/index "${modes#*:}"
+done
+
+chmod 604 private/index
+expect_exit 0 repair private
+expect_mode private/index -rw----r--
+
 # A repair whose report is lost has still been made.
 expect_exit 0 sample unreported
 code=0
