@@ -464,10 +464,9 @@ test "a stale index doesn't undo a repair whose numbering is damaged" with scena
   live_through(earlier + [:crash(crash)])
 }
 
-test "one changed byte doesn't make an unindexed delivery pass for a numbering" with scenarios {
-  live_through([
-    :crash(Crash { delivery: :unindexed, store: :last_record_changed(u8(each(0..=81))) }),
-  ])
+test "one changed byte doesn't make a delivery pass for a numbering" with scenarios {
+  delivery = each<Delivery>(:idle, :unindexed)
+  live_through([:crash(Crash { delivery, store: :last_record_changed(u8(each(0..=81))) })])
 }
 
 test "a current index isn't doubted for a numbering that was damaged before it" with scenarios {

@@ -182,13 +182,17 @@ pub fn safe_counter(files: Mailbox) -> Counter? {
 fn room_for_messages(bytes: Size) -> Size { bytes.ceil_div(store.min_message_size) }
 
 // Whether this numbering is newer than the index, and isn't one that a repair with that index could
-// have written. If the index has a message in its place, the store was cut in between.
+// have written. If the index has another message in its place, the store was cut in between.
 fn is_later(lost: DamagedNumbering, stored: Store, saved: Index) -> Bool {
+  is_same_generation = lost.generation == u64(saved.counter.generation)
   next = saved.counter.next + room_for_messages(max(lost.offset - stored.condition.intact_end, 0))
-  (lost.generation != u64(saved.counter.generation)
-      or not (u64(saved.counter.next) <= lost.next <= u64(next)))
-    and (lost.offset >= saved.store_size
-      or saved.entries.any((_, entry) => 0 <= lost.offset - entry.span.offset < entry.span.size))
+  if is_same_generation and u64(saved.counter.next) <= lost.next <= u64(next) { return false }
+
+  lost.offset >= saved.store_size or saved.entries.any((_, entry) => {
+    // A message whose type is damaged reads like a numbering, with its own number as the next.
+    is_this_message = is_same_generation and lost.next == u64(entry.number)
+    0 <= lost.offset - entry.span.offset < entry.span.size and not is_this_message
+  })
 }
 
 // Returns the numbers that the bindings give in the counter's generation.
