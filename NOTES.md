@@ -27,6 +27,7 @@
 - Which changes an index already has goes by their offsets. So if an index comes back from before the journal was cut, later flag and label changes are skipped as far as the size that it gives. Deletions never are.
 - Damaged bytes stay in the store and the journal, and every repair lists them. They only cause exit code 3 if they're newer than the index, or have cost it a message.
 - If a repair's numbering fails to sync, and a crash or a second failure keeps it from being cut off again, the next repair takes it for saved. After a power cut it's damage, so losing the index then raises the generation.
+- A missing index is made with the store's owner and permissions, as far as the user can give them, and its owner may write it. A repair that's interrupted may leave it empty.
 - A missing journal counts as an empty one and as a loss, and isn't created.
 - A repair is refused, with nothing written, if the store is missing or has no intact record, if no file starts with an intact header, if the files are from different mailboxes or of the wrong kind, or if an intact record doesn't follow FORMAT.md. It's also refused if one of the files is a symbolic link.
 - A repair waits for whoever holds the folder's lock.

@@ -55,7 +55,7 @@ These hold for the payloads of records:
 - An index that's written reads back the same, with each message's number, flags and label names. So does one that follows FORMAT.md with any other choice of bits.
 - A change or a numbering reads back as it was written, and a message is found under the number that it was delivered with.
 
-It's also proved that a repair only appends that numbering to the store and replaces the index with the fresh one, that it syncs the other two files before it replaces the index, and that a dry run writes nothing.
+It's also proved that a repair only appends that numbering to the store, creates the index and sets its permissions, and replaces it with the fresh one, that it syncs the other two files before it replaces the index, and that a dry run writes nothing.
 
 The proofs are about calls that return, so they don't rule out a panic. They stop at a record's payload, and say nothing of what a disk does.
 

@@ -1,4 +1,5 @@
 // Reads a mailbox's folder, and carries out a repair in it.
+import file_details
 import io
 import ./index { Index }
 import ./journal
@@ -52,6 +53,8 @@ pub fn commit(folder: io.Folder, id: MailboxId, files: Mailbox, plan: Plan) {
     name == "index" and is_durable and bytes == records.encode(:index, id, 0, plan.index.payload())
   }
 
+  claim before io.Folder.create_new(path: name) { name == "index" }
+  claim before file_details.set_metadata(path: name) { name == "index" }
   claim before io.Folder.open_appender(_, name) { name == "store" }
   claim before io.Appender.add(appender, bytes) {
     plan.store_payload is some(payload)
@@ -67,6 +70,9 @@ pub fn commit(folder: io.Folder, id: MailboxId, files: Mailbox, plan: Plan) {
   claim if succeeds { io.Folder.save returned _ }
   claim never uses files except [
     io.Folder.sync,
+    io.Folder.create_new,
+    file_details.metadata_of,
+    file_details.set_metadata,
     io.Folder.save,
     io.Folder.open_appender,
     io.Appender.add,
@@ -79,7 +85,15 @@ pub fn commit(folder: io.Folder, id: MailboxId, files: Mailbox, plan: Plan) {
     append_to_store(folder, id, files.store.condition.size, payload)
   }
 
+  if files.missing.has(:index) { create_empty_index(folder) }
   folder.save(FileKind.index.name, records.encode(:index, id, 0, plan.index.payload()))
+}
+
+// It gets the store's owner and permissions, which a save then keeps. A save needs it writable.
+fn create_empty_index(folder: io.Folder) {
+  file = folder.create_new(FileKind.index.name, replacing: FileKind.store.name)
+  mode = (file_details.metadata_of(file).mode & 0o777) | 0o200
+  file_details.set_metadata(folder, FileKind.index.name, mode)
 }
 
 fn append_to_store(folder: io.Folder, id: MailboxId, offset: Size, payload: [u8]) {
