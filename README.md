@@ -45,6 +45,7 @@ A repair of 2 million messages and 9 million changes (3.3 GB) took about 10 seco
 These hold for whatever was read from the intact records, whenever a fresh index is worked out:
 - A number that any of the files gives in the fresh index's generation still means the same message or nothing, and is below the next number. No two messages share a number.
 - The generation is never lower than one that the files mention. When a repair raises it, as it always does on request, it's higher than all of them.
+- A raised generation is at least the time in milliseconds. If the clock isn't ahead of the files, it's also past the store's by more than the size of its damaged end. A raise is only refused when the generations have run out, and the report's verdict on it is always "raised".
 - Otherwise it's kept if the store's end is intact, the files agree on the numbers, and no message is back that a repair had left out. A damaged end keeps it too, if the index isn't behind the store, the journal mentions no number beyond it, no damaged numbering was found, and there are numbers to spare.
 - If it's kept despite a damaged end, the next number is past the index's by as many messages as the damage could have held.
 - The fresh index lists exactly the stored messages that neither the journal nor the old index says were deleted, and it remembers those deletions.

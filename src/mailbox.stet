@@ -42,6 +42,7 @@ pub fn Mailbox.bindings(self) -> List<Binding> {
 
 // Returns the latest generation that any of the files mentions.
 pub fn Mailbox.latest_generation(self) -> Generation {
+  claim not @is_older_than(result)
   claim every later: Generation {
     if later > result { @is_older_than(later) }
   }

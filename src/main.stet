@@ -51,6 +51,11 @@ fn repair_mailbox(path: Path, options: RepairOptions) -> Report {
     last repair.plan returned made and identical(made, saved)
   }
 
+  claim before disk.commit(id: given_id, files: given) {
+    last disk.load returned loaded and loaded.0 == given_id and identical(loaded.1, given)
+  }
+
+  claim before disk.load(_) { io.Folder.lock returned _ }
   claim sample.create never called
   claim if options.dry_run { disk.commit never called }
   claim if succeeds and not options.dry_run { disk.commit returned _ }

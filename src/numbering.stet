@@ -76,6 +76,11 @@ pub spec fn is_past_lost_raises(generation: Generation, files: Mailbox, now: Mom
       or generation > files.store.counter.generation + files.store.damaged_end().size)
 }
 
+// Whether there's still a generation to raise to, after one for each damaged byte.
+pub spec fn has_generations_left(files: Mailbox) -> Bool {
+  files.latest_generation() + files.store.damaged_end().size < 1 << 62
+}
+
 // Whether the files agree on a number for each live message, and on which numbers are still free.
 pub spec fn can_preserve(files: Mailbox, live: [MessageId]) -> Bool {
   counter = safe_counter(files) else return false
@@ -120,6 +125,7 @@ pub fn renumber(files: Mailbox, live: [MessageId], now: Moment) -> Numbering {
   }
 
   claim if succeeds { is_past_lost_raises(result.counter.generation, files, now) }
+  claim if has_generations_left(files) { succeeds }
 
   // The time is used whenever it will do, since a later raise could fall below one that ran ahead.
   latest = files.latest_generation()

@@ -105,6 +105,9 @@ pub fn plan(files: Mailbox, now: Moment, wants_new_generation: Bool) -> Plan {
     succeeds and result.obstacle is none
   }
 
+  // It's only refused if the generations have run out.
+  claim if numbering.has_generations_left(files) { succeeds }
+
   // It lists exactly the stored messages that weren't deleted, and remembers those that were.
   claim if succeeds {
     every id: MessageId {
@@ -202,6 +205,7 @@ fn choose_numbering(
     succeeds and result.1 is none
   }
 
+  claim if numbering.has_generations_left(files) { succeeds }
   claim if wants_new_generation and succeeds { result.1 is not none }
   claim if succeeds and result.1 is none { numbering.is_past_damage(result.0.counter, files) }
   claim if succeeds and result.1 is not none {

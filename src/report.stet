@@ -12,6 +12,8 @@ pub table Verdict  | exit_code: u8 {
 pub data Report { text: Text = "", verdict: Verdict = :kept }
 
 pub fn describe(files: Mailbox, plan: Plan) -> Report {
+  claim if plan.obstacle is not none { result.verdict == :raised }
+
   var report = Report {}
   report.add_file(:store, files.store.condition, files.index?.store_size else 0)
   if files.missing.has(:journal) {
