@@ -37,7 +37,7 @@ After `rm demo/index; truncate -s -1 demo/store`, nothing says which numbers are
 
 A repair that's stopped, or loses its output, just after it has saved the index may have raised the generation without saying so. A rerun then reports that generation as kept, so compare it with the one that clients have.
 
-**Pass `--new-generation` after restoring any of the files from a backup,** or if the store may have been cut short while the index was also lost or out of date. Files that have gone back in time together can look perfectly healthy. The same goes for an index that's out of date when the store's end has been overwritten beyond recognition, which looks like a torn delivery.
+**Pass `--new-generation` after restoring any of the files from a backup,** or if the store may have been cut short while the index was also lost or out of date. Files that have gone back in time together can look perfectly healthy. The same goes for an index that's out of date when the store's end has been overwritten beyond recognition, which looks like a torn delivery. Check the clock first, since it's what takes the generation past those that the files have lost.
 
 A repair of 2 million messages and 9 million changes (3.3 GB) took about 10 seconds and 2.6 GB of memory. It holds only one message's text at a time.
 
@@ -49,7 +49,7 @@ These hold for whatever was read from the intact records, whenever a fresh index
 - Otherwise it's kept if the store's end is intact, the files agree on the numbers, and no message is back that a repair had left out. A damaged end keeps it too, if the index isn't behind the store, the journal mentions no number beyond it, no damaged numbering was found, and there are numbers to spare.
 - If it's kept despite a damaged end, the next number is past the index's by as many messages as the damage could have held.
 - The fresh index lists exactly the stored messages that neither the journal nor the old index says were deleted, and it remembers those deletions.
-- Each flag and each label is as the last change to it says, among the journal's changes that the old index doesn't have. If there's no such change, it's as the old index had it.
+- Each flag and each label is as the last change to it says, among the journal's changes that the old index doesn't have, going by the journal's size that it gives. If there's no such change, it's as the old index had it.
 - A numbering is added to the store exactly when the store alone wouldn't give the fresh index's counter and numbers, and it holds just those. So if that index is lost and the store isn't harmed, the next repair gives its messages the same numbers and reuses none, or else raises the generation.
 
 These hold for the payloads of records:
@@ -65,4 +65,5 @@ The proofs are about calls that return, so they don't rule out a panic. They sto
 - Recognizing a damaged numbering, and noticing that a message is back.
 - That the rules hold for what clients were told, even if the files have since lost it. A model of the clients checks the numbers, deletions, flags and labels through generated histories of deliveries, changes, crashes and repairs, and that the generation is kept when only one file is harmed. A crash there changes a byte, cuts or removes a file, or brings back an old index. It's followed by `--new-generation` only if the store has been cut, and the three files look just as an earlier crash might have left them.
 - That a repair survives a kill, a power cut or a full disk at any point, and takes turns with other repairs and with the mail server.
-- The refusals, the report and the exit codes.
+- That skipping generations keeps two raises apart when the clock is behind them.
+- The other refusals, the rest of the report, the exit codes and the index's permissions.
