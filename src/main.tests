@@ -1,7 +1,7 @@
 // These tests run the real main on a simulated machine.
 import tasks
 import server/scenarios {
-  CommandResult, check_concurrent, power_loss, read_file_bytes, remove_file, run_command,
+  CommandResult, check_concurrent, main_host, power_loss, read_file_bytes, remove_file, run_command,
   write_file,
 }
 import ./fake_server {
@@ -343,6 +343,9 @@ fn expect_only_second_message(number: Int) {
   expect lines[1..] == ["{number} b62fc194a853 \"work\""]
 }
 
+// Whether a file still has bytes that could be neither synced nor cut off.
+fn has_doomed_bytes() -> Bool { main_host().edit_disk(disk => disk.has_lost_writes()) }
+
 test "a repair that's interrupted anywhere can be run again" with scenarios {
   with_mailbox(() => {
     crash()
@@ -351,6 +354,7 @@ test "a repair that's interrupted anywhere can be run again" with scenarios {
     (stored, journaled) = (contents(:store), contents(:journal))
     first = simulate(() => run_command("repair box"))
     left_by_first = contents(:store)
+    is_doomed = first.exit_code is not 1 | 3 and has_doomed_bytes()
 
     // Once a repair has given its verdict, clients may rely on it.
     if first.exit_code is not 1 | 3 {
@@ -371,7 +375,7 @@ test "a repair that's interrupted anywhere can be run again" with scenarios {
     expect_only_second_message(if has_index { 2 } else { 1 })
 
     // The store's copy of the numbering has lasted too, but for the case in the next test.
-    is_copy_lost = first.exit_code is not 1 | 3 and not contents(:store).starts_with(left_by_first)
+    is_copy_lost = is_doomed and not contents(:store).starts_with(left_by_first)
     remove_file("box/index")
     _ = run_command("repair box")
     if is_copy_lost {
@@ -390,6 +394,7 @@ test "a numbering that a failing disk only seemed to keep just costs another rai
     // The record can be neither synced nor cut off. It reads back, so the next repair can't tell.
     faults = "error(Disk.sync_yielding, 3, failed(other)), error(Disk.size, 3, failed(other)), late_power_loss(after_failed_sync, 1)"
     expect simulate(replay: faults, () => run_command("repair box")).exit_code == 2
+    expect has_doomed_bytes()
     expect run_command("repair box").exit_code == 1
     power_loss()
     told = current_index().counter.generation
