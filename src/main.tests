@@ -142,6 +142,23 @@ test "deletions on both sides of the journal's damage stay in force" with scenar
   })
 }
 
+test "what a repair kept from a lost journal outlasts the index" with scenarios {
+  with_mailbox(() => {
+    record_change(1, :delete)
+    record_change(2, :mark(:add_label("tax")))
+    record_change(3, :mark(:set_flags(1)))
+    _ = run_command("repair box")
+    truncate(:journal, 0)
+    expect run_command("repair box").exit_code == 3
+
+    remove_file("box/index")
+    expect run_command("repair box")
+      == kept(0, "index: missing\n2 messages, 1 deleted, next number 4")
+    expect run_command("show box").stdout
+      == "generation 5, next number 4\n2 b62fc194a853 \"tax\"\n3 cb5159af5286 seen\n"
+  })
+}
+
 test "losing both copies of the counter raises the generation, for good" with scenarios {
   with_mailbox(() => {
     remove_file("box/index")
