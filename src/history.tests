@@ -249,7 +249,23 @@ fn World.repair(edit self, wants_new_generation: Bool) -> Int {
   if not added.bytes.is_empty() { @store_records.push((added, fresh.counter)) }
   @recover_states()
   @check_messages(fresh)
+  @check_without_index(fresh)
   exit_code
+}
+
+// Repairs a copy of the mailbox that has lost its index, which has to serve the same mail.
+fn World.check_without_index(self, fresh: Index) {
+  for kind in [FileKind.store, :journal] { write_file("spare/{kind.name}", contents(kind)) }
+  if run_command("repair spare").exit_code == 2 {
+    expect not @store_records[0].0.is_intact()
+    return
+  }
+
+  bytes = read_file_bytes("spare/index") else panic("the repair has saved it")
+  remove_file("spare/index")
+  rebuilt = index.parse(bytes[records.header_size..])
+  expect rebuilt.entries.map((id, entry) => (id, entry.marks))
+    == fresh.entries.map((id, entry) => (id, entry.marks))
 }
 
 // Returns false if the mailbox is beyond repair.
@@ -384,6 +400,27 @@ test "the rules hold through a long run of crashes" (seed: Int) with scenarios {
       :raise,
     ]))
     for _ in 0..=rng.below(2) { steps.push(:crash(crash_near_end(edit rng))) }
+  }
+
+  live_through(steps)
+}
+
+test "the rules hold when the journal keeps losing changes" (seed: Int) with scenarios {
+  set_time_limit(120s)
+  var rng = random.new(seed), steps = List<Step>()
+  for _ in 0..6 {
+    for _ in 0..4 {
+      (pick, bits, is_on) = (u8(rng.below(256)), u8(rng.below(256)), rng.below(2) == 0)
+      run = Run { first: bits % 4, more: bits % 3 }
+      change = one_of<Step>(edit rng, [:flag(pick, bits, is_on), :label(pick, run, is_on)])
+      steps.push(one_of<Step>(edit rng, [change, change, change, :deliver, :delete(pick)]))
+    }
+
+    at = u16(rng.below(1 << 16))
+    journal = one_of<Harm>(edit rng, [:changed(at), :cut(at), :cut(at % 500), :removed])
+    crash = if rng.below(4) == 0 { crash_near_end(edit rng) } else { Crash {} }
+    steps.push(one_of<Step>(edit rng, [:catch_up, :catch_up, :raise, :deliver]))
+    steps.push(:crash(Crash { ..crash, journal }))
   }
 
   live_through(steps)
