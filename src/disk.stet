@@ -47,22 +47,38 @@ pub fn load_index(folder: io.Folder) -> Index? {
   index.load(file, identify(folder))
 }
 
+spec fn may_create(files: Mailbox, plan: Plan, name: Str) -> Bool {
+  (name == "index" and files.missing.has(:index))
+    or (name == "journal" and files.missing.has(:journal) and not plan.restored.is_empty())
+}
+
 // The index is saved last, so that it never speaks of anything that isn't safely on the disk.
 pub fn commit(folder: io.Folder, id: MailboxId, files: Mailbox, plan: Plan) {
   claim before io.Folder.save(path: name, data: bytes, durable: is_durable) {
     name == "index" and is_durable and bytes == records.encode(:index, id, 0, plan.index.payload())
   }
 
-  claim before io.Folder.create_new(path: name) { name == "index" }
-  claim before file_details.set_metadata(path: name) { name == "index" }
-  claim before io.Folder.open_appender(_, name) { name == "store" }
-  claim before io.Appender.add(appender, bytes) {
-    plan.store_payload is some(payload)
-      and bytes == records.encode(:store, id, appender.size, payload)
+  claim before io.Folder.create_new(path: name) { may_create(files, plan, name) }
+  claim before file_details.set_metadata(path: name) { may_create(files, plan, name) }
+  claim before io.Folder.open_appender(_, name) {
+    name == "store" or (name == "journal" and not plan.restored.is_empty())
   }
 
-  claim before io.Appender.sync(_) { io.Appender.add returned _ }
-  claim before io.Folder.save(_) { plan.store_payload is none or io.Appender.sync returned _ }
+  claim before io.Appender.add(appender, bytes) {
+    last io.Folder.open_appender(_, name) returned _
+      and if name == "store" {
+        plan.store_payload is some(payload)
+          and bytes == records.encode(:store, id, appender.size, payload)
+      } else {
+        bytes == journal.encode(id, appender.size, plan.restored)
+      }
+  }
+
+  claim before io.Folder.save(_) {
+    (plan.store_payload is none or append(kind: :store) returned _)
+      and (plan.restored.is_empty() or append(kind: :journal) returned _)
+  }
+
   claim before io.Folder.save(_) {
     io.Folder.sync(_, "store") returned _ and io.Folder.sync(_, "journal") returned _
   }
@@ -82,24 +98,34 @@ pub fn commit(folder: io.Folder, id: MailboxId, files: Mailbox, plan: Plan) {
   folder.sync(FileKind.store.name)
   folder.sync(FileKind.journal.name)
   if plan.store_payload is some(payload) {
-    append_to_store(folder, id, files.store.condition.size, payload)
+    end = files.store.condition.size
+    append(folder, :store, end, records.encode(:store, id, end, payload))
   }
 
-  if files.missing.has(:index) { create_empty_index(folder) }
+  if not plan.restored.is_empty() {
+    if files.missing.has(:journal) { create_empty(folder, :journal) }
+    end = files.journal.condition.size
+    append(folder, :journal, end, journal.encode(id, end, plan.restored))
+  }
+
+  if files.missing.has(:index) { create_empty(folder, :index) }
   folder.save(FileKind.index.name, records.encode(:index, id, 0, plan.index.payload()))
 }
 
-// It gets the store's owner and permissions, which a save then keeps. A save needs it writable.
-fn create_empty_index(folder: io.Folder) {
-  file = folder.create_new(FileKind.index.name, replacing: FileKind.store.name)
+// It gets the store's owner and permissions, which a save then keeps. It has to be writable.
+fn create_empty(folder: io.Folder, kind: FileKind) {
+  file = folder.create_new(kind.name, replacing: FileKind.store.name)
   mode = (file_details.metadata_of(file).mode & 0o777) | 0o200
-  file_details.set_metadata(folder, FileKind.index.name, mode)
+  file_details.set_metadata(folder, kind.name, mode)
 }
 
-fn append_to_store(folder: io.Folder, id: MailboxId, offset: Size, payload: [u8]) {
-  var appender = folder.open_appender(FileKind.store.name)
+fn append(folder: io.Folder, kind: FileKind, offset: Size, bytes: [u8]) {
+  claim before io.Appender.sync(_) { io.Appender.add returned _ }
+  claim if succeeds { io.Appender.sync returned _ }
+
+  var appender = folder.open_appender(kind.name)
   if appender.size != offset { fail appender.file.error(:changed) }
-  appender.add(records.encode(:store, id, offset, payload))
+  appender.add(bytes)
   appender.sync()
 }
 

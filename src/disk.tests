@@ -13,3 +13,15 @@ test "nothing is written if the store has grown since a numbering was planned" {
   expect commit(folder, id, files, plan) fails io.Error { reason: :changed, .. }
   expect (folder.read("store"), folder.read("index")) == before
 }
+
+test "changes aren't restored to a journal that has grown since they were planned" {
+  sample.create("box")
+  io.save("box/journal", "")
+  folder = io.Folder.open_to_edit("box")
+  (id, files) = load(folder)
+  plan = repair.plan(files, Clock.now(), false)
+  io.save("box/journal", "from a server that took no lock")
+  before = (folder.read("journal"), folder.read("index"))
+  expect commit(folder, id, files, plan) fails io.Error { reason: :changed, .. }
+  expect (folder.read("journal"), folder.read("index")) == before
+}

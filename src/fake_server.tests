@@ -2,7 +2,7 @@
 import sha256
 import server/scenarios { read_file_bytes, write_file }
 import ./helpers { ours }
-import ./identity { Binding, Counter, Generation, Number }
+import ./identity { Binding, Counter, Generation, MessageId, Number }
 import ./index { Entry, Index }
 import ./journal { Action }
 import ./marks { Label }
@@ -93,6 +93,24 @@ pub fn record_change(number: Number, action: Action) {
     message = Binding { generation: current.counter.generation, number, id }
     append(:journal, journal.payload(message, action))
   }
+}
+
+// Reads the intact journal record that these bytes start with, and returns its size too.
+pub fn read_change(bytes: [u8]) -> (Size, Binding, Action) {
+  size = records.header_size + Size(bytes.load_le64(20))
+  payload = bytes[records.header_size..size]
+  var id: MessageId = [0; 32]
+  id[..].copy_from(payload[16..48])
+  action: Action = match payload[48] {
+    1 => :mark(:set_flags(payload[49]))
+    2 => :mark(:clear_flags(payload[49]))
+    3 => :mark(:add_label(Label(payload[49..].utf8_lossy())))
+    4 => :mark(:remove_label(Label(payload[49..].utf8_lossy())))
+    else => :delete
+  }
+
+  (generation, number) = (Generation(payload.load_le64(0)), Number(payload.load_le64(8)))
+  (size, Binding { generation, number, id }, action)
 }
 
 // Replaces the index with one that has the changes which were recorded since it was written.

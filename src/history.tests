@@ -1,9 +1,11 @@
 // Runs a mailbox through a generated life of deliveries, changes, crashes and repairs, and checks
 // the rules in NOTES.md against what its clients were told.
 import random
-import server/scenarios { read_file_bytes, remove_file, run_command, wait, write_file }
+import server/scenarios {
+  CommandResult, read_file_bytes, remove_file, run_command, wait, write_file,
+}
 import ./fake_server {
-  append, catch_up, contents, create, current_index, deliver, record_change, truncate,
+  append, catch_up, contents, create, current_index, deliver, read_change, record_change, truncate,
 }
 import ./identity { Counter, Generation, Number }
 import ./index { Entry, Index }
@@ -238,16 +240,24 @@ fn World.has_lost_trace_of_cut(self) -> Bool {
 // Returns the exit code.
 fn World.repair(edit self, wants_new_generation: Bool) -> Int {
   (stored, journaled) = (contents(:store), contents(:journal))
+  @recover_states()
+  unjournaled = @unjournaled()
   command = if wants_new_generation { "repair box --new-generation" } else { "repair box" }
   wait(1s)
-  var exit_code = 0
-  added = written(:store, () => exit_code = run_command(command).exit_code)
-  expect contents(:store).starts_with(stored) and contents(:journal) == journaled
-  if exit_code == 2 { return exit_code }
+  CommandResult { exit_code, stdout, .. } = run_command(command)
+  expect contents(:store).starts_with(stored) and contents(:journal).starts_with(journaled)
+  if exit_code == 2 {
+    expect contents(:journal) == journaled
+    return exit_code
+  }
 
+  added = Written { kind: :store, offset: stored.size, bytes: copy contents(:store)[stored.size..] }
   fresh = current_index()
   if not added.bytes.is_empty() { @store_records.push((added, fresh.counter)) }
-  @recover_states()
+  expect @read_restored(journaled.size) == unjournaled
+  count = unjournaled.size.with_noun("message", "messages")
+  expect stdout.contains("changes restored for {count}\n") == (unjournaled.size > 0)
+  @note_journal_indexed()
   @check_messages(fresh)
   @check_without_index(fresh)
   exit_code
@@ -310,7 +320,43 @@ fn World.recover_states(edit self) {
   }
 
   @indexed.states = states
-  @note_journal_indexed()
+}
+
+// Returns the intact messages that the journal alone would get wrong.
+fn World.unjournaled(self) -> Set<Text> {
+  var wrong = Set<Text>()
+  for text, state in @indexed.states {
+    var journaled = State {}
+    for (record, action) in @mail[text].changes {
+      if record.is_intact() { journaled.apply(action) }
+    }
+
+    is_right = if state.is_deleted { journaled.is_deleted } else { journaled == state }
+    if @mail[text].record.is_intact() and not is_right { wrong.add(text) }
+  }
+
+  wrong
+}
+
+// Takes note of the changes that a repair has added from this offset on, and returns their
+// messages.
+fn World.read_restored(edit self, start: Size) -> Set<Text> {
+  bytes = contents(:journal)
+  var changed = Set<Text>(), offset = start
+  while offset < bytes.size {
+    (size, message, action) = read_change(bytes[offset..])
+    text = @mail.keys().first_where(text => @mail[text].record.bytes.contains(message.id))
+      else panic("a change is for a message that was delivered")
+    expect (@told.get((message.generation, message.number)) else text) == text
+    record = Written { kind: :journal, offset, bytes: copy bytes[offset..offset + size] }
+    counter = Counter { generation: message.generation, next: message.number + 1 }
+    @journal_records.push((record, counter))
+    @mail[text].changes.push((record, action))
+    changed.add(text)
+    offset += size
+  }
+
+  changed
 }
 
 fn World.check_messages(self, fresh: Index) {

@@ -72,6 +72,20 @@ fn parse(record: Record) -> Change {
   Change { offset: record.span.offset, message: Binding { generation, number, id }, action }
 }
 
+// Returns a record for each change, to be written from this offset on.
+pub fn encode(mailbox: MailboxId, offset: Size, changes: [(Binding, Action)]) -> List<u8> {
+  var out = List<u8>()
+  for (message, action) in changes {
+    out.append(records.encode(:journal, mailbox, offset + out.size, payload(message, action)))
+  }
+
+  out
+}
+
+pub fn encoded_size(changes: [(Binding, Action)]) -> Size {
+  changes.sum(((message, action)) => records.header_size + payload(message, action).size)
+}
+
 pub fn payload(message: Binding, action: Action) -> List<u8> {
   claim result == change_bytes(message, action)
 

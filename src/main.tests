@@ -5,9 +5,12 @@ import server/scenarios {
   write_file,
 }
 import ./fake_server {
-  append, contents, create, current_index, deliver, flip, record_change, truncate,
+  append, catch_up, contents, create, current_index, deliver, flip, record_change, truncate,
 }
 import ./helpers { ours }
+import ./identity { Number }
+import ./journal { Action }
+import ./marks { Edit }
 import ./records
 import ./store
 
@@ -136,8 +139,19 @@ test "deletions on both sides of the journal's damage stay in force" with scenar
       == kept(3, "journal: 113 bytes damaged at offset 113\n1 message, 2 deleted, next number 4")
 
     remove_file("box/journal")
+    findings = "journal: missing\njournal: changes restored for 2 messages"
+    expect run_command("repair box") == kept(3, "{findings}\n1 message, 2 deleted, next number 4")
+  })
+}
+
+test "a missing journal isn't created if there's nothing to put in it" with scenarios {
+  with_mailbox(() => {
+    record_change(1, :mark(:set_flags(1)))
+    record_change(1, :mark(:clear_flags(1)))
+    _ = run_command("repair box")
+    remove_file("box/journal")
     expect run_command("repair box")
-      == kept(3, "journal: missing\n1 message, 2 deleted, next number 4")
+      == kept(3, "journal: missing\n3 messages, 0 deleted, next number 4")
     expect read_file_bytes("box/journal") is none
   })
 }
@@ -156,6 +170,77 @@ test "what a repair kept from a lost journal outlasts the index" with scenarios 
       == kept(0, "index: missing\n2 messages, 1 deleted, next number 4")
     expect run_command("show box").stdout
       == "generation 5, next number 4\n2 b62fc194a853 \"tax\"\n3 cb5159af5286 seen\n"
+  })
+}
+
+test "the sample's changes are restored once, and outlast its index" with scenarios {
+  scenarios.run(main, autostart: false, () => {
+    torn = "store: 90 bytes damaged at offset 397\n"
+    restored = "journal: 583 bytes missing from the end\njournal: changes restored for 3 messages\n"
+    rest = "2 messages, 1 deleted, next number 6\ngeneration 1 kept\n"
+      + "clients can keep the numbers that they have from it\n"
+    expect run_command("sample demo") == CommandResult {}
+    expect run_command("repair demo") == CommandResult { exit_code: 3, stdout: torn + rest }
+
+    write_file("demo/journal", "")
+    report = torn + restored + rest
+    expect run_command("repair -n demo")
+      == CommandResult { exit_code: 3, stdout: report + "dry run: nothing was written\n" }
+    expect read_file_bytes("demo/journal") == []
+    expect run_command("repair demo") == CommandResult { exit_code: 3, stdout: report }
+    expect run_command("repair demo") == CommandResult { stdout: torn + rest }
+
+    write_file("demo/index", "")
+    expect run_command("repair demo")
+      == CommandResult { exit_code: 3, stdout: "{torn}index: damaged\n{rest}" }
+    lines = "2 2f07f700b6cd seen \"travel\"\n3 de1ef6c22882 \"work\"\n"
+    expect run_command("show demo")
+      == CommandResult { stdout: "generation 1, next number 6\n{lines}" }
+  })
+}
+
+test "lost removals are restored, and reported before lost messages" with scenarios {
+  with_mailbox(() => {
+    for step in [Edit.set_flags(3), :add_label("junk"), :clear_flags(1), :remove_label("junk")] {
+      record_change(2, :mark(step))
+    }
+
+    // Neither of these is restored, since their messages are no longer in the store.
+    record_change(1, :delete)
+    record_change(3, :mark(:set_flags(1)))
+    _ = run_command("repair box")
+    truncate(:journal, 231)
+    flip(:store, 100)
+    truncate(:store, 249)
+    expect run_command("repair box") == kept(3, """
+      store: 84 bytes damaged at offset 81
+      store: 84 bytes missing from the end
+      journal: 458 bytes missing from the end
+      journal: changes restored for 1 message
+      lost: message 3 of generation 5
+      1 message, 1 deleted, next number 4
+      """)
+
+    remove_file("box/index")
+    _ = run_command("repair box")
+    expect run_command("show box").stdout
+      == "generation 5, next number 4\n2 b62fc194a853 answered\n"
+  })
+}
+
+// Leaves changes in the index alone, as a repair that didn't restore them would have.
+fn leave_in_index(changes: [(Number, Action)]) { catch_up(changes) }
+
+test "what an earlier repair left in the index alone is restored, and isn't a loss" with scenarios {
+  with_mailbox(() => {
+    leave_in_index([(1, :delete)])
+    counts = "2 messages, 1 deleted, next number 4"
+    expect run_command("repair box") == kept(0, "journal: changes restored for 1 message\n{counts}")
+
+    before = all_files()
+    remove_file("box/index")
+    expect run_command("repair box") == kept(0, "index: missing\n{counts}")
+    expect all_files() == before
   })
 }
 
@@ -264,6 +349,23 @@ test "a raise isn't reported again once the server has used its generation" with
     if each(true, false) { _ = deliver("ten") } else { record_change(1, :delete) }
     remove_file("box/index")
     expect run_command("repair box").exit_code == 0
+  })
+}
+
+test "restored changes don't pass for the server's having used a raised generation" with scenarios {
+  with_mailbox(() => {
+    is_raised_first = each(true, false)
+    if is_raised_first { _ = run_command("repair box --new-generation") }
+    leave_in_index([(1, :delete), (2, :mark(:add_label("tax")))])
+    command = if is_raised_first { "repair box" } else { "repair box --new-generation" }
+    expect run_command(command).stdout.contains("changes restored for 2 messages")
+
+    fresh = current_index()
+    remove_file("box/index")
+    findings = "index: missing\n2 messages, 1 deleted, next number {fresh.counter.next}"
+    expect run_command("repair box")
+      == raised(findings, "an earlier repair raised it, and may not have finished")
+    expect current_index() == fresh
   })
 }
 

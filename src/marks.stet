@@ -55,6 +55,22 @@ pub fn Marks.apply(edit self, change: Edit) {
   }
 }
 
+// Returns the fewest edits that turn these marks into the wanted ones.
+pub fn Marks.edits_to(self, wanted: Marks) -> List<Edit> {
+  var edits = List<Edit>()
+  if wanted.flags & ~@flags != 0 { edits.push(:set_flags(wanted.flags & ~@flags)) }
+  if @flags & ~wanted.flags != 0 { edits.push(:clear_flags(@flags & ~wanted.flags)) }
+  for label in wanted.labels {
+    if not @labels.has(label) { edits.push(:add_label(label)) }
+  }
+
+  for label in @labels {
+    if not wanted.labels.has(label) { edits.push(:remove_label(label)) }
+  }
+
+  edits
+}
+
 pub fn parse_label(bytes: [u8]) -> Label {
   name = bytes.utf8() else fail InvalidField {}
   Label.of(name) else fail InvalidField {}

@@ -1,9 +1,9 @@
 // Reconciles the three files. This works out what a repair will write, and touches no file.
-part proofs/repair
+part restoring, proofs/repair
 
 import ./identity { Binding, MessageId }
 import ./index { Entry, Index }
-import ./journal { Change, Journal }
+import ./journal { Action, Change, Journal }
 import ./mailbox { Mailbox }
 import ./marks { Edit, Marks }
 import ./numbering { Numbering, Obstacle }
@@ -12,14 +12,15 @@ import ./store { Store }
 
 pub data Plan {
   index: Index,
-  obstacle: Obstacle?,       // Why the generation is raised, or none if it's kept.
-  store_payload: List<u8>?,  // A numbering to add to the store, before the index is saved.
+  obstacle: Obstacle?,                // Why the generation is raised, or none if it's kept.
+  store_payload: List<u8>?,           // A numbering to add to the store, before the index is saved.
+  restored: List<(Binding, Action)>,  // Changes to add to the journal, also before that.
 }
 
 // Whether the old index or an intact journal record says that the message was deleted.
-spec fn was_deleted(files: Mailbox, id: MessageId) -> Bool {
-  (files.index is some(saved) and saved.deleted.has(id))
-    or any change in files.journal.changes { change.message.id == id and change.action is :delete }
+spec fn was_deleted(saved: Index?, changes: [Change], id: MessageId) -> Bool {
+  (saved is some(known) and known.deleted.has(id))
+    or any change in changes { change.message.id == id and change.action is :delete }
 }
 
 // The edits to a message that the old index doesn't have yet, in the order that they were made.
@@ -101,7 +102,10 @@ pub fn plan(files: Mailbox, now: Moment, wants_new_generation: Bool) -> Plan {
   // The generation is raised on request, and is otherwise kept if it can be.
   claim if succeeds and wants_new_generation { result.obstacle is not none }
   claim if not wants_new_generation
-      and numbering.can_preserve(files, live_messages(files.store, deleted_messages(files))) {
+      and numbering.can_preserve(
+        files,
+        live_messages(files.store, deleted_messages(files.index, files.journal.changes)),
+      ) {
     succeeds and result.obstacle is none
   }
 
@@ -111,8 +115,9 @@ pub fn plan(files: Mailbox, now: Moment, wants_new_generation: Bool) -> Plan {
   // It lists exactly the stored messages that weren't deleted, and remembers those that were.
   claim if succeeds {
     every id: MessageId {
-      result.index.entries.has(id) == (files.store.messages.has(id) and not was_deleted(files, id))
-        and result.index.deleted.has(id) == was_deleted(files, id)
+      is_deleted = was_deleted(files.index, files.journal.changes, id)
+      result.index.entries.has(id) == (files.store.messages.has(id) and not is_deleted)
+        and result.index.deleted.has(id) == is_deleted
     }
   }
 
@@ -129,7 +134,10 @@ pub fn plan(files: Mailbox, now: Moment, wants_new_generation: Bool) -> Plan {
   }
 
   // The next repair will take up the journal where this one leaves off.
-  claim if succeeds { result.index.journal_size == files.journal.condition.size }
+  claim if succeeds {
+    result.index.journal_size
+      == files.journal.condition.size + journal.encoded_size(result.restored)
+  }
 
   // A numbering is added to the store exactly when it has no copy, and it's the fresh index's.
   claim if succeeds {
@@ -146,7 +154,7 @@ pub fn plan(files: Mailbox, now: Moment, wants_new_generation: Bool) -> Plan {
     result.index.store_size == files.store.condition.size + added
   }
 
-  deleted = deleted_messages(files)
+  deleted = deleted_messages(files.index, files.journal.changes)
   live = live_messages(files.store, deleted)
   (chosen, obstacle) = choose_numbering(files, live, now, wants_new_generation)
   var fresh = Index {
@@ -157,21 +165,23 @@ pub fn plan(files: Mailbox, now: Moment, wants_new_generation: Bool) -> Plan {
     deleted,
   }
 
+  restored = lost_changes(files, fresh)
+  fresh.journal_size += journal.encoded_size(restored)
   if tells_numbering(files.store, fresh) {
-    return Plan { index: fresh, obstacle, store_payload: none }
+    return Plan { index: fresh, obstacle, store_payload: none, restored }
   }
 
   // The store has to hold a second copy of the numbering, in case this index is lost in its turn.
   store_payload = store.numbering_payload(fresh.counter, fresh.numbers())
   fresh.store_size += records.header_size + store_payload.size
-  Plan { index: fresh, obstacle, store_payload }
+  Plan { index: fresh, obstacle, store_payload, restored }
 }
 
-fn deleted_messages(files: Mailbox) -> Set<MessageId> {
-  claim every id: MessageId { result.has(id) == was_deleted(files, id) }
+fn deleted_messages(saved: Index?, changes: [Change]) -> Set<MessageId> {
+  claim every id: MessageId { result.has(id) == was_deleted(saved, changes, id) }
 
-  var deleted = if files.index is some(saved) { copy saved.deleted } else { Set<MessageId>() }
-  for change in files.journal.changes {
+  var deleted = if saved is some(known) { copy known.deleted } else { Set<MessageId>() }
+  for change in changes {
     if change.action is :delete { deleted.add(change.message.id) }
   }
 
@@ -230,7 +240,7 @@ fn make_entries(files: Mailbox, live: [MessageId], chosen: Numbering) -> Map<Mes
     is_up_to_date(files.index, files.journal.changes, id, entry.marks)
   }
 
-  marked = current_marks(files)
+  marked = current_marks(files.index, files.journal.changes)
   var entries = Map<MessageId, Entry>()
   for id in live {
     entries[id] = Entry {
@@ -244,26 +254,26 @@ fn make_entries(files: Mailbox, live: [MessageId], chosen: Numbering) -> Map<Mes
 }
 
 // Returns the old index's marks, brought up to date from the journal.
-fn current_marks(files: Mailbox) -> Map<MessageId, Marks> {
+fn current_marks(saved: Index?, changes: [Change]) -> Map<MessageId, Marks> {
   claim every id: MessageId {
-    is_up_to_date(files.index, files.journal.changes, id, result.get(id) else Marks {})
+    is_up_to_date(saved, changes, id, result.get(id) else Marks {})
   }
 
   var marked = Map<MessageId, Marks>()
-  if files.index is some(saved) {
-    for id, entry in saved.entries { marked[id] = entry.marks }
+  if saved is some(known) {
+    for id, entry in known.entries { marked[id] = entry.marks }
   }
 
   prove every id: MessageId {
-    identical(marked.get(id) else Marks {}, old_marks(files.index, id))
+    identical(marked.get(id) else Marks {}, old_marks(saved, id))
   }
 
-  for at, change in files.journal.changes {
+  for at, change in changes {
     invariant every id: MessageId {
-      is_up_to_date(files.index, files.journal.changes[..at], id, marked.get(id) else Marks {})
+      is_up_to_date(saved, changes[..at], id, marked.get(id) else Marks {})
     }
 
-    if change.action is :mark(step) and not is_in_index(files, change) {
+    if change.action is :mark(step) and not is_in_index(saved, change) {
       marked.get_or_insert(change.message.id, Marks {}).apply(step)
     }
   }
@@ -273,9 +283,9 @@ fn current_marks(files: Mailbox) -> Map<MessageId, Marks> {
 
 // Whether the old index already reflects this change. Making it again could undo a later one whose
 // record has since been damaged.
-fn is_in_index(files: Mailbox, change: Change) -> Bool {
-  saved = files.index else return false
-  change.offset < saved.journal_size and saved.entries.has(change.message.id)
+fn is_in_index(saved: Index?, change: Change) -> Bool {
+  known = saved else return false
+  change.offset < known.journal_size and known.entries.has(change.message.id)
 }
 
 // Whether the numbering could be recovered from the store alone.

@@ -22,6 +22,11 @@ pub fn describe(files: Mailbox, plan: Plan) -> Report {
     report.add_file(:journal, files.journal.condition, files.index?.journal_size else 0)
   }
 
+  restored = Set.of(plan.restored.map(((message, _)) => message.id)).size
+  if restored > 0 {
+    report.add("journal: changes restored for {restored.with_noun("message", "messages")}")
+  }
+
   if files.index is some(saved) {
     for id, entry in saved.entries {
       if plan.index.entries.has(id) or plan.index.deleted.has(id) { continue }

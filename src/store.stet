@@ -34,6 +34,17 @@ pub fn Store.damaged_end(self) -> Span {
   Span { offset: @condition.intact_end, size: max(@condition.size - @condition.intact_end, 0) }
 }
 
+// Returns the number that each message was delivered under, since its record is the first to name
+// it.
+pub fn Store.deliveries(self) -> Map<MessageId, Binding> {
+  var first = Map<MessageId, Binding>()
+  for binding in @bindings {
+    if not first.has(binding.id) { first[binding.id] = binding }
+  }
+
+  first
+}
+
 pub fn load(file: io.File, mailbox: MailboxId) -> Store {
   var store = Store {}
   condition = records.scan(file, :store, mailbox, record => {

@@ -91,17 +91,17 @@ def run(exit_code, *arguments):
 
 
 live, deleted = write_mailbox()
-run(3, "repair", "box")
+# The index has a flag and a label for each message that the journal doesn't.
+assert f"changes restored for {len(live):,} messages".encode() in run(3, "repair", "box")
 assert read_index() == (GENERATION, MESSAGES + 1, live, deleted)
 assert run(0, "show", "box").count(b"\n") == len(live) + 1
 
-run(1, "repair", "--new-generation", "box")
+assert b"restored" not in run(1, "repair", "--new-generation", "box")
 generation, *rest = read_index()
 renumbered = [(at + 1, *message[1:]) for at, message in enumerate(live)]
 assert generation > GENERATION and rest == [len(live) + 1, renumbered, deleted]
 
-# Without the index, the raise is reported again, and the marks are just those that the journal has.
+# Without the index, the raise is reported again, and the journal has all the marks.
 os.remove("box/index")
 run(1, "repair", "box")
-from_journal = [(*message[:4], 1, {b"new"}) for message in renumbered]
-assert read_index() == (generation, len(live) + 1, from_journal, deleted)
+assert read_index() == (generation, len(live) + 1, renumbered, deleted)

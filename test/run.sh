@@ -55,7 +55,7 @@ for name in store journal index; do
   cksum "box-$name"/* | diff before -
 done
 
-# A rebuilt index is no easier to read than the store, and one that's replaced keeps its mode.
+# A rebuilt index or journal is no easier to read than the store, and one that's there keeps its mode.
 expect_mode() {
   ls -l "$1" > out
   expect_text out "$2"
@@ -69,11 +69,18 @@ for modes in 600:-rw------- 660:-rw-rw---- 440:-rw-r-----; do
   rm private/index
   expect_exit 3 repair private
   expect_mode private/index "${modes#*:}"
+  rm private/journal
+  expect_exit 3 repair private
+  expect_mode private/journal "${modes#*:}"
 done
 
-chmod 604 private/index
+chmod 604 private/index private/journal
 expect_exit 0 repair private
 expect_mode private/index -rw----r--
+: > private/journal
+expect_exit 3 repair private
+expect_text out 'changes restored for 3 messages'
+expect_mode private/journal -rw----r--
 
 # A repair whose report is lost has still been made.
 expect_exit 0 sample unreported
