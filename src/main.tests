@@ -9,6 +9,7 @@ import ./fake_server {
 }
 import ./helpers { ours }
 import ./identity { Number }
+import ./index { Index }
 import ./journal { Action }
 import ./marks { Edit }
 import ./records
@@ -522,6 +523,87 @@ test "a numbering that a failing disk only seemed to keep just costs another rai
     expect run_command("repair box").exit_code == 1
     expect current_index().counter.generation > told
     expect_only_second_message(1)
+  })
+}
+
+// Leaves a deletion, an addition and two removals in the index alone. The first two of the
+// journal's records end at offset 231.
+fn lose_changes(journal_size: Size?) {
+  for step in [Edit.set_flags(1), :add_label("junk"), :clear_flags(1), :remove_label("junk")] {
+    record_change(2, :mark(step))
+  }
+
+  record_change(2, :mark(:add_label("work")))
+  for number in [1, 3] { record_change(number, :delete) }
+  _ = run_command("repair box")
+  if journal_size is some(size) { truncate(:journal, size) } else { remove_file("box/journal") }
+}
+
+test "a repair that's interrupted as it restores changes can be run again" with scenarios {
+  with_mailbox(() => {
+    lose_changes(journal_size: each<Size?>(none, 231, 300))
+
+    // The old index either covers the place where the changes go, or ends before it.
+    if each(true, false) { catch_up([]) }
+    is_raised = each(true, false)
+    command = if is_raised { "repair box --new-generation" } else { "repair box" }
+    (stored, journaled) = (contents(:store), contents(:journal))
+    first = simulate(() => run_command(command))
+    left_by_first = (contents(:store), contents(:journal))
+    is_finished = if is_raised { first.exit_code == 1 } else { first.exit_code is 0 | 3 }
+    is_doomed = not is_finished and has_doomed_bytes()
+    if not is_finished {
+      exit_code = run_command(command).exit_code
+      expect if is_raised { exit_code == 1 } else { exit_code is 0 | 3 }
+    }
+
+    power_loss()
+    expect contents(:store).starts_with(stored) and contents(:journal).starts_with(journaled)
+    expect (current_index().counter.generation > 5) == is_raised
+    expect_only_second_message(if is_raised { 1 } else { 2 })
+
+    // If the disk only seemed to keep a record, the index is still there to make up for it.
+    has_lasted = contents(:store).starts_with(left_by_first.0)
+      and contents(:journal).starts_with(left_by_first.1)
+    if is_doomed and not has_lasted { expect run_command("repair box").exit_code is 0 | 3 }
+    fresh = current_index()
+    remove_file("box/index")
+    _ = run_command("repair box")
+    expect current_index() == fresh
+    expect_only_second_message(if is_raised { 1 } else { 2 })
+  })
+}
+
+test "restoring can be taken up again after any of its bytes" with scenarios {
+  run_as_written()
+  set_time_limit(120s)
+  with_mailbox(() => {
+    lose_changes(journal_size: 231)
+    if each(true, false) { catch_up([]) }
+    old_index = contents(:index)
+    _ = run_command("repair box")
+    (wanted, whole) = (current_index(), contents(:journal))
+    for size in 231..=whole.size {
+      write_file("box/journal", whole[..size])
+      write_file("box/index", old_index)
+      _ = run_command("repair box")
+      fresh = current_index()
+      expect fresh == Index { ..wanted, journal_size: contents(:journal).size }
+
+      remove_file("box/index")
+      _ = run_command("repair box")
+      expect current_index() == fresh and contents(:journal).starts_with(whole[..size])
+    }
+  })
+}
+
+test "several repairs at once restore changes only once" with scenarios {
+  with_mailbox(() => {
+    lose_changes(journal_size: none)
+    reports = simulate(only: [], () => tasks.map_index(3, _ => run_command("repair box")))
+    expect reports.map(report => report.exit_code).sorted() == [0, 0, 3]
+    expect reports.count(report => report.stdout.contains("restored")) == 1
+    expect contents(:journal).size == 117 + 2 * 113
   })
 }
 
