@@ -618,6 +618,34 @@ test "a torn delivery that the next record happens to complete does no harm" wit
   })
 }
 
+test "a torn change that the restored ones happen to complete stays lost" with scenarios {
+  with_mailbox(() => {
+    leave_in_index([(1, :delete), (3, :delete), (2, :mark(:add_label("work")))])
+    record_change(2, :mark(:add_label("SPAM")))
+    truncate(:journal, contents(:journal).size - 1)
+    expect run_command("repair box").exit_code == 3
+    expect_only_second_message(2)
+
+    remove_file("box/index")
+    _ = run_command("repair box")
+    expect_only_second_message(2)
+  })
+}
+
+test "a deleted message that the numbering happens to complete stays deleted" with scenarios {
+  with_mailbox(() => {
+    _ = deliver("9 PM")
+    leave_in_index([(4, :delete)])
+    truncate(:store, contents(:store).size - 1)
+    expect run_command("repair box").exit_code == 3
+
+    fresh = current_index()
+    remove_file("box/index")
+    _ = run_command("repair box")
+    expect current_index() == fresh
+  })
+}
+
 test "two commands at once act as if one ran after the other" with scenarios {
   with_mailbox(() => {
     crash()
