@@ -15,16 +15,20 @@ import ./marks { Label }
 import ./records { FileKind }
 import ./store
 
-const label_names: List<Label> =
-  ["home", "work", "Work", "work ", "été"] + List.filled_by(15, i => Label("list {i}"))
+// The last three end as a journal record starts, so the next record can complete a torn one.
+const label_names: List<Label> = ["home", "work", "Work", "work ", "été"]
+  + List.filled_by(15, i => Label("list {i}"))
+  + [Label("SPAM"), Label("5 MB"), Label("MBJ1\u{7}")]
 
-// The first number picks a message. `label` adds or removes a run of `label_names`.
+// The first number picks a message. `label` adds or removes a run of `label_names`. `rot` changes a
+// byte of the journal, which goes unnoticed until the next repair.
 type Step =
   | deliver
   | delete(u8)
   | label(u8, Run, Bool)
   | flag(u8, u8, Bool)
   | catch_up
+  | rot(u16)
   | raise
   | crash(Crash)
   | one_fault(FileKind, Harm)
@@ -382,6 +386,7 @@ fn World.take_step(edit self, step: Step) -> Bool {
     :flag(pick, bits, true) => @change(pick, :mark(:set_flags(bits)))
     :flag(pick, bits, false) => @change(pick, :mark(:clear_flags(bits)))
     :catch_up => @catch_up()
+    :rot(at) => if @harm(:journal, :changed(at)) { @was_journal_harmed = true }
     :raise => {
       expect @repair(wants_new_generation: true) == 1
       expect current_index().counter.generation > @told_counter.generation
@@ -498,6 +503,25 @@ test "marks that the server has indexed outlast the journal, as their bits move"
     :one_fault(:journal, each<Harm>(:unharmed, :removed, :cut(900), :changed(3800))),
     :delete(0),
   ])
+}
+
+test "the rules hold when the next record may complete a torn change" with scenarios {
+  set_time_limit(120s)
+  is_on = each(true, false)
+  first = each<u8?>(none, 20, 21, 22)
+  changes = [not is_on, is_on].map(is_set => match first {
+    some(at) => Step.label(0, Run { first: at, more: 0 }, is_set)
+    none => Step.flag(0, 'M', is_set)
+  })
+
+  // Another message's flag is lost too if it rots, so then there's always something to restore.
+  live_through(
+    [Step.flag(1, 1, true), changes[0], :catch_up]
+      + each<List<Step>>([], [:rot(0)])
+      + [changes[1]]
+      + each<List<Step>>([], [:catch_up])
+      + [Step.one_fault(:journal, :cut(u16(each(0..6))))]
+  )
 }
 
 // Generated steps seldom aim at the store's end and at a recent index together.
