@@ -258,9 +258,10 @@ fn World.repair(edit self, wants_new_generation: Bool) -> Int {
   added = Written { kind: :store, offset: stored.size, bytes: copy contents(:store)[stored.size..] }
   fresh = current_index()
   if not added.bytes.is_empty() { @store_records.push((added, fresh.counter)) }
-  expect @read_restored(journaled.size) == unjournaled
-  count = unjournaled.size.with_noun("message", "messages")
-  expect stdout.contains("changes restored for {count}\n") == (unjournaled.size > 0)
+  restored = unjournaled.union(@upset_by_record_across(journaled.size))
+  expect @read_restored(journaled.size) == restored
+  count = restored.size.with_noun("message", "messages")
+  expect stdout.contains("changes restored for {count}\n") == (restored.size > 0)
   @note_journal_indexed()
   @check_messages(fresh)
   @check_without_index(fresh)
@@ -340,6 +341,21 @@ fn World.unjournaled(self) -> Set<Text> {
   }
 
   wrong
+}
+
+// Returns the messages that a change would get wrong, if it was torn here and has been completed.
+fn World.upset_by_record_across(self, offset: Size) -> Set<Text> {
+  var upset = Set<Text>()
+  for text, state in @indexed.states {
+    for (record, action) in @mail[text].changes {
+      if not (0 < offset - record.offset < record.bytes.size and record.is_intact()) { continue }
+      var changed = copy state
+      changed.apply(action)
+      if changed != state and not state.is_deleted { upset.add(text) }
+    }
+  }
+
+  upset
 }
 
 // Takes note of the changes that a repair has added from this offset on, and returns their

@@ -9,8 +9,13 @@ pub type Action = mark(Edit) | delete
 
 pub data Change { offset: Size, message: Binding, action: Action }
 
-// The changes in a journal's intact records, in the order that they were made.
-pub data Journal { changes: List<Change> = [], condition: Condition = Condition {} }
+// The changes in a journal's intact records, in the order that they were made. `completable` is a
+// torn change after them, which adding any record would make intact.
+pub data Journal {
+  changes: List<Change> = [],
+  condition: Condition = Condition {},
+  completable: Change? = none,
+}
 
 // Whether it mentions a number that hadn't been given out as of this counter.
 pub fn Journal.is_ahead_of(self, counter: Counter) -> Bool {
@@ -29,7 +34,12 @@ pub fn load(file: io.File, mailbox: MailboxId) -> Journal {
     changes.push(change)
   })
 
-  Journal { changes, condition }
+  var completable: Change? = none
+  records.find_completable(file, :journal, mailbox, condition, record => {
+    completable = parse(record) catch _ { return }
+  })
+
+  Journal { changes, condition, completable }
 }
 
 spec fn change_bytes(message: Binding, action: Action) -> List<u8> {

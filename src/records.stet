@@ -86,6 +86,40 @@ pub fn scan<E>(
   condition
 }
 
+// Calls `visit` with the torn record at the file's end, if the start of any record that's added to
+// the file would complete it.
+pub fn find_completable(
+  file: io.File,
+  kind: FileKind,
+  mailbox: MailboxId,
+  condition: Condition,
+  visit: fn(Record),
+) {
+  start = marker(kind, mailbox)
+  from = max(condition.intact_end - (marker_size - 1), 0)
+  var reader = file.reader(at: from, max_bytes: condition.size - from)
+  while skip_to(edit reader, start) {
+    offset = Size(reader.position())
+    _ = reader.fill(header_size)
+    parsed = parse_header(reader.buffered(), offset)
+    reader.skip(1)
+    header = parsed else continue
+    size = Size.of(header.payload_size) else continue
+    left = condition.size - offset - header_size
+    if not 0 < size - left < marker_size { continue }
+
+    var payload = file.read_exact(offset + header_size, left) else fail file.error(:changed)
+    payload.extend(start[..size - left])
+    if sha256.sha256(payload) == header.digest {
+      visit(Record {
+        span: Span { offset, size: header_size + size },
+        digest: header.digest,
+        payload,
+      })
+    }
+  }
+}
+
 // Finds the records in some damage that still have `head_size` bytes of their payload, and at most
 // one wrong byte in their marker.
 pub fn remnants(

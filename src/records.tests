@@ -42,6 +42,23 @@ test "a changed byte costs just the record that it's in" {
   expect condition.damage == [Span { offset: 67, size: 67 }] and condition.intact_end == 201
 }
 
+test "a torn record is completable exactly when the next one would make it intact" {
+  payload = concat(["one", marker(:store, ours)[..each(0, 1, 4, 19)]])
+  whole = file_of(["two", payload])
+  torn = whole[..each(67..whole.size)]
+  (later, _) = scan_bytes(concat([torn, encode(:store, ours, torn.size, "six")]))
+  (_, condition) = scan_bytes(torn)
+  var found = List<List<u8>>()
+  find_completable(
+    io.open("file"),
+    :store,
+    ours,
+    condition,
+    record => found.push(copy record.payload),
+  )
+  expect later == [copy "two".bytes] + found + [copy "six".bytes]
+}
+
 test "a file that's cut short keeps its whole records" {
   left = each(1..67)
   (payloads, condition) = scan_bytes(file_of(["one", "two"])[..67 + left])

@@ -12,9 +12,18 @@ fn lost_changes(files: Mailbox, fresh: Index) -> List<(Binding, Action)> {
 
   // A number from a later numbering would pass for the server's having used that generation.
   delivered = files.store.deliveries()
-  lost.map(((id, action)) => {
+  (undo_completable(files.journal, fresh) + lost).map(((id, action)) => {
     (delivered.get(id) else panic("every stored message was delivered"), action)
   })
+}
+
+// The first change that's added may complete a torn one, which the fresh index goes without.
+fn undo_completable(journaled: Journal, fresh: Index) -> List<(MessageId, Action)> {
+  some(Change { message, action: :mark(step), .. }) = journaled.completable else return []
+  entry = fresh.entries.get(message.id) else return []
+  var completed = copy entry.marks
+  completed.apply(step)
+  completed.edits_to(entry.marks).map(undo => (message.id, Action.mark(undo)))
 }
 
 fn lost_edits(changes: [Change], fresh: Index) -> List<(MessageId, Action)> {
@@ -34,7 +43,9 @@ fn lost_deletions(files: Mailbox, fresh: Index) -> List<(MessageId, Action)> {
   journaled = deleted_messages(none, files.journal.changes)
   var lost = List<(MessageId, Action)>()
   for id in fresh.deleted {
-    if files.store.messages.has(id) and not journaled.has(id) { lost.push((id, :delete)) }
+    // A torn message counts if the repair's own numbering is about to complete it.
+    is_stored = files.store.messages.has(id) or files.store.completable?.id == id
+    if is_stored and not journaled.has(id) { lost.push((id, :delete)) }
   }
 
   lost

@@ -17,7 +17,8 @@ pub data DamagedNumbering { offset: Size, generation: u64, next: u64 }
 
 // What the intact records of a store say. `counter` is the highest that any of them gives, and
 // `damaged_numberings` are those that come after them all. `is_newly_raised` means that a repair
-// raised the generation, and no message has come since.
+// raised the generation, and no message has come since. `completable` is a torn message at the end,
+// which adding any record would make intact.
 pub data Store {
   messages: Map<MessageId, Span> = Map(),
   bindings: List<Binding> = [],
@@ -25,6 +26,7 @@ pub data Store {
   is_newly_raised: Bool = false,
   condition: Condition = Condition {},
   damaged_numberings: List<DamagedNumbering> = [],
+  completable: Binding? = none,
 }
 
 pub fn Store.has_damaged_end(self) -> Bool { @condition.intact_end < @condition.size }
@@ -42,6 +44,7 @@ pub fn Store.deliveries(self) -> Map<MessageId, Binding> {
     if not first.has(binding.id) { first[binding.id] = binding }
   }
 
+  if @completable is some(binding) { first[binding.id] = binding }
   first
 }
 
@@ -56,6 +59,12 @@ pub fn load(file: io.File, mailbox: MailboxId) -> Store {
   store.condition = condition
   remnants = records.remnants(file, :store, mailbox, store.damaged_end(), head_size)
   store.damaged_numberings = remnants.filter_map(remnant => as_numbering(file, remnant))
+  records.find_completable(file, :store, mailbox, condition, record => {
+    var alone = Store {}
+    alone.add(record) catch _ { return }
+    if alone.messages.has(record.digest) { store.completable = alone.bindings[0] }
+  })
+
   store
 }
 
