@@ -1,4 +1,6 @@
 // These tests run the real main on a simulated machine.
+import file_details
+import io
 import tasks
 import server/scenarios {
   CommandResult, check_concurrent, main_host, power_loss, read_file_bytes, remove_file, run_command,
@@ -571,6 +573,28 @@ test "a repair that's interrupted as it restores changes can be run again" with 
     _ = run_command("repair box")
     expect current_index() == fresh
     expect_only_second_message(if is_raised { 1 } else { 2 })
+  })
+}
+
+test "a missing file gets the store's owner and mode, wherever a repair is interrupted"
+    with scenarios {
+  with_mailbox(() => {
+    lose_changes(journal_size: 0)
+    name = each("journal", "index")
+    remove_file("box/{name}")
+    (user, mode) = each((7, 0o660), (0, 0o440))
+    main_host().run_function(() => {
+      file_details.set_metadata(io.Folder.open_to_edit("box"), "store", mode, user: user)
+      io.sync("box/store")
+    })
+
+    _ = simulate(() => run_command("repair box"))
+    expect run_command("repair box").exit_code is 0 | 3
+    main_host().run_function(() => {
+      made = file_details.metadata_of(io.open("box/{name}"))
+      expect made.user == user and made.mode & 0o777 == mode | 0o200
+      expect io.list_names("box") == ["index", "journal", "store"]
+    })
   })
 }
 
