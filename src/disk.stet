@@ -8,6 +8,8 @@ import ./records { FileKind, MailboxId }
 import ./repair { Plan }
 import ./store
 
+const unfinished_name = ".reindex-new"
+
 // Reasons to leave a mailbox as it is, since any index that was written could do harm.
 pub type Refusal = no_store | unreadable_store | unidentified | mixed | wrong_format(FileKind)
 
@@ -58,8 +60,13 @@ pub fn commit(folder: io.Folder, id: MailboxId, files: Mailbox, plan: Plan) {
     name == "index" and is_durable and bytes == records.encode(:index, id, 0, plan.index.payload())
   }
 
-  claim before io.Folder.create_new(path: name) { may_create(files, plan, name) }
-  claim before file_details.set_metadata(path: name) { may_create(files, plan, name) }
+  claim before io.Folder.remove(path: name) { name == ".reindex-new" }
+  claim before io.Folder.create_new(path: name) { name == ".reindex-new" }
+  claim before file_details.set_metadata(path: name) { name == ".reindex-new" }
+  claim before io.Folder.rename_new(from: source, to: name) {
+    source == ".reindex-new" and may_create(files, plan, name)
+  }
+
   claim before io.Folder.open_appender(_, name) {
     name == "store" or (name == "journal" and not plan.restored.is_empty())
   }
@@ -86,7 +93,9 @@ pub fn commit(folder: io.Folder, id: MailboxId, files: Mailbox, plan: Plan) {
   claim if succeeds { io.Folder.save returned _ }
   claim never uses files except [
     io.Folder.sync,
+    io.Folder.remove,
     io.Folder.create_new,
+    io.Folder.rename_new,
     file_details.metadata_of,
     file_details.set_metadata,
     io.Folder.save,
@@ -112,11 +121,14 @@ pub fn commit(folder: io.Folder, id: MailboxId, files: Mailbox, plan: Plan) {
   folder.save(FileKind.index.name, records.encode(:index, id, 0, plan.index.payload()))
 }
 
-// It gets the store's owner and permissions, which a save then keeps. It has to be writable.
+// It gets the store's owner and permissions, which a save then keeps. It has to be writable. It
+// only gets its name once it has those, since a rerun would take it as it is.
 fn create_empty(folder: io.Folder, kind: FileKind) {
-  file = folder.create_new(kind.name, replacing: FileKind.store.name)
+  folder.remove(unfinished_name)
+  file = folder.create_new(unfinished_name, replacing: FileKind.store.name)
   mode = (file_details.metadata_of(file).mode & 0o777) | 0o200
-  file_details.set_metadata(folder, kind.name, mode)
+  file_details.set_metadata(folder, unfinished_name, mode)
+  folder.rename_new(unfinished_name, kind.name)
 }
 
 fn append(folder: io.Folder, kind: FileKind, offset: Size, bytes: [u8]) {
