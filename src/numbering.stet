@@ -234,8 +234,12 @@ fn agreed_numbers(bindings: [Binding], counter: Counter) -> Map<MessageId, Numbe
 
     // A binding beyond the counter shows that the counter's file has lost its latest writes.
     if generation > counter.generation or number >= counter.next { fail Obstacle.unknown_next }
-    if numbers.get(id) is some(other) and other != number { fail Obstacle.conflict }
-    if owners.get(number) is some(other) and other != id { fail Obstacle.conflict }
+    if numbers.get(id) is some(known) {
+      if known == number { continue }
+      fail Obstacle.conflict
+    }
+
+    if owners.has(number) { fail Obstacle.conflict }
     numbers[id] = number
     owners[number] = id
   }
