@@ -82,10 +82,18 @@ fn parse(record: Record) -> Change {
   Change { offset: record.span.offset, message: Binding { generation, number, id }, action }
 }
 
+pub spec fn records_size(changes: [(Binding, Action)]) -> Int {
+  changes.sum(((message, action)) => 64 + change_bytes(message, action).size)
+}
+
 // Returns a record for each change, to be written from this offset on.
 pub fn encode(mailbox: MailboxId, offset: Size, changes: [(Binding, Action)]) -> List<u8> {
+  claim result.size == records_size(changes)
+
   var out = List<u8>()
-  for (message, action) in changes {
+  for at, (message, action) in changes {
+    invariant out.size == records_size(changes[..at])
+
     out.append(records.encode(:journal, mailbox, offset + out.size, payload(message, action)))
   }
 
@@ -93,7 +101,11 @@ pub fn encode(mailbox: MailboxId, offset: Size, changes: [(Binding, Action)]) ->
 }
 
 pub fn encoded_size(changes: [(Binding, Action)]) -> Size {
-  changes.sum(((message, action)) => records.header_size + payload(message, action).size)
+  claim result == records_size(changes)
+
+  var size: Size = 0
+  for (message, action) in changes { size += records.header_size + payload(message, action).size }
+  size
 }
 
 pub fn payload(message: Binding, action: Action) -> List<u8> {

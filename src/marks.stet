@@ -44,6 +44,36 @@ pub spec fn Marks.follows(self, was: Marks, edits: [Edit]) -> Bool {
     }
 }
 
+// Whether making the edit would change nothing.
+pub spec fn Marks.agrees_with(self, step: Edit) -> Bool {
+  match step {
+    :set_flags(bits) => bits & ~@flags == 0
+    :clear_flags(bits) => bits & @flags == 0
+    :add_label(label) => @labels.has(label)
+    :remove_label(label) => not @labels.has(label)
+  }
+}
+
+spec fn names_flag(step: Edit, mask: u8) -> Bool {
+  match step {
+    :set_flags(bits) | :clear_flags(bits) => bits & mask != 0
+    else => false
+  }
+}
+
+// Whether a mend names each flag and label that wouldn't be as it is here after these edits.
+pub spec fn Marks.is_mended_by(self, was: Marks, edits: [Edit], mends: [Edit]) -> Bool {
+  (every mask: FlagMask {
+    (@flags & mask != 0) == (last_word_on_flag(edits, mask) else (was.flags & mask != 0))
+      or any step in mends { names_flag(step, mask) }
+  })
+    and every label: Label {
+      @labels.has(label) == (last_word_on_label(edits, label) else was.labels.has(label))
+        or mends.has(:add_label(label))
+        or mends.has(:remove_label(label))
+    }
+}
+
 pub fn Marks.apply(edit self, change: Edit) {
   claim @follows(old self, [change])
 
@@ -57,23 +87,105 @@ pub fn Marks.apply(edit self, change: Edit) {
 
 // Returns the fewest edits that turn these marks into the wanted ones.
 pub fn Marks.edits_to(self, wanted: Marks) -> List<Edit> {
-  var edits = List<Edit>()
-  if wanted.flags & ~@flags != 0 { edits.push(:set_flags(wanted.flags & ~@flags)) }
-  if @flags & ~wanted.flags != 0 { edits.push(:clear_flags(@flags & ~wanted.flags)) }
+  claim every step in result { wanted.agrees_with(step) }
+  claim if self == wanted { result.is_empty() }
+  claim wanted.is_mended_by(self, [], result)
+
+  var edits = flag_edits(@flags, wanted.flags)
+  spec first = edits
   for label in wanted.labels {
+    invariant every step in first { edits.has(step) }
+    invariant every done in wanted.labels {
+      _rest.has(done) or @labels.has(done) or edits.has(:add_label(done))
+    }
+
     if not @labels.has(label) { edits.push(:add_label(label)) }
   }
 
+  spec second = edits
   for label in @labels {
+    invariant every step in second { edits.has(step) }
+    invariant every done in @labels {
+      _rest.has(done) or wanted.labels.has(done) or edits.has(:remove_label(done))
+    }
+
     if not wanted.labels.has(label) { edits.push(:remove_label(label)) }
   }
 
   edits
 }
 
+fn flag_edits(flags: u8, wanted: u8) -> List<Edit> {
+  claim every mask: FlagMask {
+    (flags & mask != 0) == (wanted & mask != 0) or any step in result { names_flag(step, mask) }
+  }
+
+  var edits = List<Edit>()
+  if wanted & ~flags != 0 { edits.push(:set_flags(wanted & ~flags)) }
+  if flags & ~wanted != 0 { edits.push(:clear_flags(flags & ~wanted)) }
+  edits
+}
+
 pub fn parse_label(bytes: [u8]) -> Label {
   name = bytes.utf8() else fail InvalidField {}
   Label.of(name) else fail InvalidField {}
+}
+
+// Edits that agree with some marks leave each flag and label that they name as those have it.
+proof fn agreeing_words(now: Marks, edits: [Edit], mends: [Edit]) {
+  require every step in mends { now.agrees_with(step) }
+  claim every mask: FlagMask {
+    last_word_on_flag(edits + mends, mask)
+      == if any step in mends { names_flag(step, mask) } {
+        some(now.flags & mask != 0)
+      } else {
+        last_word_on_flag(edits, mask)
+      }
+  }
+
+  claim every label: Label {
+    last_word_on_label(edits + mends, label)
+      == if mends.has(:add_label(label)) or mends.has(:remove_label(label)) {
+        some(now.labels.has(label))
+      } else {
+        last_word_on_label(edits, label)
+      }
+  }
+
+  if mends.size > 0 { agreeing_words(now, edits, mends[..mends.size - 1]) }
+}
+
+// Edits lead to only one set of marks.
+pub proof fn one_outcome(a: Marks, b: Marks, was: Marks, edits: [Edit]) {
+  claim if a.follows(was, edits) and b.follows(was, edits) { a == b }
+
+  if a.follows(was, edits) and b.follows(was, edits) {
+    prove [1, 2, 4, 8, 16, 32, 64, 128].all(mask => (a.flags & mask != 0) == (b.flags & mask != 0))
+  }
+}
+
+proof fn joined_words(first: [Edit], second: [Edit]) {
+  claim every mask: FlagMask {
+    last_word_on_flag(first + second, mask)
+      == (last_word_on_flag(second, mask) else last_word_on_flag(first, mask))
+  }
+
+  claim every label: Label {
+    last_word_on_label(first + second, label)
+      == (last_word_on_label(second, label) else last_word_on_label(first, label))
+  }
+
+  if second.size > 0 { joined_words(first, second[..second.size - 1]) }
+}
+
+// Mends that put right two runs of edits, and that agree with some marks, lead to those marks.
+pub proof fn mends_restore(now: Marks, first: [Edit], second: [Edit], mends: [Edit]) {
+  require now.is_mended_by(Marks {}, first, mends), now.is_mended_by(now, second, mends)
+  require every step in mends { now.agrees_with(step) }
+  claim now.follows(Marks {}, first + second + mends)
+
+  joined_words(first, second)
+  agreeing_words(now, first + second, mends)
 }
 
 test "an edit changes only what it names, and repeating it changes nothing more" {

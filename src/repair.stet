@@ -1,5 +1,5 @@
 // Reconciles the three files. This works out what a repair will write, and touches no file.
-part restoring, proofs/repair
+part restoring, proofs/repair, proofs/restoring
 
 import ./identity { Binding, MessageId }
 import ./index { Entry, Index }
@@ -133,10 +133,26 @@ pub fn plan(files: Mailbox, now: Moment, wants_new_generation: Bool) -> Plan {
     }
   }
 
+  // Changes are restored exactly when the journal has no copy of all that, and then it has.
+  claim if succeeds {
+    has_journal_copy(changes_after(files.journal, result.restored), files.store, result.index)
+  }
+
+  claim if succeeds and has_journal_copy(files.journal.changes, files.store, result.index) {
+    result.restored.is_empty()
+  }
+
+  // None of them deletes mail that's listed, changes a mark, or mentions a number that's new.
+  claim if succeeds {
+    every (message, action) in result.restored {
+      is_in_force(result.index, message.id, action) and files.store.is_delivery(message)
+    }
+  }
+
   // The next repair will take up the journal where this one leaves off.
   claim if succeeds {
     result.index.journal_size
-      == files.journal.condition.size + journal.encoded_size(result.restored)
+      == files.journal.condition.size + journal.records_size(result.restored)
   }
 
   // A numbering is added to the store exactly when it has no copy, and it's the fresh index's.

@@ -36,9 +36,16 @@ pub fn Store.damaged_end(self) -> Span {
   Span { offset: @condition.intact_end, size: max(@condition.size - @condition.intact_end, 0) }
 }
 
+// Whether this is the first number that the store gives the message, or will once it's completed.
+pub spec fn Store.is_delivery(self, known: Binding) -> Bool {
+  @completable == known or @bindings.first_where(binding => binding.id == known.id) == known
+}
+
 // Returns the number that each message was delivered under, since its record is the first to name
 // it.
 pub fn Store.deliveries(self) -> Map<MessageId, Binding> {
+  claim every id, known in result { known.id == id and @is_delivery(known) }
+
   var first = Map<MessageId, Binding>()
   for binding in @bindings {
     if not first.has(binding.id) { first[binding.id] = binding }
