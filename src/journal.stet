@@ -91,9 +91,7 @@ pub fn encode(mailbox: MailboxId, offset: Size, changes: [(Binding, Action)]) ->
   claim result.size == records_size(changes)
 
   var out = List<u8>()
-  for at, (message, action) in changes {
-    invariant out.size == records_size(changes[..at])
-
+  for (message, action) in changes {
     out.append(records.encode(:journal, mailbox, offset + out.size, payload(message, action)))
   }
 

@@ -92,9 +92,7 @@ pub fn Marks.edits_to(self, wanted: Marks) -> List<Edit> {
   claim wanted.is_mended_by(self, [], result)
 
   var edits = flag_edits(@flags, wanted.flags)
-  spec first = edits
   for label in wanted.labels {
-    invariant every step in first { edits.has(step) }
     invariant every done in wanted.labels {
       _rest.has(done) or @labels.has(done) or edits.has(:add_label(done))
     }
@@ -102,9 +100,7 @@ pub fn Marks.edits_to(self, wanted: Marks) -> List<Edit> {
     if not @labels.has(label) { edits.push(:add_label(label)) }
   }
 
-  spec second = edits
   for label in @labels {
-    invariant every step in second { edits.has(step) }
     invariant every done in @labels {
       _rest.has(done) or wanted.labels.has(done) or edits.has(:remove_label(done))
     }

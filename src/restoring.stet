@@ -131,10 +131,6 @@ fn lost_deletions(files: Mailbox, fresh: Index) -> List<(MessageId, Action)> {
       action == :delete and is_lost_deletion(files, fresh, done)
     }
 
-    invariant every done in fresh.deleted {
-      _rest.has(done) or not is_lost_deletion(files, fresh, done) or lost.has((done, :delete))
-    }
-
     // A torn message counts if the repair's own numbering is about to complete it.
     is_stored = files.store.messages.has(id) or files.store.completable?.id == id
     if is_stored and not journaled.has(id) { lost.push((id, :delete)) }
