@@ -576,6 +576,24 @@ test "a repair that's interrupted as it restores changes can be run again" with 
   })
 }
 
+test "changes that a failing disk only seemed to keep are restored again" with scenarios {
+  with_mailbox(() => {
+    lose_changes(journal_size: 231)
+    faults = "error(Disk.sync_yielding, 3, failed(other)), error(Disk.size, 4, failed(other)), late_power_loss(after_failed_sync, 1)"
+    expect simulate(replay: faults, () => run_command("repair box")).exit_code == 2
+    expect has_doomed_bytes()
+    expect not run_command("repair box").stdout.contains("restored")
+    power_loss()
+    expect run_command("repair box").stdout.contains("changes restored for 3 messages")
+
+    fresh = current_index()
+    remove_file("box/index")
+    _ = run_command("repair box")
+    expect current_index() == fresh
+    expect_only_second_message(2)
+  })
+}
+
 test "a missing file gets the store's owner and mode, wherever a repair is interrupted"
     with scenarios {
   with_mailbox(() => {
