@@ -51,6 +51,8 @@ The flags are 1 for seen, 2 for answered, 4 for flagged and 8 for draft. A label
 
 A change applies to the message with that id, so it still finds its message after the generation is raised. It spells a label out, so it doesn't depend on any index's bit positions.
 
+A repair adds changes too, when the journal alone wouldn't give the deletions, flags and labels that its index has. Those have the generation and the number that the message was delivered under. So a change in a raised generation still shows that the server has used it.
+
 ## The index
 The index is one record, at offset 0, and is only ever replaced as a whole. Sizes, offsets and counts take 8 bytes. Its payload has:
 1. A counter.

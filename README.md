@@ -1,5 +1,5 @@
 # reindex
-Repairs a mailbox's index from its message store and its journal after a crash. It keeps the message numbers that mail clients remember if it safely can. If it can't, it raises the mailbox's generation, which tells them to download everything again.
+Repairs a mailbox's index from its message store and its journal after a crash. It keeps the message numbers that mail clients remember if it safely can. If it can't, it raises the mailbox's generation, which tells them to download everything again. It also adds to the journal any deletions, flags and labels that only the index still has, so that losing the index later doesn't lose them.
 
 A mailbox is a folder with the files `store`, `journal` and `index`. FORMAT.md gives their layout, and the order in which a mail server has to write them.
 
@@ -25,7 +25,7 @@ The sample has a torn delivery, and an index that's behind its journal:
     2 2f07f700b6cd seen "travel"
     3 de1ef6c22882 "work"
 
-After `rm demo/index; truncate -s -1 demo/store`, nothing says which numbers are free, so `reindex repair demo` raises the generation.
+After `rm demo/index; truncate -s -1 demo/store`, nothing says which numbers are free, so `reindex repair demo` raises the generation. After `truncate -s 0 demo/journal` instead, it keeps the generation, and reports `journal: changes restored for 3 messages`.
 
 | Exit code | Meaning |
 |-|-|
@@ -35,11 +35,18 @@ After `rm demo/index; truncate -s -1 demo/store`, nothing says which numbers are
 | 3 | The generation is kept, but a message or a change may have been lost. The report says where. |
 | 4 | The work is done, but the report couldn't be printed. |
 
-A repair that's stopped, or loses its output, just after it has saved the index may have raised the generation without saying so. A rerun then reports that generation as kept, so compare it with the one that clients have.
+A repair that's stopped, or loses its output, just after it has saved the index may have raised the generation without saying so. A rerun then reports that generation as kept, so compare it with the one that clients have. Likewise, if one is stopped once it has begun to restore changes, the rerun may no longer see that the journal had been cut, and exit with 0.
 
 **Pass `--new-generation` after restoring any of the files from a backup,** or if the store may have been cut short while the index was also lost or out of date. Files that have gone back in time together can look perfectly healthy. The same goes for an index that's out of date when the store's end has been overwritten beyond recognition, which looks like a torn delivery. Check the clock first, since it's what takes the generation past those that the files have lost.
 
-A repair of 2 million messages and 9 million changes (3.3 GB) took about 10 seconds and 2.6 GB of memory. It holds only one message's text at a time.
+**Remove an index that came from a backup before you repair,** unless the store or the journal is damaged or came from that backup too. An index from before the journal was cut can hide later flag and label changes, and restoring then makes that last.
+
+A repair has these limits too, and NOTES.md has the details:
+- A message that's back, after a repair had left it out, isn't noticed if the index is lost too.
+- A mailbox in which no file starts with an intact header is refused, however much mail is intact.
+- Tens of thousands of labels can make the index very large.
+
+A repair of 2 million messages and 13 million changes (3.8 GB) took about 12 seconds and 3.2 GB of memory. Restoring changes for all of them to an empty journal took 11 seconds. It holds only one message's text at a time.
 
 ## What's proved
 These hold for whatever was read from the intact records, whenever a fresh index is worked out:
@@ -51,19 +58,22 @@ These hold for whatever was read from the intact records, whenever a fresh index
 - The fresh index lists exactly the stored messages that neither the journal nor the old index says were deleted, and it remembers those deletions.
 - Each flag and each label is as the last change to it says, among the journal's changes that the old index doesn't have, going by the journal's size that it gives. If there's no such change, it's as the old index had it.
 - A numbering is added to the store exactly when the store alone wouldn't give the fresh index's counter and numbers, and it holds just those. So if that index is lost and the store isn't harmed, the next repair gives its messages the same numbers and reuses none, or else raises the generation.
+- Changes are restored exactly when the journal alone wouldn't give each listed message's flags and labels, and the deletion of each stored message that's deleted. With them it does, even if they complete a torn edit.
+- A restored change never deletes a listed message, and only sets a flag or a label to what the fresh index has. It names its message by the first number that the store gives it.
 
 These hold for the payloads of records:
 - An index that's written reads back the same, with each message's number, flags and label names. So does one that follows FORMAT.md with any other choice of bits.
 - A change or a numbering reads back as it was written, and a message is found under the number that it was delivered with.
 
-It's also proved that a repair only appends that numbering to the store, creates the index and sets its permissions, and replaces it with the fresh one, that it syncs the other two files before it replaces the index, and that a dry run writes nothing.
+It's also proved that a repair only appends that numbering to the store and those changes to the journal, creates a missing index or a missing journal that has changes to hold, by way of `.reindex-new`, and replaces the index with the fresh one. It's proved that it syncs the other two files, and what it has added to them, before it replaces the index, and that a dry run writes nothing.
 
 The proofs are about calls that return, so they don't rule out a panic. They stop at a record's payload, and say nothing of what a disk does.
 
 ## What's only tested
 - Records' headers and checksums, finding the intact records in a damaged file, and gathering what they say. A Python script checks those against FORMAT.md, on 100,000 messages.
-- Recognizing a damaged numbering, and noticing that a message is back.
-- That the rules hold for what clients were told, even if the files have since lost it. A model of the clients checks the numbers, deletions, flags and labels through generated histories of deliveries, changes, crashes and repairs, and that the generation is kept when only one file is harmed. A crash there changes a byte, cuts or removes a file, or brings back an old index. It's followed by `--new-generation` only if the store has been cut, and the three files look just as an earlier crash might have left them.
+- Recognizing a damaged numbering or a torn record that the next would complete, and noticing that a message is back.
+- Writing the restored changes as records, and that they don't pass for the server's having used a raised generation.
+- That the rules hold for what clients were told, even if the files have since lost it. A model of the clients checks the numbers, deletions, flags and labels through generated histories of deliveries, changes, crashes and repairs, and that the generation is kept when only one file is harmed. After each repair, it also loses the index and expects the same mail. A crash there changes a byte, cuts or removes a file, or brings back an old index. It's followed by `--new-generation` only if the store has been cut, and the three files look just as an earlier crash might have left them.
 - That a repair survives a kill, a power cut or a full disk at any point, and takes turns with other repairs and with the mail server.
 - That skipping generations keeps two raises apart when the clock is behind them.
-- The other refusals, the rest of the report, the exit codes and the index's permissions.
+- The other refusals, the rest of the report, the exit codes and a new file's owner and permissions.
