@@ -132,6 +132,7 @@ fn create_empty(folder: io.Folder, kind: FileKind) {
 }
 
 fn append(folder: io.Folder, kind: FileKind, offset: Size, bytes: [u8]) {
+  claim before io.Folder.open_appender(_, name) { name == kind.name }
   claim before io.Appender.sync(_) { io.Appender.add returned _ }
   claim if succeeds { io.Appender.sync returned _ }
 
