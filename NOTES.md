@@ -1,8 +1,8 @@
 # Notes
 
 ## Open questions
-- **Should a rerun still report what the journal had lost, after a repair that was interrupted as it restored changes?** It can't always, since the files' layouts have no place for that. The restored changes fill the gap, so the rerun may report fewer bytes missing from the end, or none, and then exit with 0 and not 3. Nothing that the old index had is lost.
-- **Is appending good enough for the journal, as it is for the store?** A repair appends here, since a server may have the file open. If the restored changes fail to sync, and a crash or a second failure keeps them from being cut off again, the next repair takes them for saved. A power cut can then destroy them and up to 4 KB of what follows. The repair after that restores what the index has, but rule 7 doesn't hold if the index is lost first.
+- **May an interrupted compaction forget a deletion that only the index has?** It can here. That's a deletion of a message which is no longer in the store, and which the journal doesn't name, as when the journal was lost after an earlier compaction. The ticket keeps it out of the journal, so it goes with the index if a compaction leaves none. The count of deleted messages then drops, and a store from a backup could bring that message back. A compaction that finishes keeps it.
+- **Should a mailbox with no journal be compacted?** It's refused here, as the ticket says, since a repair exits with 3 for it. But a repair doesn't create a journal that would be empty, so repairing doesn't always help. README.md says to create an empty one.
 
 ## Rules that must always hold
 1. Within one generation, a message number never comes to mean a different message.
@@ -12,6 +12,9 @@
 5. Every intact message that I haven't deleted is in the fresh index.
 6. A repair never destroys a stored message or a journal record, and changes no byte that the journal has, damaged or not. One that's interrupted anywhere can be run again without losing anything that the old index had.
 7. After a repair finishes, I can lose the index and repair again, and I get the same messages, flags and labels, with deleted mail still deleted.
+8. Clients can't tell that I compacted. Finished or interrupted, a repair afterwards gives the generation, next number, messages, numbers, flags and labels that one would have given before, even if the index is lost too.
+9. Compacting never destroys a message that I haven't deleted, or a damaged byte. Nothing in `damaged` is ever overwritten or removed.
+10. A compaction never leaves an index that's wrong for the store or the journal beside it. It may leave none.
 
 ## Other rules
 - The generation is raised if the store's end is damaged while the index is lost or behind it, if that damage still reads like a numbering that shows the index to be stale, if the journal mentions a number or a generation beyond both, if the files disagree about a number, if a message has no number in the latest generation, or if a message is back that the index had left out.
@@ -21,7 +24,7 @@
 - Damage at the store's end uses up one number for each 81 bytes, rounded up, so numbers can have gaps.
 - A message whose record is damaged is left out of the index, and its number isn't used again in that generation.
 - A change in a damaged journal record is lost, unless the index already had it. So a deleted message comes back if both records of its deletion are destroyed with no repair in between.
-- Damaged bytes stay in the store and the journal, and every repair lists them. They only cause exit code 3 if they're newer than the index, or have cost it a message.
+- Damaged bytes stay in the store and the journal until a compaction, and every repair lists them. They only cause exit code 3 if they're newer than the index, or have cost it a message.
 - A missing index or journal is made with the store's owner and permissions, as far as the user can give them, and its owner may write it. A repair that's interrupted may leave it empty, or leave an empty `.reindex-new`, which the rerun removes.
 - A missing journal counts as an empty one and as a loss. It's only created if there are changes to restore.
 - A repair is refused, with nothing written, if the store is missing or has no intact record, if no file starts with an intact header, if the files are from different mailboxes or of the wrong kind, or if an intact record doesn't follow FORMAT.md. It's also refused if one of the files is a symbolic link.
@@ -35,6 +38,19 @@
 - The first restored change can complete a torn one, such as a label that has lost its last `M`. The repair then undoes that edit too, and counts its message. If it's interrupted before it has, or the torn change is a deletion, the next repair takes that change for intact.
 - A repair's numbering can complete a torn message in the same way. If it was deleted, its deletion is restored. Otherwise the next repair lists it, since rule 5 outranks rule 7.
 
+### Compacting
+- It's refused, with exit code 2 and nothing written, unless the index is intact, and a repair would exit with 0 and add nothing to the store or the journal. Whatever a repair refuses is refused for the same reason.
+- The store loses its deleted messages and its damage. Every other message keeps its text, its id and its order.
+- The store's old numberings go too, though they're never a reason to compact. It gets one at its end if a message has been renumbered or the last one doesn't give the next number. That takes 40 bytes a message, so removing very little can make the store larger.
+- The journal keeps one deletion for each deleted message that it names, even if it only names it in another change. For each remaining message it keeps one change for its flags, if it has any, and one for each label. So a message that was lost to damage loses its flags and labels.
+- A raise that a repair would have reported again, had the index been lost, is still reported after a compaction, and no other is.
+- Each damaged stretch becomes a file such as `damaged/store-397`, named for its file and offset, with `.2`, `.3` and so on if that's taken. A rerun after an interruption may set a stretch aside a second time.
+- What's set aside gets the store's owner, group and permissions. A new `damaged` folder is the store's owner's alone.
+- It fails with 2, before it replaces anything, if the user can't give a new file the old one's owner and group.
+- If it's interrupted and leaves no index, the repair that follows makes one with the store's owner and permissions. If neither the store nor the journal starts with an intact header, that repair takes the mailbox id from the new store that the compaction had ready.
+- The next compaction removes what an interrupted one left half made, even if there's nothing to compact. A dry run or a refusal doesn't.
+- `show` waits for the lock if the index is missing, since a compaction may be about to put it back.
+
 ### Settled by the owner, with their limits
 - The files' layout is the one in FORMAT.md. All these rules depend on the mail server writing them in the order that it gives.
 - A repair adds a numbering to the end of the store when the store alone wouldn't tell it, so that a raised generation doesn't live only in the index.
@@ -47,3 +63,5 @@
 - A repair appends its numbering, and doesn't copy the store. If that fails to sync, and a crash or a second failure keeps it from being cut off again, the next repair takes it for saved. A power cut can then destroy it and up to 4 KB of what follows, and losing the index too may raise the generation.
 - The operator can't give the mailbox id, and it isn't taken from further into a file, where a sender could have planted it. So if the store's first header is damaged, the journal is empty and the index is lost, a repair is refused though every message is intact.
 - There's no limit on the number of labels, and a message's bitmap reaches as far as its last label in sorted order. So 40,000 labels on one message and a `z` on 40,000 others turn a 3 MB index into 200 MB.
+- A rerun can't always report what the journal had lost, after a repair that was interrupted as it restored changes. The restored changes fill the gap, so it may report fewer bytes missing from the end, or none, and then exit with 0 and not 3. Nothing that the old index had is lost.
+- A repair appends to the journal too, since a server may have the file open. If the restored changes fail to sync, and a crash or a second failure keeps them from being cut off again, the next repair takes them for saved. A power cut can then destroy them and up to 4 KB of what follows. The repair after that restores what the index has, but rule 7 doesn't hold if the index is lost first.
