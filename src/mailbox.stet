@@ -1,5 +1,5 @@
 // What could be read of a mailbox's three files.
-import ./identity { Binding, Generation }
+import ./identity { Binding, Counter, Generation }
 import ./index { Index }
 import ./journal { Journal }
 import ./records { FileKind }
@@ -53,4 +53,13 @@ pub fn Mailbox.latest_generation(self) -> Generation {
   for binding in stated { latest = max(latest, binding.generation) }
   prove every binding in stated { binding.generation <= latest }
   latest
+}
+
+// Returns the counter from before the store's last raise, unless the server has made a delivery or
+// a change in the raised generation.
+pub fn Mailbox.before_unused_raise(self) -> Counter? {
+  earlier = try @store.raised_from
+  generation = @store.counter.generation
+  if @journal.changes.any(change => change.message.generation == generation) { return none }
+  earlier
 }

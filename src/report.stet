@@ -60,8 +60,7 @@ fn reason_for_raising(files: Mailbox, plan: Plan) -> Str? {
     return "an earlier repair raised it, but the index is from before that"
   }
 
-  is_in_journal = files.journal.changes.any(change => change.message.generation == generation)
-  if is_in_journal or not files.store.is_newly_raised { return none }
+  if files.before_unused_raise() is none { return none }
   "an earlier repair raised it, and may not have finished"
 }
 

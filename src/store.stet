@@ -16,14 +16,14 @@ pub const min_message_size = records.header_size + head_size
 pub data DamagedNumbering { offset: Size, generation: u64, next: u64 }
 
 // What the intact records of a store say. `counter` is the highest that any of them gives, and
-// `damaged_numberings` are those that come after them all. `is_newly_raised` means that a repair
-// raised the generation, and no message has come since. `completable` is a torn message at the end,
-// which adding any record would make intact.
+// `damaged_numberings` are those that come after them all. `raised_from` is the counter from before
+// a repair raised the generation, if no message has come since. `completable` is a torn message at
+// the end, which adding any record would make intact.
 pub data Store {
   messages: Map<MessageId, Span> = Map(),
   bindings: List<Binding> = [],
   counter: Counter = Counter { generation: 1, next: 1 },
-  is_newly_raised: Bool = false,
+  raised_from: Counter? = none,
   condition: Condition = Condition {},
   damaged_numberings: List<DamagedNumbering> = [],
   completable: Binding? = none,
@@ -126,12 +126,12 @@ pub fn Store.add(edit self, record: Record) {
       @advance(Counter { generation, next: Number.of(number + 1) else fail InvalidField {} })
       @bindings.push(Binding { generation, number, id: record.digest })
       @messages[record.digest] = record.span
-      @is_newly_raised = false
+      @raised_from = none
     }
     store.numbering_type => {
       counter = identity.read_counter(edit input)
       if record.span.offset > 0 and counter.generation > @counter.generation {
-        @is_newly_raised = true
+        @raised_from = @counter
       }
 
       @advance(counter)

@@ -14,6 +14,7 @@ test "a store gives its messages, and every number that they've had" {
   expect store.bindings
     == [Binding { generation: 5, number: 3, id }, Binding { generation: 9, number: 1, id }]
   expect store.counter == Counter { generation: 9, next: 2 }
+  expect store.raised_from == Counter { generation: 5, next: 4 }
   expect not store.has_damaged_end()
 }
 
