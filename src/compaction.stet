@@ -20,6 +20,13 @@ pub data Compaction {
 
 pub data NeedsRepair {}
 
+pub fn Compaction.is_needed(self, files: Mailbox) -> Bool {
+  not @removed.is_empty()
+    or not files.store.condition.damage.is_empty()
+    or @changes.size < files.journal.changes.size
+    or not files.journal.condition.damage.is_empty()
+}
+
 pub fn plan(files: Mailbox, now: Moment) -> Compaction {
   repaired = repair.plan(files, now, false)
   if not is_settled(files, repaired) { fail NeedsRepair {} }

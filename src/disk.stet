@@ -8,7 +8,14 @@ import ./records { FileKind, MailboxId }
 import ./repair { Plan }
 import ./store
 
-const unfinished_name = ".reindex-new"
+pub const unfinished_name = ".reindex-new"
+
+// Where a compaction writes a file's replacement.
+pub table staged_name(kind: FileKind) -> Str {
+  :store   => ".reindex-store"
+  :journal => ".reindex-journal"
+  :index   => ".reindex-index"
+}
 
 // Reasons to leave a mailbox as it is, since any index that was written could do harm.
 pub type Refusal = no_store | unreadable_store | unidentified | mixed | wrong_format(FileKind)

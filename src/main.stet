@@ -1,42 +1,52 @@
-// reindex: repairs a mailbox's index from its message store and its journal.
+// reindex: repairs a mailbox's index from its message store and its journal, or compacts them.
 import cli
 import io
 import system
+import ./compaction { NeedsRepair }
 import ./disk
 import ./identity { UnknownRecord }
 import ./listing
 import ./numbering { NoGenerationLeft }
 import ./repair
 import ./report { Report }
+import ./rewrite
 import ./sample
 
-// The only changes to any file are a repair's and a new sample's.
+// The only changes to any file are a repair's, a compaction's and a new sample's.
 claim never uses files except [
   files.read,
   io.Folder.open_to_edit,
   io.Folder.lock,
   disk.commit,
+  rewrite.commit,
   sample.create,
 ]
 
 const failed_exit_code = 2
 const output_lost_exit_code = 4
+const dry_run_line = "dry run: nothing was written\n"
 
-// Repairs a mailbox's index from its message store and its journal.
+// Repairs a mailbox's index from its message store and its journal, or compacts them.
 data Options { command: Command }
 
 type Command =
-  | repair(mailbox: cli.File, RepairOptions)  // write a fresh index
-  | show(mailbox: cli.File)                   // list what the index says
-  | sample(folder: cli.File)                  // make a small mailbox that needs a repair
+  | repair(mailbox: cli.File, RepairOptions)    // write a fresh index
+  | compact(mailbox: cli.File, CompactOptions)  // remove deleted mail, damage and old changes
+  | show(mailbox: cli.File)                     // list what the index says
+  | sample(folder: cli.File)                    // make a small mailbox that needs a repair
 
 data RepairOptions {
   dry_run: Bool,         // only report what a repair would do
   new_generation: Bool,  // raise the generation regardless, as after restoring a backup
 }
 
+data CompactOptions {
+  dry_run: Bool,  // only report what a compaction would do
+}
+
 Options is cli.Cli { command as "COMMAND" }
 RepairOptions is cli.Cli { dry_run as "-n --dry-run" }
+CompactOptions is cli.Cli { dry_run as "-n --dry-run" }
 
 data NoIndex {}
 
@@ -57,6 +67,7 @@ fn repair_mailbox(path: Path, options: RepairOptions) -> Report {
 
   claim before disk.load(_) { io.Folder.lock returned _ }
   claim sample.create never called
+  claim rewrite.commit never called
   claim if options.dry_run { disk.commit never called }
   claim if succeeds and not options.dry_run { disk.commit returned _ }
 
@@ -66,9 +77,24 @@ fn repair_mailbox(path: Path, options: RepairOptions) -> Report {
   plan = repair.plan(files, Clock.now(), options.new_generation)
   var summary = report.describe(files, plan)
   if options.dry_run {
-    summary.text.add("dry run: nothing was written\n")
+    summary.text.add(dry_run_line)
   } else {
     disk.commit(folder, id, files, plan)
+  }
+
+  summary
+}
+
+fn compact_mailbox(path: Path, options: CompactOptions) -> Report {
+  folder = if options.dry_run { io.Folder.open_to_read(path) } else { io.Folder.open_to_edit(path) }
+  _lock = folder.lock(shared: options.dry_run)
+  (id, files) = disk.load(folder)
+  plan = compaction.plan(files, Clock.now())
+  var summary = report.describe_compaction(files, plan)
+  if options.dry_run {
+    summary.text.add(dry_run_line)
+  } else if plan.is_needed(files) {
+    rewrite.commit(folder, id, files, plan)
   }
 
   summary
@@ -81,6 +107,7 @@ fn run(command: Command) -> (Text, u8) {
       summary = repair_mailbox(mailbox.path(), options)
       (summary.text, summary.verdict.exit_code)
     }
+    :compact(mailbox, options) => (compact_mailbox(mailbox.path(), options).text, 0)
     :show(mailbox) => {
       saved = disk.load_index(io.Folder.open_to_read(mailbox.path())) else fail NoIndex {}
       (listing.of(saved), 0)
@@ -99,6 +126,7 @@ fn main() -> u8 {
       io.Error(failure) => "{failure}"
       disk.Refusal(refusal) => refusal.explanation()
       NoIndex(_) => "the index is missing or damaged, so repair the mailbox first"
+      NeedsRepair(_) => "the mailbox can't be compacted as it is, so run a repair first"
       NoGenerationLeft(_) => "the generation can't be raised any further"
       UnknownRecord(record) =>
         "the {record.file.name} has an intact record at offset {record.offset} that makes no sense"

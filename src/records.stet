@@ -4,7 +4,8 @@ import io
 import sha256
 
 pub const header_size = 64
-const marker_size = 20   // The magic and the mailbox id, with which every record starts.
+const marker_size = 20  // The magic and the mailbox id, with which every record starts.
+const digest_offset = 28
 const checked_size = 60  // The part of the header that its CRC covers.
 
 pub table FileKind | magic: Str {
@@ -39,6 +40,22 @@ pub fn encode(kind: FileKind, mailbox: MailboxId, offset: Size, payload: [u8]) -
   record
 }
 
+// Returns the intact record at `span` as it has to be written at another offset. Fails if its
+// payload no longer has this digest, since new checksums would hide that.
+pub fn moved(
+  file: io.File,
+  kind: FileKind,
+  mailbox: MailboxId,
+  span: Span,
+  digest: Digest,
+  offset: Size,
+) -> List<u8> {
+  bytes = file.read_exact(span.offset, span.size) else fail file.error(:changed)
+  record = encode(kind, mailbox, offset, bytes[header_size..])
+  if record[digest_offset..checked_size] != digest[..] { fail file.error(:changed) }
+  record
+}
+
 // Returns the header at the start of `bytes`, if it's whole and was written at this offset.
 pub fn parse_header(bytes: [u8], offset: Size) -> Header? {
   if bytes.size < header_size { return none }
@@ -53,7 +70,7 @@ pub fn parse_header(bytes: [u8], offset: Size) -> Header? {
 
   header.magic[..].copy_from(bytes[..4])
   header.mailbox[..].copy_from(bytes[4..marker_size])
-  header.digest[..].copy_from(bytes[28..checked_size])
+  header.digest[..].copy_from(bytes[digest_offset..checked_size])
   header
 }
 

@@ -1,6 +1,8 @@
-// Tells the operator what a repair found, and what it decided.
+// Tells the operator what a repair found and decided, or what a compaction removes.
+import ./compaction { Compaction }
+import ./index { Index }
 import ./mailbox { Mailbox }
-import ./records { Condition, FileKind }
+import ./records { Condition, FileKind, Span }
 import ./repair { Plan }
 
 pub table Verdict  | exit_code: u8 {
@@ -37,9 +39,7 @@ pub fn describe(files: Mailbox, plan: Plan) -> Report {
   }
 
   counter = plan.index.counter
-  messages = plan.index.entries.size.with_noun("message", "messages")
-  deleted = plan.index.deleted.size.with_commas()
-  report.add("{messages}, {deleted} deleted, next number {counter.next}")
+  report.add_totals(plan.index)
   if reason_for_raising(files, plan) is some(reason) {
     report.add("generation raised to {counter.generation}, since {reason}")
     report.add("clients must download everything again")
@@ -49,6 +49,26 @@ pub fn describe(files: Mailbox, plan: Plan) -> Report {
     report.add("clients can keep the numbers that they have from it")
   }
 
+  report
+}
+
+pub fn describe_compaction(files: Mailbox, plan: Compaction) -> Report {
+  var report = Report {}
+  if not plan.removed.is_empty() {
+    messages = plan.removed.size.with_noun("deleted message", "deleted messages")
+    report.add("store: {messages} removed, {bytes(total_size(plan.removed))}")
+  }
+
+  report.add_set_aside(:store, files.store.condition)
+  if plan.changes.size < files.journal.changes.size {
+    changes = files.journal.changes.size.with_noun("change", "changes")
+    report.add("journal: {changes} reduced to {plan.changes.size.with_commas()}")
+  }
+
+  report.add_set_aside(:journal, files.journal.condition)
+  if not plan.is_needed(files) { report.add("nothing to compact") }
+  report.add_totals(plan.index)
+  report.add("generation {plan.index.counter.generation} kept")
   report
 }
 
@@ -76,11 +96,24 @@ fn Report.add_file(edit self, kind: FileKind, condition: Condition, indexed_size
   }
 }
 
+fn Report.add_set_aside(edit self, kind: FileKind, condition: Condition) {
+  if condition.damage.is_empty() { return }
+  damaged = total_size(condition.damage).with_noun("damaged byte", "damaged bytes")
+  @add("{kind.name}: {damaged} set aside")
+}
+
+fn Report.add_totals(edit self, fresh: Index) {
+  messages = fresh.entries.size.with_noun("message", "messages")
+  @add("{messages}, {fresh.deleted.size.with_commas()} deleted, next number {fresh.counter.next}")
+}
+
 fn Report.add(edit self, line: Str) { @text.add("{line}\n") }
 
 fn Report.add_loss(edit self, line: Str) {
   @add(line)
   @verdict = :kept_with_losses
 }
+
+fn total_size(spans: [Span]) -> Int { spans.sum(span => span.size) }
 
 fn bytes(count: Int) -> Text { count.with_noun("byte", "bytes") }

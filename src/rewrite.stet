@@ -1,0 +1,99 @@
+// Carries out a compaction in a mailbox's folder. The caller has to hold the folder's lock.
+import file_details
+import io
+import ./compaction { Compaction }
+import ./disk { staged_name, unfinished_name }
+import ./journal
+import ./mailbox { Mailbox }
+import ./records { FileKind, MailboxId, Span }
+
+const damaged_folder = "damaged"
+
+// No index is right for both the old files and the new, so there's none while they're replaced.
+// The store goes first, since the old one may need the old journal to show that a raise was used.
+pub fn commit(folder: io.Folder, id: MailboxId, files: Mailbox, plan: Compaction) {
+  prepare(folder, id, files, plan)
+  folder.remove(FileKind.index.name)
+  folder.rename(staged_name(:store), FileKind.store.name)
+  folder.rename(staged_name(:journal), FileKind.journal.name)
+  folder.rename(staged_name(:index), FileKind.index.name)
+}
+
+// Does all that takes room on the disk, and leaves the three files as they are.
+fn prepare(folder: io.Folder, id: MailboxId, files: Mailbox, plan: Compaction) {
+  stage_store(folder, id, files, plan)
+  stage(folder, :journal, journal.encode(id, 0, plan.changes))
+  stage(folder, :index, records.encode(:index, id, 0, plan.index.payload()))
+  for kind in FileKind.all { check_owner(folder, kind) }
+
+  set_aside(folder, :store, files.store.condition.damage)
+  set_aside(folder, :journal, files.journal.condition.damage)
+  check_size(folder, :store, files.store.condition.size)
+  check_size(folder, :journal, files.journal.condition.size)
+}
+
+fn stage(folder: io.Folder, kind: FileKind, bytes: [u8]) {
+  folder.stage(kind.name, bytes, at: staged_name(kind))
+}
+
+fn stage_store(folder: io.Folder, id: MailboxId, files: Mailbox, plan: Compaction) {
+  source = folder.open(FileKind.store.name)
+  folder.stage_with(FileKind.store.name, at: staged_name(:store), fill: add => {
+    add(records.encode(:store, id, 0, plan.opening))
+    for message, entry in plan.index.entries {
+      span = files.store.messages.get(message) else panic("every remaining message is stored")
+      add(records.moved(source, :store, id, span, message, entry.span.offset))
+    }
+
+    if plan.closing is some(payload) {
+      offset = plan.index.store_size - records.header_size - payload.size
+      add(records.encode(:store, id, offset, payload))
+    }
+  })
+}
+
+// Only root can give a file away, and the server may not be able to use one that's someone else's.
+fn check_owner(folder: io.Folder, kind: FileKind) {
+  had = file_details.metadata_of(folder.open(kind.name))
+  made = file_details.metadata_of(folder.open(staged_name(kind)))
+  if (made.user, made.group) != (had.user, had.group) { fail folder.error(kind.name, :denied) }
+}
+
+// What a server has added without taking the lock would be lost with the old file.
+fn check_size(folder: io.Folder, kind: FileKind, size: Size) {
+  if folder.open(kind.name).size() != size { fail folder.error(kind.name, :changed) }
+}
+
+// Each stretch only gets its name once it's whole, since nothing there is ever removed.
+fn set_aside(folder: io.Folder, kind: FileKind, damage: [Span]) {
+  if damage.is_empty() { return }
+  if not folder.exists(damaged_folder) { make_damaged_folder(folder) }
+  source = folder.open(kind.name)
+  for span in damage {
+    folder.stage_with(FileKind.store.name, at: unfinished_name, durable: false, fill: add => {
+      source.read_with(at: span.offset, max_bytes: span.size, f: chunk => add(chunk))
+    })
+
+    folder.rename_new(
+      unfinished_name,
+      free_name(folder, "{damaged_folder}/{kind.name}-{span.offset}"),
+    )
+  }
+}
+
+fn make_damaged_folder(folder: io.Folder) {
+  stored = file_details.metadata_of(folder.open(FileKind.store.name))
+  folder.make_folders(unfinished_name, mode: 0o700)
+  file_details.set_metadata(folder, unfinished_name, user: stored.user, group: stored.group)
+  folder.rename_new(unfinished_name, damaged_folder)
+}
+
+fn free_name(folder: io.Folder, wanted: Str) -> Text {
+  var name = Text(wanted), count = 1
+  while folder.stat(name) is not none {
+    count += 1
+    name = "{wanted}.{count}"
+  }
+
+  name
+}

@@ -1,0 +1,200 @@
+// These tests run the real main's compactions on a simulated machine.
+import server/scenarios {
+  CommandResult, main_host, read_file_bytes, remove_file, run_command, write_file,
+}
+import ./fake_server {
+  append, catch_up, contents, create, current_index, deliver, flip, record_change, truncate,
+}
+import ./helpers { ours }
+import ./main
+import ./store
+
+// The mailbox is in generation 5. Messages 1 to 3 start at offsets 81, 165 and 249, and end at 333.
+fn with_mailbox(scene: fn()) {
+  scenarios.run(main.main, autostart: false, files: [("box/journal", "")], () => {
+    create(5)
+    for text in ["one", "two", "six"] { _ = deliver(text) }
+    scene()
+  })
+}
+
+// Returns each file in a folder, by its name.
+fn files_in(path: Path) -> Map<Text, List<u8>> {
+  main_host().run_function(() => {
+    if not io.exists(path) { return Map<Text, List<u8>>() }
+    entries = io.list(path).filter(entry => entry.stat.kind == :file)
+    Map.of(entries, entry => (entry.name, io.read("{path}/{entry.name}")))
+  })
+}
+
+fn compacted(findings: Str) -> CommandResult {
+  CommandResult { stdout: "{findings}\ngeneration 5 kept\n" }
+}
+
+test "the sample is compacted once it has been repaired" with scenarios {
+  scenarios.run(main.main, autostart: false, () => {
+    totals = "2 messages, 1 deleted, next number 6\ngeneration 1 kept\n"
+    advice = "clients can keep the numbers that they have from it\n"
+    expect run_command("sample box") == CommandResult {}
+    refused = run_command("compact box")
+    expect refused.exit_code == 2 and refused.stdout == "" and refused.stderr.contains("repair")
+    expect run_command("repair box") == CommandResult {
+      exit_code: 3,
+      stdout: "store: 90 bytes damaged at offset 397\n{totals}{advice}",
+    }
+
+    before = files_in("box")
+    report = "store: 1 deleted message removed, 110 bytes\nstore: 90 damaged bytes set aside\n"
+      + "journal: 5 changes reduced to 4\n{totals}"
+    for option in ["-n", "--dry-run"] {
+      expect run_command("compact {option} box")
+        == CommandResult { stdout: "{report}dry run: nothing was written\n" }
+    }
+
+    expect files_in("box") == before and files_in("box/damaged").is_empty()
+    expect run_command("compact box") == CommandResult { stdout: report }
+    expect files_in("box").keys() == ["index", "journal", "store"]
+    expect files_in("box/damaged") == Map.of_pairs([("store-397", copy before["store"][397..487])])
+    expect not contents(:store).contains("Half price")
+    expect run_command("compact box") == CommandResult { stdout: "nothing to compact\n{totals}" }
+
+    after = files_in("box")
+    write_file("box/index", "")
+    expect run_command("repair box") == CommandResult { stdout: "index: damaged\n{totals}{advice}" }
+    expect files_in("box") == after
+    lines = "2 2f07f700b6cd seen \"travel\"\n3 de1ef6c22882 \"work\"\n"
+    expect run_command("show box")
+      == CommandResult { stdout: "generation 1, next number 6\n{lines}" }
+  })
+}
+
+test "a compaction reports all that it removes" with scenarios {
+  with_mailbox(() => {
+    _ = deliver("x".repeat(8045))
+    for _ in 0..1196 { record_change(2, :mark(:set_flags(1))) }
+    record_change(2, :mark(:add_label("tax")))
+    for number in [1, 4, 4] { record_change(number, :delete) }
+    write_file("box/journal", concat([contents(:journal), "?"]))
+    flip(:store, 300)
+    expect run_command("repair box").exit_code == 3
+    expect run_command("compact box") == compacted("""
+      store: 2 deleted messages removed, 8,210 bytes
+      store: 84 damaged bytes set aside
+      journal: 1,200 changes reduced to 4
+      journal: 1 damaged byte set aside
+      1 message, 2 deleted, next number 5
+      """)
+  })
+}
+
+test "one change that does nothing is enough to compact" with scenarios {
+  with_mailbox(() => {
+    record_change(2, :mark(:clear_flags(1)))
+    expect run_command("compact box")
+      == compacted("journal: 1 change reduced to 0\n3 messages, 0 deleted, next number 4")
+    expect read_file_bytes("box/journal") == []
+  })
+}
+
+test "with nothing to compact, not even an index that's behind is written" with scenarios {
+  with_mailbox(() => {
+    record_change(2, :mark(:add_label("tax")))
+    append(:store, store.message_payload(5, 4, "ten"))
+    before = files_in("box")
+    expect run_command("compact box")
+      == compacted("nothing to compact\n4 messages, 0 deleted, next number 5")
+    expect files_in("box") == before
+  })
+}
+
+type Trouble =
+  | no_index
+  | damaged_index
+  | no_journal
+  | new_damage
+  | lost_message
+  | unrestored
+  | uncopied
+  | raise
+
+test "a mailbox that needs a repair isn't compacted" with scenarios {
+  with_mailbox(() => {
+    record_change(1, :delete)
+    match each(Trouble.all) {
+      :no_index => remove_file("box/index")
+      :damaged_index => flip(:index, 70)
+      :no_journal => remove_file("box/journal")
+      :new_damage => flip(:journal, 70)
+      :lost_message => flip(:store, 200)
+      :unrestored => catch_up([(2, :mark(:set_flags(1)))])
+      :uncopied => {
+        // The damage is old, and costs nothing, but the store no longer ends with its counter.
+        catch_up([(3, :delete)])
+        flip(:store, 300)
+      }
+      :raise => {
+        old_index = contents(:index)
+        _ = run_command("repair box --new-generation")
+        write_file("box/index", old_index)
+      }
+    }
+
+    before = files_in("box")
+    message = "reindex: the mailbox can't be compacted as it is, so run a repair first\n"
+    for command in ["compact box", "compact -n box"] {
+      expect run_command(command) == CommandResult { exit_code: 2, stderr: message }
+    }
+
+    expect files_in("box") == before and files_in("box/damaged").is_empty()
+  })
+}
+
+test "what a repair refuses is refused for the same reason" with scenarios {
+  with_mailbox(() => {
+    record_change(1, :delete)
+    match each(0..5) {
+      0 => write_file("box/index", records.encode(:index, [8; 16], 0, current_index().payload()))
+      1 => write_file("box/journal", records.encode(:journal, ours, 0, "?"))
+      2 => truncate(:store, 10)
+      3 => remove_file("box/store")
+      else => append(:store, store.message_payload(1 << 62, 1, "ten"))
+    }
+
+    before = files_in("box")
+    refused = run_command("compact box")
+    expect refused.exit_code == 2
+      and refused == run_command("repair box")
+      and files_in("box") == before
+  })
+}
+
+test "damage that's set aside never takes the place of an earlier stretch" with scenarios {
+  with_mailbox(() => {
+    for text in ["first", "second", "first"] {
+      write_file("box/journal", text)
+      expect run_command("repair box").exit_code == 3
+      expect run_command("compact box").exit_code == 0
+    }
+
+    expect files_in("box/damaged").map((name, bytes) => "{name} {bytes.utf8_lossy()}")
+      == ["journal-0 first", "journal-0.2 second", "journal-0.3 first"]
+  })
+}
+
+test "deleted mail stays deleted when the store comes back from a backup" with scenarios {
+  with_mailbox(() => {
+    backup = contents(:store)
+    record_change(1, :delete)
+    expect run_command("compact box").exit_code == 0
+    write_file("box/store", backup)
+    match each(0..3) {
+      0 => remove_file("box/index")
+      1 => truncate(:journal, 0)
+      else => {}
+    }
+
+    expect run_command("repair box").stdout.contains("2 messages, 1 deleted, next number 4\n")
+    expect run_command("show box").stdout
+      == "generation 5, next number 4\n2 b62fc194a853\n3 cb5159af5286\n"
+  })
+}
