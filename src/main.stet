@@ -18,6 +18,7 @@ claim never uses files except [
   io.Folder.open_to_edit,
   io.Folder.lock,
   disk.commit,
+  rewrite.clear_leftovers,
   rewrite.commit,
   sample.create,
 ]
@@ -93,8 +94,9 @@ fn compact_mailbox(path: Path, options: CompactOptions) -> Report {
   var summary = report.describe_compaction(files, plan)
   if options.dry_run {
     summary.text.add(dry_run_line)
-  } else if plan.is_needed(files) {
-    rewrite.commit(folder, id, files, plan)
+  } else {
+    rewrite.clear_leftovers(folder)
+    if plan.is_needed(files) { rewrite.commit(folder, id, files, plan) }
   }
 
   summary

@@ -12,11 +12,22 @@ const damaged_folder = "damaged"
 // No index is right for both the old files and the new, so there's none while they're replaced.
 // The store goes first, since the old one may need the old journal to show that a raise was used.
 pub fn commit(folder: io.Folder, id: MailboxId, files: Mailbox, plan: Compaction) {
-  prepare(folder, id, files, plan)
+  prepare(folder, id, files, plan) catch failure {
+    // If the disk is full, the server needs the room back. The first failure is the one to report.
+    clear_leftovers(folder) catch _ {}
+    fail failure
+  }
+
   folder.remove(FileKind.index.name)
   folder.rename(staged_name(:store), FileKind.store.name)
   folder.rename(staged_name(:journal), FileKind.journal.name)
   folder.rename(staged_name(:index), FileKind.index.name)
+}
+
+// Removes whatever an interrupted compaction left half made.
+pub fn clear_leftovers(folder: io.Folder) {
+  folder.remove(unfinished_name)
+  for kind in FileKind.all { folder.remove(staged_name(kind)) }
 }
 
 // Does all that takes room on the disk, and leaves the three files as they are.

@@ -1,12 +1,15 @@
 // These tests run the real main's compactions on a simulated machine.
+import sha256
 import server/scenarios {
-  CommandResult, main_host, read_file_bytes, remove_file, run_command, write_file,
+  CommandResult, main_host, power_loss, read_file_bytes, remove_file, run_command, write_file,
 }
 import ./fake_server {
   append, catch_up, contents, create, current_index, deliver, flip, record_change, truncate,
 }
 import ./helpers { ours }
+import ./identity { Counter, MessageId }
 import ./main
+import ./marks { Marks }
 import ./store
 
 // The mailbox is in generation 5. Messages 1 to 3 start at offsets 81, 165 and 249, and end at 333.
@@ -196,5 +199,114 @@ test "deleted mail stays deleted when the store comes back from a backup" with s
     expect run_command("repair box").stdout.contains("2 messages, 1 deleted, next number 4\n")
     expect run_command("show box").stdout
       == "generation 5, next number 4\n2 b62fc194a853\n3 cb5159af5286\n"
+  })
+}
+
+// What a client would download, by way of the index: the counter, and each message with its marks.
+data Served { counter: Counter, messages: List<(Int, MessageId, Marks)> }
+
+// Fails the test unless the index leads to each of its messages, and fits the other two files.
+fn served() -> Served {
+  (current, stored) = (current_index(), contents(:store))
+  expect current.store_size <= stored.size and current.journal_size <= contents(:journal).size
+  messages = current.entries.map((id, entry) => {
+    record = stored[entry.span.offset..entry.span.offset + entry.span.size]
+    expect records.parse_header(record, entry.span.offset)?.digest == id
+    expect sha256.sha256(record[records.header_size..]) == id
+    (Int(entry.number), id, copy entry.marks)
+  })
+
+  Served { counter: current.counter, messages }
+}
+
+// Leaves something to compact of each kind, and returns the damaged stretches.
+fn clutter() -> List<List<u8>> {
+  _ = deliver("secret")
+  record_change(2, :mark(:add_label("junk")))
+  write_file("box/journal", concat([contents(:journal), "torn"]))
+  record_change(2, :mark(:remove_label("junk")))
+  record_change(2, :mark(:set_flags(1)))
+  record_change(4, :delete)
+  flip(:store, 100)
+  expect run_command("repair box").exit_code == 3
+  [copy contents(:store)[81..165], copy "torn".bytes]
+}
+
+fn expect_finished(damage: [List<u8>]) {
+  names = main_host().run_function(() => io.list_names("box"))
+  expect names == ["damaged", "index", "journal", "store"]
+  expect Set.of(files_in("box/damaged").values()) == Set.of(damage)
+  expect files_in("box").all((_, bytes) => not bytes.contains("secret"))
+}
+
+test "clients can't tell where a compaction was interrupted" with scenarios {
+  with_mailbox(() => {
+    damage = clutter()
+    (wanted, before) = (served(), files_in("box"))
+    first = simulate(() => run_command("compact box"))
+    if each(true, false) { power_loss() }
+    if first.exit_code == 0 { expect_finished(damage) }
+    aside = files_in("box/damaged")
+
+    // The server takes the lock next. Any index is the one for the other two files.
+    if read_file_bytes("box/index") is none {
+      expect run_command("repair box").exit_code is 0 | 3
+    } else {
+      is_old = contents(:index) == before["index"]
+      expect (contents(:store) == before["store"]) == is_old
+      expect (contents(:journal) == before["journal"]) == is_old
+    }
+
+    expect served() == wanted
+    expect deliver("ten").number == wanted.counter.next
+    record_change(3, :mark(:add_label("tax")))
+    expect run_command("repair box").exit_code == 0
+    later = served()
+    expect later.messages.size == 3 and later.messages[1].2.labels.has("tax")
+
+    expect run_command("compact box").exit_code == 0
+    power_loss()
+    expect_finished(damage)
+    expect served() == later
+    kept = files_in("box/damaged")
+    expect aside.all((name, bytes) => kept.get(name) == bytes)
+
+    remove_file("box/index")
+    expect run_command("repair box").exit_code == 0
+    expect served() == later
+  })
+}
+
+test "an interrupted compaction doesn't change whether a raise is reported again" with scenarios {
+  with_mailbox(() => {
+    record_change(1, :delete)
+    _ = run_command("repair box --new-generation")
+    is_used = each(true, false)
+    if is_used { record_change(1, :mark(:clear_flags(1))) }
+    wanted = served()
+    _ = simulate(only: [:crash], () => run_command("compact box"))
+    remove_file("box/index")
+    expect run_command("repair box").exit_code == if is_used { 0 } else { 1 }
+    expect served() == wanted
+  })
+}
+
+test "a compaction that fills the disk gives the room back" with scenarios {
+  with_mailbox(() => {
+    _ = clutter()
+    before = files_in("box")
+    main_host().edit_disk(disk => disk.free_bytes = each(0, 200, 500, 800))
+    failed = run_command("compact box")
+    expect failed.exit_code == 2 and failed.stdout == "" and files_in("box") == before
+  })
+}
+
+test "what's half made is cleared away, even if there's nothing to compact" with scenarios {
+  with_mailbox(() => {
+    before = files_in("box")
+    for name in ["new", "store", "journal", "index"] { write_file("box/.reindex-{name}", "half") }
+    expect run_command("compact -n box").exit_code == 0 and files_in("box").size == 7
+    expect run_command("compact box").stdout.starts_with("nothing to compact\n")
+    expect files_in("box") == before
   })
 }
