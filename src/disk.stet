@@ -32,17 +32,17 @@ pub fn Refusal.explanation(self) -> Text {
 
 // The caller has to hold the folder's lock.
 pub fn load(folder: io.Folder) -> (MailboxId, Mailbox) {
-  store_file = open(folder, :store) else fail Refusal.no_store
+  store_file = open(folder, FileKind.store.name) else fail Refusal.no_store
   id = identify(folder)
   var files = Mailbox { store: store.load(store_file, id) }
   if files.store.condition.intact_end == 0 { fail Refusal.unreadable_store }
 
-  match open(folder, :journal) {
+  match open(folder, FileKind.journal.name) {
     some(file) => files.journal = journal.load(file, id)
     none => files.missing.push(:journal)
   }
 
-  match open(folder, :index) {
+  match open(folder, FileKind.index.name) {
     some(file) => files.index = index.load(file, id)
     none => files.missing.push(:index)
   }
@@ -52,7 +52,7 @@ pub fn load(folder: io.Folder) -> (MailboxId, Mailbox) {
 
 // Returns none if the index is missing or damaged. It's replaced atomically, so this needs no lock.
 pub fn load_index(folder: io.Folder) -> Index? {
-  file = try open(folder, :index)
+  file = try open(folder, FileKind.index.name)
   index.load(file, identify(folder))
 }
 
@@ -154,18 +154,22 @@ fn append(folder: io.Folder, kind: FileKind, offset: Size, bytes: [u8]) {
 fn identify(folder: io.Folder) -> MailboxId {
   var found: MailboxId? = none
   for kind in FileKind.all {
-    file = open(folder, kind) else continue
-    bytes = file.read_exact(0, records.header_size) else continue
-    header = records.parse_header(bytes, 0) else continue
+    header = first_header(folder, kind.name) else continue
     if header.magic[..] != kind.magic.bytes { fail Refusal.wrong_format(kind) }
     if found is some(other) and other != header.mailbox { fail Refusal.mixed }
     found = header.mailbox
   }
 
-  found else fail Refusal.unidentified
+  // A compaction may have been stopped after it had removed the only one, which was the index's.
+  found else first_header(folder, staged_name(:store))?.mailbox else fail Refusal.unidentified
 }
 
-fn open(folder: io.Folder, kind: FileKind) -> io.File? {
-  file = folder.open(kind.name) catch io.Error { reason: :missing, .. } { return none }
+fn first_header(folder: io.Folder, name: Str) -> records.Header? {
+  file = try open(folder, name)
+  records.parse_header(try file.read_exact(0, records.header_size), 0)
+}
+
+fn open(folder: io.Folder, name: Str) -> io.File? {
+  file = folder.open(name) catch io.Error { reason: :missing, .. } { return none }
   file
 }

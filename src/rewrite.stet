@@ -24,7 +24,9 @@ pub fn commit(folder: io.Folder, id: MailboxId, files: Mailbox, plan: Compaction
   folder.rename(staged_name(:index), FileKind.index.name)
 }
 
-// Removes whatever an interrupted compaction left half made.
+// Removes whatever an interrupted compaction left half made. There has to be an index, since a
+// repair may otherwise need the new store to identify the mailbox. The first removal syncs its
+// name.
 pub fn clear_leftovers(folder: io.Folder) {
   folder.remove(unfinished_name)
   for kind in FileKind.all { folder.remove(staged_name(kind)) }

@@ -310,3 +310,15 @@ test "what's half made is cleared away, even if there's nothing to compact" with
     expect files_in("box") == before
   })
 }
+
+test "a mailbox that only its index identifies survives an interrupted compaction" with scenarios {
+  with_mailbox(() => {
+    flip(:store, 10)
+    expect run_command("repair box").exit_code == 0
+    wanted = served()
+    _ = simulate(() => run_command("compact box"))
+    if each(true, false) { power_loss() }
+    expect run_command("repair box").exit_code is 0 | 3
+    expect served() == wanted
+  })
+}
