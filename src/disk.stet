@@ -50,10 +50,12 @@ pub fn load(folder: io.Folder) -> (MailboxId, Mailbox) {
   (id, files)
 }
 
-// Returns none if the index is missing or damaged. It's replaced atomically, so this needs no lock.
+// Returns none if the index is missing or damaged. It's replaced atomically, so this only needs the
+// lock if there's none, since a compaction may be about to put it back.
 pub fn load_index(folder: io.Folder) -> Index? {
-  file = try open(folder, FileKind.index.name)
-  index.load(file, identify(folder))
+  if open(folder, FileKind.index.name) is some(file) { return index.load(file, identify(folder)) }
+  _lock = folder.lock(shared: true)
+  index.load(try open(folder, FileKind.index.name), identify(folder))
 }
 
 spec fn may_create(files: Mailbox, plan: Plan, name: Str) -> Bool {

@@ -1,7 +1,9 @@
 // These tests run the real main's compactions on a simulated machine.
 import sha256
+import tasks
 import server/scenarios {
-  CommandResult, main_host, power_loss, read_file_bytes, remove_file, run_command, write_file,
+  CommandResult, check_concurrent, main_host, power_loss, read_file_bytes, remove_file, run_command,
+  write_file,
 }
 import ./fake_server {
   append, catch_up, contents, create, current_index, deliver, flip, record_change, truncate,
@@ -320,5 +322,47 @@ test "a mailbox that only its index identifies survives an interrupted compactio
     if each(true, false) { power_loss() }
     expect run_command("repair box").exit_code is 0 | 3
     expect served() == wanted
+  })
+}
+
+test "a compaction and another command act as if one ran after the other" with scenarios {
+  set_time_limit(120s)
+  with_mailbox(() => {
+    _ = clutter()
+    check_concurrent("compact box", each("compact box", "compact -n box", "repair box", "show box"))
+  })
+}
+
+test "several compactions at once only compact once" with scenarios {
+  with_mailbox(() => {
+    damage = clutter()
+    reports = simulate(only: [], () => tasks.map_index(3, _ => run_command("compact box")))
+    expect reports.all(report => report.exit_code == 0)
+    expect reports.count(report => report.stdout.starts_with("nothing to compact")) == 2
+    expect_finished(damage)
+    expect files_in("box/damaged").size == 2
+  })
+}
+
+test "nothing is replaced if a file has changed since the compaction was planned" with scenarios {
+  with_mailbox(() => {
+    record_change(1, :delete)
+    (id, files) = main_host().run_function(() => disk.load(io.Folder.open_to_read("box")))
+    plan = compaction.plan(files, Clock.now())
+    match each(0..3) {
+      0 => _ = deliver("ten")
+      1 => record_change(2, :delete)
+      else => flip(:store, 332)
+    }
+
+    before = files_in("box")
+    main_host().run_function(() => {
+      expect commit(io.Folder.open_to_edit("box"), id, files, plan) fails io.Error {
+        reason: :changed,
+        ..,
+      }
+    })
+
+    expect files_in("box") == before
   })
 }
