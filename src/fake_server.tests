@@ -1,6 +1,7 @@
 // Plays the mail server for the mailbox in box/, as FORMAT.md says, and damages its files.
+import io
 import sha256
-import server/scenarios { read_file_bytes, write_file }
+import server/scenarios { main_host, read_file_bytes, write_file }
 import ./helpers { ours }
 import ./identity { Binding, Counter, Generation, MessageId, Number }
 import ./index { Entry, Index }
@@ -10,6 +11,15 @@ import ./records { FileKind, Span }
 import ./store
 
 pub fn contents(kind: FileKind) -> List<u8> { read_file_bytes("box/{kind.name}") else [] }
+
+// Returns each file in a folder, by its name.
+pub fn files_in(path: Path) -> Map<Text, List<u8>> {
+  main_host().run_function(() => {
+    if not io.exists(path) { return Map<Text, List<u8>>() }
+    entries = io.list(path).filter(entry => entry.stat.kind == :file)
+    Map.of(entries, entry => (entry.name, io.read("{path}/{entry.name}")))
+  })
+}
 
 pub fn truncate(kind: FileKind, size: Size) {
   write_file("box/{kind.name}", contents(kind)[..size])

@@ -1,11 +1,12 @@
-// Runs a mailbox through a generated life of deliveries, changes, crashes and repairs, and checks
-// the rules in NOTES.md against what its clients were told.
+// Runs a mailbox through a generated life of deliveries, changes, crashes, repairs and compactions,
+// and checks the rules in NOTES.md against what its clients were told.
 import random
 import server/scenarios {
   CommandResult, read_file_bytes, remove_file, run_command, wait, write_file,
 }
 import ./fake_server {
-  append, catch_up, contents, create, current_index, deliver, read_change, record_change, truncate,
+  append, catch_up, contents, create, current_index, deliver, files_in, read_change, record_change,
+  truncate,
 }
 import ./identity { Counter, Generation, Number }
 import ./index { Entry, Index }
@@ -30,6 +31,7 @@ type Step =
   | catch_up
   | rot(u16)
   | raise
+  | compact
   | crash(Crash)
   | one_fault(FileKind, Harm)
 
@@ -94,7 +96,7 @@ data Snapshot {
 
 // A message is known by its text, which is unique, and not by the program's id for it.
 type World {
-  store_records: List<(Written, Counter)>,  // Each has the counter that it left the store with.
+  store_records: List<(Written, Counter)>,         // Each has the counter that it gives.
   journal_records: List<(Written, Counter)> = [],  // Each has the counter just past its message.
   mail: Map<Text, Mail> = Map(),
   told: Map<(Int, Int), Text> = Map(),
@@ -208,7 +210,10 @@ fn World.harm(edit self, kind: FileKind, harm: Harm) -> Bool {
 // Whether the files have all lost the counter that clients were told, and are just as a crash might
 // have left them before then. No program could tell, so the operator has to.
 fn World.looks_like_earlier_crash(self) -> Bool {
-  (last, stored) = @store_records.last_where(((record, _)) => record.is_intact()) else return false
+  intact = @store_records.filter(((record, _)) => record.is_intact())
+  (last, _) = intact.last() else return false
+  (_, stored) =
+    intact.max_by(((_, counter)) => (counter.generation, counter.next)) else return false
   is_journal_ahead = @journal_records.any(((record, counter)) => {
     record.is_intact()
       and stored.is_behind(counter)
@@ -390,6 +395,115 @@ fn World.check_messages(self, fresh: Index) {
   }
 }
 
+fn World.compact(edit self) {
+  (before, aside) = (files_in("box"), files_in("box/damaged"))
+  damage = stretches(:store, @store_records) + stretches(:journal, @journal_records)
+  var after = copy self
+  after.recover_states()
+  wanted = after.compacted_changes()
+  is_needed = not damage.is_empty()
+    or after.indexed.states.any(
+      (text, state) => state.is_deleted and @mail[text].record.is_intact()
+    )
+    or wanted.size < @journal_records.count(((record, _)) => record.is_intact())
+
+  exit_code = run_command("compact box").exit_code
+  if exit_code == 2 {
+    expect files_in("box") == before and files_in("box/damaged") == aside
+    expect @repair(wants_new_generation: false) != 0 or contents(:journal) != before["journal"]
+    @sync_clients()
+    return
+  }
+
+  expect exit_code == 0 and (files_in("box") != before) == is_needed
+  kept = files_in("box/damaged")
+  expect aside.all((name, bytes) => kept.get(name) == bytes)
+  expect kept.values().sorted() == (aside.values() + damage).sorted()
+  if not is_needed { return }
+
+  self = after
+  @read_compacted_store()
+  @read_compacted_journal(wanted)
+  expect current_index().counter == @told_counter
+  @check_messages(current_index())
+  @check_without_index(current_index())
+
+  // README.md says not to mix an index from before a compaction with the files from after it.
+  @old_indexes.clear()
+  @sync_clients()
+}
+
+// Returns the runs of bytes in a file that belong to none of the records that are still there.
+fn stretches(kind: FileKind, added: [(Written, Counter)]) -> List<List<u8>> {
+  bytes = contents(kind)
+  intact = added.map(((record, _)) => record).filter(record => record.is_intact())
+  var found = List<List<u8>>(), end = 0
+  for record in intact.sorted_by(record => record.offset) {
+    if record.offset > end { found.push(copy bytes[end..record.offset]) }
+    end = record.offset + record.bytes.size
+  }
+
+  if bytes.size > end { found.push(copy bytes[end..]) }
+  found
+}
+
+// Returns what a compacted journal has to hold.
+fn World.compacted_changes(self) -> Set<(Text, Action)> {
+  var wanted = Set<(Text, Action)>()
+  for text, state in @indexed.states {
+    if state.is_deleted {
+      if @mail[text].changes.any(((record, _)) => record.is_intact()) {
+        wanted.add((text, :delete))
+      }
+
+      continue
+    }
+
+    if state.flags != 0 { wanted.add((text, :mark(:set_flags(state.flags)))) }
+    for label in state.labels { wanted.add((text, :mark(:add_label(label)))) }
+  }
+
+  wanted
+}
+
+// The store has to be all records, with just the remaining messages, in the order that they came.
+fn World.read_compacted_store(edit self) {
+  bytes = contents(:store)
+  var texts = List<Text>(), offset = 0
+  @store_records.clear()
+  while offset < bytes.size {
+    size = records.header_size + Size(bytes.load_le64(offset + 20))
+    record = Written { kind: :store, offset, bytes: copy bytes[offset..offset + size] }
+    payload = record.bytes[records.header_size..]
+    var counter = Counter {
+      generation: Generation(payload.load_le64(1)),
+      next: Number(payload.load_le64(9)),
+    }
+
+    if payload[0] == 1 {
+      text = payload[17..].utf8_lossy()
+      expect payload == @mail[text].record.bytes[records.header_size..]
+      texts.push(text)
+      @mail[text].record = record
+      counter.next += 1
+    }
+
+    @store_records.push((record, counter))
+    offset += size
+  }
+
+  expect texts == @indexed.states.keys().filter(text => not @indexed.states[text].is_deleted)
+}
+
+fn World.read_compacted_journal(edit self, wanted: Set<(Text, Action)>) {
+  @journal_records.clear()
+  for _, edit mail in @mail { mail.changes.clear() }
+  _ = @read_restored(0)
+  @note_journal_indexed()
+  expect @journal_records.size == wanted.size
+  expect wanted.all(((text, action)) => @mail[text].changes.any(((_, made)) => made == action))
+}
+
 // Returns false if the mailbox is beyond repair.
 fn World.take_step(edit self, step: Step) -> Bool {
   match step {
@@ -408,6 +522,7 @@ fn World.take_step(edit self, step: Step) -> Bool {
       expect current_index().counter.generation > @told_counter.generation
       @sync_clients()
     }
+    :compact => @compact()
     :crash(faults) => return @crash_and_repair(faults)
     :one_fault(:store, harm) => return @crash_and_repair(Crash { store: harm })
     :one_fault(:journal, harm) => return @crash_and_repair(Crash { journal: harm })
@@ -491,6 +606,46 @@ test "the rules hold when the journal keeps losing changes" (seed: Int) with sce
   }
 
   live_through(steps)
+}
+
+test "the rules hold through crashes between compactions" (seed: Int) with scenarios {
+  set_time_limit(120s)
+  var rng = random.new(seed), steps = List<Step>()
+  for _ in 0..5 {
+    for _ in 0..4 {
+      (pick, bits, is_on) = (u8(rng.below(256)), u8(rng.below(256)), rng.below(3) > 0)
+      run = Run { first: bits % 4, more: bits % 3 }
+      change = one_of<Step>(edit rng, [:flag(pick, bits, is_on), :label(pick, run, is_on)])
+      steps.push(one_of<Step>(edit rng, [change, change, :deliver, :deliver, :delete(pick)]))
+    }
+
+    at = u16(rng.below(1 << 16))
+    steps.push(one_of<Step>(edit rng, [
+      :catch_up,
+      :raise,
+      :rot(at),
+      :one_fault(:store, :changed(at)),
+    ]))
+    steps.push(:compact)
+    steps.push(one_of<Step>(edit rng, [
+      :crash(crash_near_end(edit rng)),
+      :crash(Crash { store: :changed(at), index: :removed }),
+      :one_fault(:journal, :cut(at)),
+    ]))
+  }
+
+  live_through(steps)
+}
+
+test "the rules hold when a compacted store loses any record, and the index too" with scenarios {
+  set_time_limit(120s)
+  earlier =
+    each<List<Step>>([], [:raise], [:raise, :raise], [:crash(Crash { delivery: :torn(70) })])
+  crash = Crash { store: :changed(u16(each(0..4) * 88 + 70)), index: :removed }
+  live_through(
+    earlier + [:flag(0, 1, true), :delete(each(1, 2)), :compact, :crash(crash), :deliver],
+    generation: each(5, 1 << 60),
+  )
 }
 
 // Nothing is cut here, since only the clock can make up for a numbering that has left no trace.

@@ -6,7 +6,7 @@ import server/scenarios {
   write_file,
 }
 import ./fake_server {
-  append, catch_up, contents, create, current_index, deliver, flip, record_change, truncate,
+  append, catch_up, contents, create, current_index, deliver, files_in, flip, record_change, truncate,
 }
 import ./helpers { ours }
 import ./identity { Counter, MessageId }
@@ -20,15 +20,6 @@ fn with_mailbox(scene: fn()) {
     create(5)
     for text in ["one", "two", "six"] { _ = deliver(text) }
     scene()
-  })
-}
-
-// Returns each file in a folder, by its name.
-fn files_in(path: Path) -> Map<Text, List<u8>> {
-  main_host().run_function(() => {
-    if not io.exists(path) { return Map<Text, List<u8>>() }
-    entries = io.list(path).filter(entry => entry.stat.kind == :file)
-    Map.of(entries, entry => (entry.name, io.read("{path}/{entry.name}")))
   })
 }
 
