@@ -1,4 +1,5 @@
 // These tests run the real main's compactions on a simulated machine.
+import file_details
 import sha256
 import tasks
 import server/scenarios {
@@ -6,7 +7,8 @@ import server/scenarios {
   write_file,
 }
 import ./fake_server {
-  append, catch_up, contents, create, current_index, deliver, files_in, flip, record_change, truncate,
+  append, catch_up, contents, create, current_index, deliver, files_in, flip, record_change,
+  truncate,
 }
 import ./helpers { ours }
 import ./identity { Counter, MessageId }
@@ -355,5 +357,59 @@ test "nothing is replaced if a file has changed since the compaction was planned
     })
 
     expect files_in("box") == before
+  })
+}
+
+// Returns the user, the group and the mode of something in the mailbox.
+fn access(name: Str) -> (Int, Int, Int) {
+  found = main_host()
+      .run_function(() => file_details.metadata_in(io.Folder.open_to_read("box"), name))
+    else panic("it has to be there")
+  (found.user, found.group, found.mode)
+}
+
+fn set_access(name: Str, user: Int, group: Int, mode: Int) {
+  main_host().run_function(() => {
+    folder = io.Folder.open_to_edit("box")
+    file_details.set_metadata(folder, name, mode, user: user, group: group)
+    folder.sync(name)
+  })
+}
+
+test "files keep their owners and modes, wherever a compaction is interrupted" with scenarios {
+  with_mailbox(() => {
+    _ = clutter()
+    set_access("store", 7, 8, 0o640)
+    set_access("journal", 9, 10, 0o666)
+    set_access("index", 11, 12, 0o604)
+    _ = simulate(() => run_command("compact box"))
+    has_index = read_file_bytes("box/index") is not none
+    if not has_index { _ = run_command("repair box") }
+    expect run_command("compact box").exit_code == 0
+    power_loss()
+
+    expect access("store") == (7, 8, 0o640) and access("journal") == (9, 10, 0o666)
+    expect access("index") == if has_index { (11, 12, 0o604) } else { (7, 8, 0o640) }
+    expect access("damaged") == (7, 8, 0o700)
+    for name, _ in files_in("box/damaged") { expect access("damaged/{name}") == (7, 8, 0o640) }
+  })
+}
+
+test "a user who can't give a file back to its owner can't compact" with scenarios {
+  with_mailbox(() => {
+    _ = clutter()
+    set_access("", 7, 8, 0o770)
+    for name in ["store", "journal", "index"] { set_access(name, 7, 8, 0o660) }
+    set_access("journal", 9, 8, 0o660)
+    main_host().edit_disk(disk => {
+      disk.user = 7
+      disk.group = 8
+    })
+
+    before = files_in("box")
+    refused = run_command("compact box")
+    expect refused.exit_code == 2
+      and refused.stderr.contains("journal")
+      and files_in("box") == before
   })
 }

@@ -1,9 +1,10 @@
 #!/usr/bin/env python3
-"""Repairs a large mailbox with the built program, $PROGRAM.
+"""Repairs and compacts a large mailbox with the built program, $PROGRAM.
 
 The files are written and read here from FORMAT.md alone, so this also checks that the program
 follows that page. $MESSAGES sets the size.
 """
+import collections
 import hashlib
 import os
 import struct
@@ -84,6 +85,18 @@ def read_index():
         return generation, next_number, messages, set(iter(lambda: index.read(32), b""))
 
 
+def read_records(name, magic):
+    """Yields each record's digest, offset, size and payload. The file must have no damage."""
+    with open(name, "rb") as file:
+        while header := file.read(64):
+            offset = file.tell() - 64
+            payload = file.read(int.from_bytes(header[20:28], "little"))
+            digest = hashlib.sha256(payload).digest()
+            checked = magic + MAILBOX_ID + u64s(len(payload)) + digest
+            assert header == checked + struct.pack("<I", zlib.crc32(u64s(offset) + checked))
+            yield digest, offset, 64 + len(payload), payload
+
+
 def run(exit_code, *arguments):
     outcome = subprocess.run([os.environ["PROGRAM"], *arguments], capture_output=True)
     assert outcome.returncode == exit_code, (outcome.returncode, outcome.stderr)
@@ -105,3 +118,27 @@ assert generation > GENERATION and rest == [len(live) + 1, renumbered, deleted]
 os.remove("box/index")
 run(1, "repair", "box")
 assert read_index() == (generation, len(live) + 1, renumbered, deleted)
+
+# A compaction leaves the same mail in new places, and just the changes that it takes.
+report = run(0, "compact", "box")
+assert report.startswith(f"store: {len(deleted):,} deleted messages removed".encode())
+stored = [record[:3] for record in read_records("box/store", b"MBS1") if record[3][0] == 1]
+assert [record[0] for record in stored] == [message[1] for message in live]
+moved = [(message[0], *record, *message[4:]) for message, record in zip(renumbered, stored)]
+assert read_index() == (generation, len(live) + 1, moved, deleted)
+
+wanted = [id + b"\5" for id in deleted]
+for _, id, _, _, flags, labels in live:
+    wanted += [id + bytes([1, flags]), *(id + b"\3" + label for label in labels)]
+kept = collections.Counter(record[3][16:] for record in read_records("box/journal", b"MBJ1"))
+assert kept == collections.Counter(wanted)
+
+assert len(os.listdir("box/damaged")) == MESSAGES // 1000
+for name in os.listdir("box/damaged"):
+    with open(f"box/damaged/{name}", "rb") as stretch:
+        assert stretch.read() == b"MBJ1" + MAILBOX_ID + b"torn"
+
+os.remove("box/index")
+run(1, "repair", "box")
+assert read_index() == (generation, len(live) + 1, moved, deleted)
+assert run(0, "compact", "box").startswith(b"nothing to compact\n")

@@ -52,6 +52,8 @@ for name in store journal index; do
   cksum "box-$name"/* > before
   expect_exit 2 repair "box-$name"
   expect_text err link
+  expect_exit 2 compact "box-$name"
+  expect_text err link
   cksum "box-$name"/* | diff before -
 done
 
@@ -82,20 +84,53 @@ expect_exit 3 repair private
 expect_text out 'changes restored for 3 messages'
 expect_mode private/journal -rw----r--
 
+# A compaction keeps each file's mode, and what it sets aside is no easier to read than the store.
+expect_exit 0 sample compacted
+printf torn >> compacted/journal
+expect_exit 3 repair compacted
+chmod 440 compacted/store
+chmod 666 compacted/journal
+chmod 604 compacted/index
+expect_exit 0 compact compacted
+expect_mode compacted/store -r--r-----
+expect_mode compacted/journal -rw-rw-rw-
+expect_mode compacted/index -rw----r--
+expect_mode compacted/damaged/store-397 -r--r-----
+expect_mode compacted/damaged/journal-583 -r--r-----
+ls -ld compacted/damaged > out
+expect_text out drwx------
+
+# It sets nothing aside through a symbolic link.
+expect_exit 0 sample linked
+expect_exit 3 repair linked
+cksum linked/* > before
+ln -s ../empty linked/damaged
+expect_exit 2 compact linked
+rm linked/damaged
+cksum linked/* | diff before -
+[ -z "$(ls -A empty)" ] && [ "$(ls -A linked | wc -l)" = 3 ] || { echo "files were left"; exit 1; }
+
 # A repair whose report is lost has still been made.
 expect_exit 0 sample unreported
 code=0
 "$PROGRAM" repair unreported > /dev/full 2> err || code=$?
 [ "$code" = 4 ] || { echo "expected exit code 4, but got $code"; exit 1; }
 expect_exit 0 repair unreported
+code=0
+"$PROGRAM" compact unreported > /dev/full 2> err || code=$?
+[ "$code" = 4 ] || { echo "expected exit code 4, but got $code"; exit 1; }
+expect_exit 0 compact unreported
+expect_text out 'nothing to compact'
 
-# A repair waits for the lock that a mail server takes.
+# A repair and a compaction wait for the lock that a mail server takes.
 expect_exit 0 sample locked
-cksum locked/* > before
-exec 9< locked
-python3 -c 'import fcntl; fcntl.flock(9, fcntl.LOCK_EX)'
-(exec 9<&-; expect_exit 3 repair locked) &
-sleep 1
-cksum locked/* | diff before -
-exec 9<&-
-wait $!
+for command in 3:repair 0:compact; do
+  cksum locked/* > before
+  exec 9< locked
+  python3 -c 'import fcntl; fcntl.flock(9, fcntl.LOCK_EX)'
+  (exec 9<&-; expect_exit "${command%:*}" "${command#*:}" locked) &
+  sleep 1
+  cksum locked/* | diff before -
+  exec 9<&-
+  wait $!
+done
