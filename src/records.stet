@@ -4,8 +4,7 @@ import io
 import sha256
 
 pub const header_size = 64
-const marker_size = 20  // The magic and the mailbox id, with which every record starts.
-const digest_offset = 28
+const marker_size = 20   // The magic and the mailbox id, with which every record starts.
 const checked_size = 60  // The part of the header that its CRC covers.
 
 pub table FileKind | magic: Str {
@@ -32,16 +31,27 @@ pub data Remnant { offset: Size, payload_size: u64, head: List<u8> }
 
 // Returns a record that's only valid at this offset, in this file of this mailbox.
 pub fn encode(kind: FileKind, mailbox: MailboxId, offset: Size, payload: [u8]) -> List<u8> {
-  var record = marker(kind, mailbox)
-  record.put_le64(u64(payload.size))
-  record.extend(sha256.sha256(payload))
-  record.put_le32(header_checksum(offset, record))
+  var record = encode_header(kind, mailbox, offset, payload.size, sha256.sha256(payload))
   record.extend(payload)
   record
 }
 
+fn encode_header(
+  kind: FileKind,
+  mailbox: MailboxId,
+  offset: Size,
+  payload_size: Size,
+  digest: Digest,
+) -> List<u8> {
+  var header = marker(kind, mailbox)
+  header.put_le64(u64(payload_size))
+  header.extend(digest)
+  header.put_le32(header_checksum(offset, header))
+  header
+}
+
 // Returns the intact record at `span` as it has to be written at another offset. Fails if its
-// payload no longer has this digest, since new checksums would hide that.
+// payload no longer has this digest.
 pub fn moved(
   file: io.File,
   kind: FileKind,
@@ -50,9 +60,10 @@ pub fn moved(
   digest: Digest,
   offset: Size,
 ) -> List<u8> {
-  bytes = file.read_exact(span.offset, span.size) else fail file.error(:changed)
-  record = encode(kind, mailbox, offset, bytes[header_size..])
-  if record[digest_offset..checked_size] != digest[..] { fail file.error(:changed) }
+  var record = file.read_exact(span.offset, span.size) else fail file.error(:changed)
+  if sha256.sha256(record[header_size..]) != digest { fail file.error(:changed) }
+  header = encode_header(kind, mailbox, offset, span.size - header_size, digest)
+  record[..header_size].copy_from(header)
   record
 }
 
@@ -70,7 +81,7 @@ pub fn parse_header(bytes: [u8], offset: Size) -> Header? {
 
   header.magic[..].copy_from(bytes[..4])
   header.mailbox[..].copy_from(bytes[4..marker_size])
-  header.digest[..].copy_from(bytes[digest_offset..checked_size])
+  header.digest[..].copy_from(bytes[28..checked_size])
   header
 }
 

@@ -87,17 +87,18 @@ fn set_aside(folder: io.Folder, kind: FileKind, damage: [Span]) {
       source.read_with(at: span.offset, max_bytes: span.size, f: chunk => add(chunk))
     })
 
-    folder.rename_new(
-      unfinished_name,
-      free_name(folder, "{damaged_folder}/{kind.name}-{span.offset}"),
-    )
+    folder.sync(unfinished_name)
+    name = free_name(folder, "{damaged_folder}/{kind.name}-{span.offset}")
+    folder.rename_new(unfinished_name, name, durable: false)
   }
+
+  folder.sync(damaged_folder)
 }
 
 fn make_damaged_folder(folder: io.Folder) {
   stored = file_details.metadata_of(folder.open(FileKind.store.name))
   folder.make_folders(unfinished_name, mode: 0o700)
-  file_details.set_metadata(folder, unfinished_name, user: stored.user, group: stored.group)
+  file_details.set_metadata(folder, unfinished_name, 0o700, user: stored.user, group: stored.group)
   folder.rename_new(unfinished_name, damaged_folder)
 }
 
