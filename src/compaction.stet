@@ -3,7 +3,6 @@ import ./identity { Binding, Counter, MessageId }
 import ./index { Index }
 import ./journal { Action, Change }
 import ./mailbox { Mailbox }
-import ./marks { Marks }
 import ./records { Span }
 import ./repair
 import ./report
@@ -27,7 +26,72 @@ pub fn Compaction.is_needed(self, files: Mailbox) -> Bool {
     or not files.journal.condition.damage.is_empty()
 }
 
+// Whether two indexes differ only in where things are in the files.
+spec fn looks_the_same(before: Index, after: Index) -> Bool {
+  after.counter == before.counter
+    and after.deleted == before.deleted
+    and after.entries.keys() == before.entries.keys()
+    and every id, entry in after.entries {
+      before.entries.get(id) is some(was)
+        and was.number == entry.number
+        and was.marks == entry.marks
+    }
+}
+
 pub fn plan(files: Mailbox, now: Moment) -> Compaction {
+  // It goes ahead exactly when the index is intact, and a repair would find no loss and add
+  // nothing.
+  claim if repair.plan(files, now, false) returns repaired {
+    succeeds
+      == (files.index is not none
+        and report.describe(files, repaired).verdict == :kept
+        and repair.has_copy(files.store, repaired.index)
+        and repair.has_journal_copy(files.journal.changes, files.store, repaired.index))
+  }
+
+  // Clients get just what that repair would have given them.
+  claim if succeeds {
+    repair.plan(files, now, false) returns repaired and looks_the_same(repaired.index, result.index)
+  }
+
+  // A message is only left out if it was deleted, and one that stays is still whole.
+  claim if succeeds {
+    every id, span in files.store.messages {
+      if repair.was_deleted(files.index, files.journal.changes, id) {
+        not result.index.entries.has(id) and result.index.deleted.has(id)
+      } else {
+        result.index.entries.get(id)?.span.size == span.size
+      }
+    }
+  }
+
+  // The new journal gives each message's marks by itself, and keeps each deletion that it had.
+  claim if succeeds {
+    every id, entry in result.index.entries {
+      repair.is_up_to_date(none, repair.as_changes(result.changes), id, entry.marks)
+    }
+  }
+
+  claim if succeeds {
+    every change in files.journal.changes {
+      if result.index.deleted.has(change.message.id) {
+        repair.was_deleted(none, repair.as_changes(result.changes), change.message.id)
+      }
+    }
+  }
+
+  // It says nothing that the index doesn't, and mentions no number that the old journal didn't.
+  claim if succeeds {
+    every (message, action) in result.changes {
+      repair.is_in_force(result.index, message.id, action)
+        and any change in files.journal.changes { change.message == message }
+    }
+  }
+
+  claim if succeeds {
+    result.index.journal_size == journal.records_size(result.changes)
+  }
+
   repaired = repair.plan(files, now, false)
   if not is_settled(files, repaired) { fail NeedsRepair {} }
 
@@ -66,19 +130,41 @@ fn is_settled(files: Mailbox, repaired: repair.Plan) -> Bool {
 // Returns the fewest changes that give the index's marks, and its deletions of the messages that
 // the journal names. Each names its message as the journal last did.
 fn changes_to_keep(changes: [Change], fresh: Index) -> List<(Binding, Action)> {
-  var named = Map<MessageId, Binding>()
-  for change in changes { named[change.message.id] = change.message }
+  claim every id, entry in fresh.entries {
+    repair.is_up_to_date(none, repair.as_changes(result), id, entry.marks)
+  }
 
-  var kept = List<(Binding, Action)>()
-  for id, message in named {
-    if fresh.deleted.has(id) {
-      kept.push((message, :delete))
-    } else if fresh.entries.get(id) is some(entry) {
-      for step in Marks {}.edits_to(entry.marks) { kept.push((message, :mark(step))) }
+  claim every change in changes {
+    if fresh.deleted.has(change.message.id) {
+      repair.was_deleted(none, repair.as_changes(result), change.message.id)
     }
   }
 
+  claim every (message, action) in result {
+    repair.is_in_force(fresh, message.id, action)
+      and any change in changes { change.message == message }
+  }
+
+  named = last_names(changes)
+  deletions = named.keys().filter(id => fresh.deleted.has(id)).map(id => (id, Action.delete))
+  added = deletions + repair.lost_edits([], fresh)
+  kept = added.map(((id, action)) => {
+    (named.get(id) else panic("its marks came from the journal"), action)
+  })
+
+  proof repair.gives_marks(fresh, added, kept)
   kept
+}
+
+fn last_names(changes: [Change]) -> Map<MessageId, Binding> {
+  claim every change in changes { result.has(change.message.id) }
+  claim every id, message in result {
+    message.id == id and any change in changes { change.message == message }
+  }
+
+  var named = Map<MessageId, Binding>()
+  for change in changes { named[change.message.id] = change.message }
+  named
 }
 
 // Whether the remaining messages' own records give their numbers, and the last gives the counter.

@@ -68,7 +68,7 @@ fn repair_mailbox(path: Path, options: RepairOptions) -> Report {
 
   claim before disk.load(_) { io.Folder.lock returned _ }
   claim sample.create never called
-  claim rewrite.commit never called
+  claim rewrite.commit never called and rewrite.clear_leftovers never called
   claim if options.dry_run { disk.commit never called }
   claim if succeeds and not options.dry_run { disk.commit returned _ }
 
@@ -87,6 +87,25 @@ fn repair_mailbox(path: Path, options: RepairOptions) -> Report {
 }
 
 fn compact_mailbox(path: Path, options: CompactOptions) -> Report {
+  claim before compaction.plan(files: given) {
+    last disk.load returned loaded and identical(loaded.1, given)
+  }
+
+  claim before rewrite.commit(plan: saved) {
+    last compaction.plan returned made and identical(made, saved)
+  }
+
+  claim before rewrite.commit(id: given_id, files: given) {
+    last disk.load returned loaded and loaded.0 == given_id and identical(loaded.1, given)
+  }
+
+  claim before disk.load(_) { io.Folder.lock returned _ }
+  claim before rewrite.clear_leftovers(_) { compaction.plan returned _ }
+  claim disk.commit never called and sample.create never called
+  claim if options.dry_run {
+    rewrite.commit never called and rewrite.clear_leftovers never called
+  }
+
   folder = if options.dry_run { io.Folder.open_to_read(path) } else { io.Folder.open_to_edit(path) }
   _lock = folder.lock(shared: options.dry_run)
   (id, files) = disk.load(folder)

@@ -18,7 +18,7 @@ pub data Plan {
 }
 
 // Whether the old index or an intact journal record says that the message was deleted.
-spec fn was_deleted(saved: Index?, changes: [Change], id: MessageId) -> Bool {
+pub spec fn was_deleted(saved: Index?, changes: [Change], id: MessageId) -> Bool {
   (saved is some(known) and known.deleted.has(id))
     or any change in changes { change.message.id == id and change.action is :delete }
 }
@@ -40,12 +40,12 @@ spec fn old_marks(saved: Index?, id: MessageId) -> Marks {
   known.entries.get(id)?.marks else Marks {}
 }
 
-spec fn is_up_to_date(saved: Index?, changes: [Change], id: MessageId, now: Marks) -> Bool {
+pub spec fn is_up_to_date(saved: Index?, changes: [Change], id: MessageId, now: Marks) -> Bool {
   now.follows(old_marks(saved, id), new_edits(saved, changes, id))
 }
 
 // Whether the store alone gives the index's counter, and the number of each of its messages.
-spec fn has_copy(stored: Store, fresh: Index) -> Bool {
+pub spec fn has_copy(stored: Store, fresh: Index) -> Bool {
   stored.condition.intact_end >= stored.condition.size
     and stored.counter == fresh.counter
     and every id, entry in fresh.entries {

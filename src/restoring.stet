@@ -2,7 +2,7 @@
 part of repair
 
 // Whether these changes alone give the index's marks, and its deletions of the stored messages.
-spec fn has_journal_copy(changes: [Change], stored: Store, fresh: Index) -> Bool {
+pub spec fn has_journal_copy(changes: [Change], stored: Store, fresh: Index) -> Bool {
   (every id, entry in fresh.entries { is_up_to_date(none, changes, id, entry.marks) })
     and every id in fresh.deleted {
       if stored.messages.has(id) or stored.completable?.id == id { was_deleted(none, changes, id) }
@@ -19,12 +19,12 @@ spec fn completed_changes(journaled: Journal) -> [Change] {
   if journaled.completable is some(change) { [change] } else { [] }
 }
 
-spec fn as_changes(restored: [(Binding, Action)]) -> [Change] {
+pub spec fn as_changes(restored: [(Binding, Action)]) -> [Change] {
   restored.map(((message, action)) => Change { offset: 0, message, action })
 }
 
 // Whether the change only says what the index already does.
-spec fn is_in_force(fresh: Index, id: MessageId, action: Action) -> Bool {
+pub spec fn is_in_force(fresh: Index, id: MessageId, action: Action) -> Bool {
   match action {
     :mark(step) => fresh.entries.get(id) is some(entry) and entry.marks.agrees_with(step)
     :delete => fresh.deleted.has(id)
@@ -74,7 +74,8 @@ fn undo_completable(journaled: Journal, fresh: Index) -> List<(MessageId, Action
   mends_for(message.id, completed, entry.marks)
 }
 
-fn lost_edits(changes: [Change], fresh: Index) -> List<(MessageId, Action)> {
+// Returns the edits that these changes lack, if they're to give the index's marks.
+pub fn lost_edits(changes: [Change], fresh: Index) -> List<(MessageId, Action)> {
   claim every (id, action) in result { is_in_force(fresh, id, action) }
   claim every id, entry in fresh.entries { is_mended(entry.marks, Marks {}, changes, id, result) }
 

@@ -9,9 +9,53 @@ import ./records { FileKind, MailboxId, Span }
 
 const damaged_folder = "damaged"
 
+spec fn is_temporary(name: Str) -> Bool {
+  name == ".reindex-new"
+    or name == ".reindex-store"
+    or name == ".reindex-journal"
+    or name == ".reindex-index"
+}
+
 // No index is right for both the old files and the new, so there's none while they're replaced.
 // The store goes first, since the old one may need the old journal to show that a raise was used.
 pub fn commit(folder: io.Folder, id: MailboxId, files: Mailbox, plan: Compaction) {
+  // The three files are only touched once all the rest is on the disk, and then in this order.
+  claim before io.Folder.remove(path: name, durable: is_durable) {
+    is_durable and (is_temporary(name) or (name == "index" and prepare returned _))
+  }
+
+  claim before io.Folder.rename(from: source, to: name, durable: is_durable) {
+    is_durable
+      and io.Folder.remove(path: "index") returned _
+      and ((source == ".reindex-store" and name == "store")
+        or (source == ".reindex-journal"
+          and name == "journal"
+          and io.Folder.rename(to: "store") returned _)
+        or (source == ".reindex-index"
+          and name == "index"
+          and io.Folder.rename(to: "journal") returned _))
+  }
+
+  claim if succeeds { io.Folder.rename(to: "index") returned _ }
+
+  // Nothing else is written under its own name, so nothing that was set aside is overwritten.
+  claim before io.Folder.stage(at: name) { is_temporary(name) }
+  claim before io.Folder.stage_with(at: name) { is_temporary(name) }
+  claim before io.Folder.make_folders(path: name) { is_temporary(name) }
+  claim before file_details.set_metadata(path: name) { is_temporary(name) }
+  claim before io.Folder.rename_new(from: source) { is_temporary(source) }
+  claim never uses files except [
+    files.read,
+    io.Folder.stage,
+    io.Folder.stage_with,
+    io.Folder.make_folders,
+    file_details.set_metadata,
+    io.Folder.rename_new,
+    io.Folder.sync,
+    io.Folder.remove,
+    io.Folder.rename,
+  ]
+
   prepare(folder, id, files, plan) catch failure {
     // If the disk is full, the server needs the room back. The first failure is the one to report.
     clear_leftovers(folder) catch _ {}
@@ -28,12 +72,20 @@ pub fn commit(folder: io.Folder, id: MailboxId, files: Mailbox, plan: Compaction
 // repair may otherwise need the new store to identify the mailbox. The first removal syncs its
 // name.
 pub fn clear_leftovers(folder: io.Folder) {
+  claim before io.Folder.remove(path: name) { is_temporary(name) }
+  claim never uses files except [io.Folder.remove]
+
   folder.remove(unfinished_name)
   for kind in FileKind.all { folder.remove(staged_name(kind)) }
 }
 
 // Does all that takes room on the disk, and leaves the three files as they are.
 fn prepare(folder: io.Folder, id: MailboxId, files: Mailbox, plan: Compaction) {
+  claim if succeeds {
+    set_aside(kind: :store, damage: files.store.condition.damage) returned _
+      and set_aside(kind: :journal, damage: files.journal.condition.damage) returned _
+  }
+
   stage_store(folder, id, files, plan)
   stage(folder, :journal, journal.encode(id, 0, plan.changes))
   stage(folder, :index, records.encode(:index, id, 0, plan.index.payload()))

@@ -101,3 +101,20 @@ proof fn restores(
     )
   }
 }
+
+// What would restore the marks to an empty journal gives them by itself.
+pub proof fn gives_marks(fresh: Index, added: [(MessageId, Action)], written: [(Binding, Action)]) {
+  require added == written.map(((message, action)) => (message.id, action))
+  require every (id, action) in added { is_in_force(fresh, id, action) }
+  require every id, entry in fresh.entries { is_mended(entry.marks, Marks {}, [], id, added) }
+  claim every id, entry in fresh.entries {
+    is_up_to_date(none, as_changes(written), id, entry.marks)
+  }
+
+  prove every id, entry in fresh.entries {
+    is_up_to_date(none, as_changes(written), id, entry.marks)
+  } by {
+    edits_are_kept(added, written, id)
+    marks.mends_restore(entry.marks, [], [], edits_among(added, id))
+  }
+}
