@@ -1,8 +1,12 @@
 // Works out what a compaction will write, and touches no file.
+part proofs/compaction
+
 import ./identity { Binding, Counter, MessageId }
 import ./index { Index }
 import ./journal { Action, Change }
 import ./mailbox { Mailbox }
+import ./marks
+import ./numbering
 import ./records { Span }
 import ./repair
 import ./report

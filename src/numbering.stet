@@ -40,7 +40,7 @@ pub spec fn Numbering.is_unambiguous(self) -> Bool {
 }
 
 // Whether no binding is beyond the counter, and no two in its generation contradict each other.
-spec fn all_agree(bindings: [Binding], counter: Counter) -> Bool {
+pub spec fn all_agree(bindings: [Binding], counter: Counter) -> Bool {
   every a in bindings {
     a.generation < counter.generation
       or (a.generation == counter.generation and a.number < counter.next and every b in bindings {
@@ -100,6 +100,7 @@ pub fn preserve(files: Mailbox, live: [MessageId]) -> Numbering fails Obstacle {
   }
 
   claim if succeeds { safe_counter(files) == result.counter }
+  claim if succeeds { all_agree(files.bindings(), result.counter) }
   claim if can_preserve(files, live) { succeeds }
 
   counter = safe_counter(files) else fail Obstacle.unknown_next
@@ -214,7 +215,7 @@ fn agreed_numbers(bindings: [Binding], counter: Counter) -> Map<MessageId, Numbe
     }
   }
 
-  claim if all_agree(bindings, counter) { succeeds }
+  claim succeeds == all_agree(bindings, counter)
 
   var numbers = Map<MessageId, Number>(), owners = Map<Number, MessageId>()
   for at, Binding { generation, number, id } in bindings {

@@ -24,7 +24,7 @@ pub spec fn was_deleted(saved: Index?, changes: [Change], id: MessageId) -> Bool
 }
 
 // The edits to a message that the old index doesn't have yet, in the order that they were made.
-spec fn new_edits(saved: Index?, changes: [Change], id: MessageId) -> [Edit] {
+pub spec fn new_edits(saved: Index?, changes: [Change], id: MessageId) -> [Edit] {
   last = changes.last() else return []
   earlier = new_edits(saved, changes[..changes.size - 1], id)
   is_indexed = saved is some(known) and known.entries.has(id) and last.offset < known.journal_size
@@ -87,6 +87,12 @@ pub fn plan(files: Mailbox, now: Moment, wants_new_generation: Bool) -> Plan {
     not result.index.counter.is_behind(files.store.counter)
       and (if files.index is some(saved) { not result.index.counter.is_behind(saved.counter) })
       and (result.obstacle is not none) == files.is_older_than(result.index.counter.generation)
+  }
+
+  // It's only kept if the files agree with each other.
+  claim if succeeds and result.obstacle is none {
+    numbering.safe_counter(files) == result.index.counter
+      and numbering.all_agree(files.bindings(), result.index.counter)
   }
 
   // The numbers of messages that were destroyed at the store's end aren't given out again.
@@ -193,7 +199,7 @@ pub fn plan(files: Mailbox, now: Moment, wants_new_generation: Bool) -> Plan {
   Plan { index: fresh, obstacle, store_payload, restored }
 }
 
-fn deleted_messages(saved: Index?, changes: [Change]) -> Set<MessageId> {
+pub fn deleted_messages(saved: Index?, changes: [Change]) -> Set<MessageId> {
   claim every id: MessageId { result.has(id) == was_deleted(saved, changes, id) }
 
   var deleted = if saved is some(known) { copy known.deleted } else { Set<MessageId>() }
@@ -204,7 +210,7 @@ fn deleted_messages(saved: Index?, changes: [Change]) -> Set<MessageId> {
   deleted
 }
 
-fn live_messages(stored: Store, deleted: Set<MessageId>) -> List<MessageId> {
+pub fn live_messages(stored: Store, deleted: Set<MessageId>) -> List<MessageId> {
   claim every id: MessageId {
     result.has(id) == (stored.messages.has(id) and not deleted.has(id))
   }
@@ -233,6 +239,11 @@ fn choose_numbering(
 
   claim if numbering.has_generations_left(files) { succeeds }
   claim if wants_new_generation and succeeds { result.1 is not none }
+  claim if succeeds and result.1 is none {
+    numbering.safe_counter(files) == result.0.counter
+      and numbering.all_agree(files.bindings(), result.0.counter)
+  }
+
   claim if succeeds and result.1 is none { numbering.is_past_damage(result.0.counter, files) }
   claim if succeeds and result.1 is not none {
     numbering.is_past_lost_raises(result.0.counter.generation, files, now)
