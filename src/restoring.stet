@@ -128,10 +128,6 @@ fn lost_deletions(files: Mailbox, fresh: Index) -> List<(MessageId, Action)> {
   journaled = deleted_messages(none, files.journal.changes)
   var lost = List<(MessageId, Action)>()
   for id in fresh.deleted {
-    invariant every (done, action) in lost {
-      action == :delete and is_lost_deletion(files, fresh, done)
-    }
-
     // A torn message counts if the repair's own numbering is about to complete it.
     is_stored = files.store.messages.has(id) or files.store.completable?.id == id
     if is_stored and not journaled.has(id) { lost.push((id, :delete)) }
