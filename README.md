@@ -1,5 +1,5 @@
 # reindex
-Repairs a mailbox's index from its message store and its journal after a crash. It keeps the message numbers that mail clients remember if it safely can. If it can't, it raises the mailbox's generation, which tells them to download everything again. It also adds to the journal any deletions, flags and labels that only the index still has, so that losing the index later doesn't lose them.
+Repairs a mailbox's index from its message store and its journal after a crash. It keeps the message numbers that mail clients remember if it safely can. If it can't, it raises the mailbox's generation, which tells them to download everything again. It also adds to the journal any deletions, flags and labels that only the index still has, so that losing the index later doesn't lose them. And it can compact a mailbox, to remove its deleted mail, its damage and the changes that no longer matter.
 
 A mailbox is a folder with the files `store`, `journal` and `index`. FORMAT.md gives their layout, and the order in which a mail server has to write them.
 
@@ -9,6 +9,8 @@ Build it with `stet release -o out/reindex`, and put out/ on your PATH.
     reindex repair MAILBOX    write a fresh index
       -n, --dry-run           only report what a repair would do
       --new-generation        raise the generation regardless
+    reindex compact MAILBOX   remove deleted mail, damage and old changes
+      -n, --dry-run           only report what a compaction would do
     reindex show MAILBOX      list each message's number, id, flags and labels
     reindex sample FOLDER     make a small mailbox that needs a repair
 
@@ -31,7 +33,7 @@ After `rm demo/index; truncate -s -1 demo/store`, nothing says which numbers are
 |-|-|
 | 0 | The generation is kept. |
 | 1 | The generation is raised. |
-| 2 | The repair was refused or couldn't finish, or the command line is wrong. |
+| 2 | The command was refused or couldn't finish, or the command line is wrong. |
 | 3 | The generation is kept, but a message or a change may have been lost. The report says where. |
 | 4 | The work is done, but the report couldn't be printed. |
 
@@ -47,6 +49,30 @@ A repair has these limits too, and NOTES.md has the details:
 - Tens of thousands of labels can make the index very large.
 
 A repair of 2 million messages and 13 million changes (3.8 GB) took about 12 seconds and 3.2 GB of memory. Restoring changes for all of them to an empty journal took 11 seconds. It holds only one message's text at a time.
+
+## Compacting
+Once the sample has been repaired:
+
+    $ reindex compact demo
+    store: 1 deleted message removed, 110 bytes
+    store: 90 damaged bytes set aside
+    journal: 5 changes reduced to 4
+    2 messages, 1 deleted, next number 6
+    generation 1 kept
+
+Clients keep their numbers, flags and labels, and deletions are still remembered. It exits with 0, or with 2 or 4 as above. **The mail server has to reopen its files afterwards,** as FORMAT.md says. Run it as root or as the files' owner, with room on the disk for a second copy of all that stays and of the damage.
+
+It's refused unless the index is intact, and a repair would exit with 0 and add nothing to the store or the journal. So run a repair first, and read its report. If that keeps saying `journal: missing`, create an empty journal with the store's owner and permissions.
+
+Each damaged stretch is kept as its own file in the mailbox's folder `damaged`, such as `damaged/store-397`. Nothing there is ever overwritten or removed. **It may hold deleted mail,** as well as mail that was lost, so remove those files yourself once you've looked at them.
+
+If a compaction is interrupted, there may be no index, and then the mailbox needs a repair. That may list the old damage as a loss once more. Leave the `.reindex-` files, which the next compaction removes. Until then they can hold a copy of mail that's deleted in the meantime.
+
+Backups from before and after a compaction only mix within these limits, and `--new-generation` is needed as always:
+- An earlier store is safe, and its deleted mail stays deleted, as long as the journal or the index still has those deletions. A repair doesn't restore to the journal the deletions of messages that have been removed, so after the journal is lost, only the index has them. A message that was lost to damage comes back without its flags and labels.
+- **Never repair with an index from one side of a compaction and a journal from the other,** unless you can accept wrong flags and labels. The index says how much of the journal it has seen, which means nothing in the other one. So changes are skipped or made again, and restoring makes that last. Remove the index if it's the older of the two. If it's the newer, it's still worth keeping for the deletions that the old journal lacks.
+
+Compacting 200,000 messages of 4 KB took about 4 seconds and 330 MB of memory, and 2 million of 1 KB with 9 million changes took 19 seconds and 2.6 GB. Each damaged stretch takes a sync, so 10,000 of them added about 8 seconds. It holds only one message's text at a time.
 
 ## What's proved
 These hold for whatever was read from the intact records, whenever a fresh index is worked out:
@@ -67,13 +93,23 @@ These hold for the payloads of records:
 
 It's also proved that a repair only appends that numbering to the store and those changes to the journal, creates a missing index or a missing journal that has changes to hold, by way of `.reindex-new`, and replaces the index with the fresh one. It's proved that it syncs the other two files, and what it has added to them, before it replaces the index, and that a dry run writes nothing.
 
+These hold for whatever was read from the intact records, whenever a compaction is worked out:
+- It goes ahead exactly when the index is intact, a repair's verdict would be "kept" with no losses, and that repair would add nothing to the store or the journal.
+- Its index has that repair's counter, deletions, messages, order, numbers, flags and labels. A stored message is only left out if it was deleted.
+- Its journal alone gives each remaining message's flags and labels, and the deletion of each deleted message that the old one named. It says nothing that the index doesn't, and mentions no new number.
+- With no index, and with the old journal or the new, a repair keeps the generation, and gives the same next number, messages, numbers, flags and labels. That's proved for the old store, and for any store that ends intact, has just the remaining messages, gives their numbers and the counter, and states no number that's new. That the store it writes is such a one is only tested.
+
+It's also proved that a compaction writes only to its temporary names, and renames those without overwriting anything but the three files. It only removes the index once the steps that write the new files and set the damage aside have succeeded. Only then does it replace the store, the journal and the index, in that order and durably. A dry run or a refusal changes no file. Each message's checksum is checked again as it's copied.
+
 The proofs are about calls that return, so they don't rule out a panic. They stop at a record's payload, and say nothing of what a disk does.
 
 ## What's only tested
-- Records' headers and checksums, finding the intact records in a damaged file, and gathering what they say. A Python script checks those against FORMAT.md, on 100,000 messages.
+- Records' headers and checksums, finding the intact records in a damaged file, and gathering what they say. A Python script checks those against FORMAT.md, on 100,000 messages, before and after a compaction.
 - Recognizing a damaged numbering or a torn record that the next would complete, and noticing that a message is back.
 - Writing the restored changes as records, and that they don't pass for the server's having used a raised generation.
-- That the rules hold for what clients were told, even if the files have since lost it. A model of the clients checks the numbers, deletions, flags and labels through generated histories of deliveries, changes, crashes and repairs, and that the generation is kept when only one file is harmed. After each repair, it also loses the index and expects the same mail. A crash there changes a byte, cuts or removes a file, or brings back an old index. It's followed by `--new-generation` only if the store has been cut, and the three files look just as an earlier crash might have left them.
+- That the rules hold for what clients were told, even if the files have since lost it. A model of the clients checks the numbers, deletions, flags and labels through generated histories of deliveries, changes, crashes, repairs and compactions, and that the generation is kept when only one file is harmed. After each repair, it also loses the index and expects the same mail. A crash there changes a byte, cuts or removes a file, or brings back an old index. It's followed by `--new-generation` only if the store has been cut, and the three files look just as an earlier crash might have left them.
 - That a repair survives a kill, a power cut or a full disk at any point, and takes turns with other repairs and with the mail server.
+- The bytes that a compaction writes: each message's text and its place in the index, the store's numberings, that the journal has no change to spare, and that each damaged stretch is set aside whole. The histories check those against their model.
+- That a compaction survives a kill, a power cut or a full disk at any point, leaves no wrong index, is cleared up by the next, and takes turns with the other commands and with the mail server.
 - That skipping generations keeps two raises apart when the clock is behind them.
-- The other refusals, the rest of the report, the exit codes and a new file's owner and permissions.
+- The other refusals, the rest of the reports, the exit codes and each file's owner and permissions.
