@@ -401,11 +401,14 @@ fn World.compact(edit self) {
   var after = copy self
   after.recover_states()
   wanted = after.compacted_changes()
+
+  // A restored change can be the very bytes of the lost one, which then seems to be intact too.
+  intact = @journal_records.filter(((record, _)) => record.is_intact())
   is_needed = not damage.is_empty()
     or after.indexed.states.any(
       (text, state) => state.is_deleted and @mail[text].record.is_intact()
     )
-    or wanted.size < @journal_records.count(((record, _)) => record.is_intact())
+    or wanted.size < Set.of(intact.map(((record, _)) => record.offset)).size
 
   exit_code = run_command("compact box").exit_code
   if exit_code == 2 {
@@ -635,6 +638,10 @@ test "the rules hold through crashes between compactions" (seed: Int) with scena
   }
 
   live_through(steps)
+}
+
+test "a change that's restored just where it was leaves nothing to compact" with scenarios {
+  live_through([:flag(0, 1, true), :catch_up, :one_fault(:journal, :removed), :compact])
 }
 
 test "the rules hold when a compacted store loses any record, and the index too" with scenarios {
