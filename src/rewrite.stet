@@ -82,6 +82,10 @@ pub fn clear_leftovers(folder: io.Folder) {
 // Does all that takes room on the disk, and leaves the three files as they are.
 fn prepare(folder: io.Folder, id: MailboxId, files: Mailbox, plan: Compaction) {
   claim if succeeds {
+    stage_store returned _ and stage(kind: :journal) returned _ and stage(kind: :index) returned _
+  }
+
+  claim if succeeds {
     set_aside(kind: :store, damage: files.store.condition.damage) returned _
       and set_aside(kind: :journal, damage: files.journal.condition.damage) returned _
   }
