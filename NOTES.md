@@ -1,8 +1,8 @@
 # Notes
 
 ## Open questions
-- **May an interrupted compaction forget a deletion that only the index has?** It can here. That's a deletion of a message which is no longer in the store, and which the journal doesn't name, as when the journal was lost after an earlier compaction. The ticket keeps it out of the journal, so it goes with the index if a compaction leaves none. The count of deleted messages then drops, and a store from a backup could bring that message back. A compaction that finishes keeps it.
-- **Should a mailbox with no journal be compacted?** It's refused here, as the ticket says, since a repair exits with 3 for it. But a repair doesn't create a journal that would be empty, so repairing doesn't always help. README.md says to create an empty one.
+- **Should `--delete` go ahead in a repair that raises the generation?** The ticket doesn't say. It does here, going by the numbers from before the raise. The new numbering then skips the numbers that were given, since a rerun of an interrupted repair would otherwise delete whichever message had got one, against rule 6.
+- **Is it right to refuse a number when the files don't show which generation it's from?** It's refused here, since a guess could delete the wrong message, against rule 5. "Deleting" below says when. That includes the rerun of a repair whose raise was torn as it was written. The operator then has to repair without `--delete`, and find the message's new number.
 
 ## Rules that must always hold
 1. Within one generation, a message number never comes to mean a different message.
@@ -15,18 +15,19 @@
 8. Clients can't tell that I compacted. Finished or interrupted, a repair afterwards gives the generation, next number, messages, numbers, flags and labels that one would have given before, even if the index is lost too.
 9. Compacting never destroys a message that I haven't deleted, or a damaged byte. Nothing in `damaged` is ever overwritten or removed.
 10. A compaction never leaves an index that's wrong for the store or the journal beside it. It may leave none.
+11. A message that I delete with `repair --delete` is as gone as one that its user deleted.
 
 ## Other rules
 - The generation is raised if the store's end is damaged while the index is lost or behind it, if that damage still reads like a numbering that shows the index to be stale, if the journal mentions a number or a generation beyond both, if the files disagree about a number, if a message has no number in the latest generation, or if a message is back that the index had left out.
 - A raised generation is the time in milliseconds, if that's above the latest in the files. Otherwise it's the first that's above both that one and the store's plus the size of its damaged end.
 - An earlier repair's raise is reported again, with exit code 1, if the index is from before it, or if the index is lost and no delivery or change by the server has been found in that generation.
-- A raise numbers the messages from 1, in the store's order. Flags, labels and deletions carry over.
+- A raise numbers the messages from 1, in the store's order, skipping any number that `--delete` gave. Flags, labels and deletions carry over.
 - Damage at the store's end uses up one number for each 81 bytes, rounded up, so numbers can have gaps.
 - A message whose record is damaged is left out of the index, and its number isn't used again in that generation.
 - A change in a damaged journal record is lost, unless the index already had it. So a deleted message comes back if both records of its deletion are destroyed with no repair in between.
 - Damaged bytes stay in the store and the journal until a compaction, and every repair lists them. They only cause exit code 3 if they're newer than the index, or have cost it a message.
 - A missing index or journal is made with the store's owner and permissions, as far as the user can give them, and its owner may write it. A repair that's interrupted may leave it empty, or leave an empty `.reindex-new`, which the rerun removes.
-- A missing journal counts as an empty one and as a loss. It's only created if there are changes to restore.
+- A missing journal counts as an empty one and as a loss. It's only created if there are changes to restore or messages to delete.
 - A repair is refused, with nothing written, if the store is missing or has no intact record, if no file starts with an intact header, if the files are from different mailboxes or of the wrong kind, or if an intact record doesn't follow FORMAT.md. It's also refused if one of the files is a symbolic link.
 - A repair waits for whoever holds the folder's lock.
 - Label names are compared byte for byte, so `work` and `Work` are two labels.
@@ -37,6 +38,16 @@
 - Restoring doesn't raise the generation or change the exit code, and doesn't count as the server's having used a raised generation. But a repair that has changes to restore and can't write the journal exits with 2, and leaves the index as it was.
 - The first restored change can complete a torn one, such as a label that has lost its last `M`. The repair then undoes that edit too, and counts its message. If it's interrupted before it has, or the torn change is a deletion, the next repair takes that change for intact.
 - A repair's numbering can complete a torn message in the same way. If it was deleted, its deletion is restored. Otherwise the next repair lists it, since rule 5 outranks rule 7.
+
+### Deleting
+- `--delete NUMBER` adds one deletion to the journal, and the fresh index leaves the message out and counts it as deleted. Its text stays in the store until a compaction. Like a restored change, the deletion doesn't count as the server's having used a raised generation, and if it completes a torn edit, that's undone and reported as restored.
+- The report has `deleted: message 3` for each, by the number that was given, in rising order, just before the totals. These aren't restored changes or losses. A number that's given twice counts once, and a message that's already deleted and still in the store gets no line.
+- The exit code is what it would be had the user deleted the message. So a message that's back, or has no number in the latest generation, doesn't raise the generation if it's the one that's deleted, since rule 2 outranks the ticket.
+- A number is read in the last generation that clients are known to have had. That's the index's, or the latest with a delivery or a change by the server, whichever is later.
+- The whole repair is refused, with exit code 2 and nothing written, if no intact message has a number or the files disagree about it. So it is if clients may have a later generation, which gives that number to another message or whose numbering is damaged. The error gives the lowest such number. A dry run is refused in the same way.
+- Until the server uses a raised generation, a number that it doesn't have is no error if it used to mean a deleted message that's still in the store. So the same command can be run again.
+- A raise that has left no trace can't be allowed for, as when a backup is restored, or its numbering is wiped or cut off and the index is lost or stale. The number is then read in the generation that the files have.
+- A number is written in digits alone, and is 1 or more. Anything else is a wrong command line.
 
 ### Compacting
 - It's refused, with exit code 2 and nothing written, unless the index is intact, and a repair would exit with 0 and add nothing to the store or the journal. Whatever a repair refuses is refused for the same reason.
@@ -65,3 +76,5 @@
 - There's no limit on the number of labels, and a message's bitmap reaches as far as its last label in sorted order. So 40,000 labels on one message and a `z` on 40,000 others turn a 3 MB index into 200 MB.
 - A rerun can't always report what the journal had lost, after a repair that was interrupted as it restored changes. The restored changes fill the gap, so it may report fewer bytes missing from the end, or none, and then exit with 0 and not 3. Nothing that the old index had is lost.
 - A repair appends to the journal too, since a server may have the file open. If the restored changes fail to sync, and a crash or a second failure keeps them from being cut off again, the next repair takes them for saved. A power cut can then destroy them and up to 4 KB of what follows. The repair after that restores what the index has, but rule 7 doesn't hold if the index is lost first.
+- An interrupted compaction may forget a deletion that only the index has. That's a deletion of a message which is no longer in the store, and which the journal doesn't name, as when the journal was lost after an earlier compaction. It goes with the index if a compaction leaves none. The count of deleted messages then drops, and a store from a backup could bring that message back. A compaction that finishes keeps it.
+- A mailbox with no journal isn't compacted, since a repair exits with 3 for it. A repair doesn't create a journal that would be empty, so repairing doesn't always help. README.md says to create an empty one.
