@@ -1,4 +1,4 @@
-import ./helpers { add_change, binding, healthy, id_of }
+import ./helpers { add_change, binding, healthy, id_of, raise }
 import ./marks { Edit }
 
 const now = Moment.from_ms(9000)
@@ -9,17 +9,6 @@ fn numbering(generation: Int, next: Int, numbers: [(Int, u8)] = []) -> List<u8> 
     counter,
     numbers.map(((number, name)) => (identity.Number(number), id_of(name))),
   )
-}
-
-// Leaves the mailbox as a repair with --new-generation would, in generation 9000.
-fn raise(edit files: Mailbox) {
-  made = repair.plan(files, now, true)
-  payload = made.store_payload else panic("a raise is always stored")
-  span = Span { offset: files.store.condition.size, size: records.header_size + payload.size }
-  files.store.add(records.Record { span, digest: [0; 32], payload })
-  files.store.condition.size += span.size
-  files.store.condition.intact_end += span.size
-  files.index = made.index
 }
 
 test "the remaining messages close up, and keep their numbers" {
@@ -42,7 +31,7 @@ test "the store still ends with its counter when the last message is removed" {
 test "a raise keeps its numbering, and stays a raise until the server has used it" {
   var files = healthy("abc")
   add_change(edit files, binding(5, 1, 'a'), :delete)
-  raise(edit files)
+  raise(edit files, now)
   closing = numbering(9000, 3, [(1, 'b'), (2, 'c')])
   expect plan(files, now).opening == numbering(5, 4) and plan(files, now).closing == closing
 

@@ -5,6 +5,7 @@ import ./index { Entry, Index }
 import ./journal { Action, Change }
 import ./mailbox { Mailbox }
 import ./records { Condition, FileKind, MailboxId, Span }
+import ./repair
 import ./store { Store }
 
 pub const ours: MailboxId = [7; 16]
@@ -47,4 +48,15 @@ pub fn add_change(edit files: Mailbox, message: Binding, action: Action) {
   offset = files.journal.condition.size
   files.journal.changes.push(Change { offset, message, action })
   files.journal.condition = Condition { size: offset + 100, intact_end: offset + 100 }
+}
+
+// Leaves the mailbox as a repair with --new-generation would.
+pub fn raise(edit files: Mailbox, now: Moment) {
+  made = repair.plan(files, now, true)
+  payload = made.store_payload else panic("a raise is always stored")
+  span = Span { offset: files.store.condition.size, size: records.header_size + payload.size }
+  files.store.add(records.Record { span, digest: [0; 32], payload })
+  files.store.condition.size += span.size
+  files.store.condition.intact_end += span.size
+  files.index = made.index
 }

@@ -63,3 +63,16 @@ pub fn Mailbox.before_unused_raise(self) -> Counter? {
   if @journal.changes.any(change => change.message.generation == generation) { return none }
   earlier
 }
+
+// Returns the latest generation that the server is known to have used. Clients may never have been
+// told of a later one, since the repair that raised it may not have finished.
+pub fn Mailbox.used_generation(self) -> Generation {
+  var used = @store.counter.generation
+  if @store.raised_from is not none {
+    delivered = @store.deliveries().filter((id, _) => @store.messages.has(id))
+    used = delivered.map((_, known) => known.generation).max() else 1
+  }
+
+  for change in @journal.changes { used = max(used, change.message.generation) }
+  used
+}

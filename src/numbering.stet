@@ -186,6 +186,15 @@ pub fn safe_counter(files: Mailbox) -> Counter? {
   if files.store.has_damaged_end() { none } else { files.store.counter }
 }
 
+// Whether the store ends with what's left of a raise from this generation, which clients may have
+// had.
+pub fn has_damaged_raise(files: Mailbox, generation: Generation) -> Bool {
+  files.store.damaged_numberings.any(lost => {
+    is_new = if files.index is some(saved) { is_later(lost, files.store, saved) } else { true }
+    is_new and lost.generation != u64(generation)
+  })
+}
+
 fn room_for_messages(bytes: Size) -> Size { bytes.ceil_div(store.min_message_size) }
 
 // Whether this numbering is newer than the index, and isn't one that a repair with that index could
