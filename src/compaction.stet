@@ -128,7 +128,7 @@ fn is_settled(files: Mailbox, repaired: repair.Plan) -> Bool {
   files.index is not none
     and report.describe(files, repaired).verdict == :kept
     and repaired.store_payload is none
-    and repaired.restored.is_empty()
+    and repaired.changes.is_empty()
 }
 
 // Returns the fewest changes that give the index's marks, and its deletions of the messages that

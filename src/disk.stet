@@ -60,7 +60,7 @@ pub fn load_index(folder: io.Folder) -> Index? {
 
 spec fn may_create(files: Mailbox, plan: Plan, name: Str) -> Bool {
   (name == "index" and files.missing.has(:index))
-    or (name == "journal" and files.missing.has(:journal) and not plan.restored.is_empty())
+    or (name == "journal" and files.missing.has(:journal) and not plan.changes.is_empty())
 }
 
 // The index is saved last, so that it never speaks of anything that isn't safely on the disk.
@@ -77,7 +77,7 @@ pub fn commit(folder: io.Folder, id: MailboxId, files: Mailbox, plan: Plan) {
   }
 
   claim before io.Folder.open_appender(_, name) {
-    name == "store" or (name == "journal" and not plan.restored.is_empty())
+    name == "store" or (name == "journal" and not plan.changes.is_empty())
   }
 
   claim before io.Appender.add(appender, bytes) {
@@ -86,13 +86,13 @@ pub fn commit(folder: io.Folder, id: MailboxId, files: Mailbox, plan: Plan) {
         plan.store_payload is some(payload)
           and bytes == records.encode(:store, id, appender.size, payload)
       } else {
-        bytes == journal.encode(id, appender.size, plan.restored)
+        bytes == journal.encode(id, appender.size, plan.changes)
       }
   }
 
   claim before io.Folder.save(_) {
     (plan.store_payload is none or append(kind: :store) returned _)
-      and (plan.restored.is_empty() or append(kind: :journal) returned _)
+      and (plan.changes.is_empty() or append(kind: :journal) returned _)
   }
 
   claim before io.Folder.save(_) {
@@ -120,10 +120,10 @@ pub fn commit(folder: io.Folder, id: MailboxId, files: Mailbox, plan: Plan) {
     append(folder, :store, end, records.encode(:store, id, end, payload))
   }
 
-  if not plan.restored.is_empty() {
+  if not plan.changes.is_empty() {
     if files.missing.has(:journal) { create_empty(folder, :journal) }
     end = files.journal.condition.size
-    append(folder, :journal, end, journal.encode(id, end, plan.restored))
+    append(folder, :journal, end, journal.encode(id, end, plan.changes))
   }
 
   if files.missing.has(:index) { create_empty(folder, :index) }

@@ -115,8 +115,14 @@ pub fn preserve(files: Mailbox, live: [MessageId]) -> Numbering fails Obstacle {
   Numbering { counter, numbers }
 }
 
-// Numbers the `live` messages from 1, in a new generation.
-pub fn renumber(files: Mailbox, live: [MessageId], now: Moment) -> Numbering {
+// Numbers the `live` messages from 1, in a new generation. None gets a number in `skipped`, so that
+// a repair which deletes by those numbers can be run again without deleting other messages.
+pub fn renumber(
+  files: Mailbox,
+  live: [MessageId],
+  now: Moment,
+  skipped: Set<Number> = Set(),
+) -> Numbering {
   claim if succeeds {
     result.honors_all(files) and files.is_older_than(result.counter.generation)
   }
@@ -133,9 +139,14 @@ pub fn renumber(files: Mailbox, live: [MessageId], now: Moment) -> Numbering {
   latest_lost = files.store.counter.generation + files.store.damaged_end().size
   earliest = if now.ms() > latest { now.ms() } else { max(latest, latest_lost) + 1 }
   generation = Generation.of(earliest) else fail NoGenerationLeft {}
-  var numbers = Map<MessageId, Number>()
-  for at, id in live { numbers[id] = at + 1 }
-  Numbering { counter: Counter { generation, next: live.size + 1 }, numbers }
+  var numbers = Map<MessageId, Number>(), next: Number = 1
+  for id in live {
+    while skipped.has(next) { next += 1 }
+    numbers[id] = next
+    next += 1
+  }
+
+  Numbering { counter: Counter { generation, next }, numbers }
 }
 
 // Returns a counter that's past every number that a client may know, if one can be worked out.

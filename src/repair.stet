@@ -1,7 +1,7 @@
 // Reconciles the three files. This works out what a repair will write, and touches no file.
 part restoring, proofs/repair, proofs/restoring
 
-import ./identity { Binding, MessageId }
+import ./identity { Binding, MessageId, Number }
 import ./index { Entry, Index }
 import ./journal { Action, Change, Journal }
 import ./mailbox { Mailbox }
@@ -12,9 +12,10 @@ import ./store { Store }
 
 pub data Plan {
   index: Index,
-  obstacle: Obstacle?,                // Why the generation is raised, or none if it's kept.
-  store_payload: List<u8>?,           // A numbering to add to the store, before the index is saved.
-  restored: List<(Binding, Action)>,  // Changes to add to the journal, also before that.
+  obstacle: Obstacle?,               // Why the generation is raised, or none if it's kept.
+  store_payload: List<u8>?,          // A numbering to add to the store, before the index is saved.
+  changes: List<(Binding, Action)>,  // Changes to add to the journal, also before that.
+  deleted: Map<Number, MessageId>,   // The named messages that weren't deleted already.
 }
 
 // Whether the old index or an intact journal record says that the message was deleted.
@@ -57,7 +58,13 @@ pub spec fn has_copy(stored: Store, fresh: Index) -> Bool {
     }
 }
 
-pub fn plan(files: Mailbox, now: Moment, wants_new_generation: Bool) -> Plan {
+// `named` has the messages that the operator wants deleted, by the numbers that were given.
+pub fn plan(
+  files: Mailbox,
+  now: Moment,
+  wants_new_generation: Bool,
+  named: Map<Number, MessageId> = Map(),
+) -> Plan {
   // A number that any file gives in the fresh index's generation still means the same message, or
   // nothing, and is never given out again.
   claim if succeeds {
@@ -110,7 +117,8 @@ pub fn plan(files: Mailbox, now: Moment, wants_new_generation: Bool) -> Plan {
   claim if not wants_new_generation
       and numbering.can_preserve(
         files,
-        live_messages(files.store, deleted_messages(files.index, files.journal.changes)),
+        live_messages(files.store, deleted_messages(files.index, files.journal.changes))
+          .filter(id => not named.values().has(id)),
       ) {
     succeeds and result.obstacle is none
   }
@@ -118,10 +126,10 @@ pub fn plan(files: Mailbox, now: Moment, wants_new_generation: Bool) -> Plan {
   // It's only refused if the generations have run out.
   claim if numbering.has_generations_left(files) { succeeds }
 
-  // It lists exactly the stored messages that weren't deleted, and remembers those that were.
+  // It lists exactly the stored messages that weren't deleted or named, and remembers the others.
   claim if succeeds {
     every id: MessageId {
-      is_deleted = was_deleted(files.index, files.journal.changes, id)
+      is_deleted = was_deleted(files.index, files.journal.changes, id) or named.values().has(id)
       result.index.entries.has(id) == (files.store.messages.has(id) and not is_deleted)
         and result.index.deleted.has(id) == is_deleted
     }
@@ -141,24 +149,23 @@ pub fn plan(files: Mailbox, now: Moment, wants_new_generation: Bool) -> Plan {
 
   // Changes are restored exactly when the journal has no copy of all that, and then it has.
   claim if succeeds {
-    has_journal_copy(changes_after(files.journal, result.restored), files.store, result.index)
+    has_journal_copy(changes_after(files.journal, result.changes), files.store, result.index)
   }
 
   claim if succeeds and has_journal_copy(files.journal.changes, files.store, result.index) {
-    result.restored.is_empty()
+    result.changes.is_empty()
   }
 
   // None of them deletes mail that's listed, changes a mark, or mentions a number that's new.
   claim if succeeds {
-    every (message, action) in result.restored {
+    every (message, action) in result.changes {
       is_in_force(result.index, message.id, action) and files.store.is_delivery(message)
     }
   }
 
   // The next repair will take up the journal where this one leaves off.
   claim if succeeds {
-    result.index.journal_size
-      == files.journal.condition.size + journal.records_size(result.restored)
+    result.index.journal_size == files.journal.condition.size + journal.records_size(result.changes)
   }
 
   // A numbering is added to the store exactly when it has no copy, and it's the fresh index's.
@@ -176,9 +183,12 @@ pub fn plan(files: Mailbox, now: Moment, wants_new_generation: Bool) -> Plan {
     result.index.store_size == files.store.condition.size + added
   }
 
-  deleted = deleted_messages(files.index, files.journal.changes)
+  var deleted = deleted_messages(files.index, files.journal.changes)
+  newly_deleted = named.filter((_, id) => not deleted.has(id))
+  deleted.extend(named.values())
   live = live_messages(files.store, deleted)
-  (chosen, obstacle) = choose_numbering(files, live, now, wants_new_generation)
+  (chosen, obstacle) =
+    choose_numbering(files, live, now, wants_new_generation, Set.of(named.keys()))
   var fresh = Index {
     counter: chosen.counter,
     store_size: files.store.condition.size,
@@ -187,16 +197,17 @@ pub fn plan(files: Mailbox, now: Moment, wants_new_generation: Bool) -> Plan {
     deleted,
   }
 
-  restored = lost_changes(files, fresh)
-  fresh.journal_size += journal.encoded_size(restored)
+  // With no index and nothing to delete, the fresh index comes from the journal alone.
+  changes = if files.index is none and named.is_empty() { [] } else { lost_changes(files, fresh) }
+  fresh.journal_size += journal.encoded_size(changes)
   if tells_numbering(files.store, fresh) {
-    return Plan { index: fresh, obstacle, store_payload: none, restored }
+    return Plan { index: fresh, obstacle, store_payload: none, changes, deleted: newly_deleted }
   }
 
   // The store has to hold a second copy of the numbering, in case this index is lost in its turn.
   store_payload = store.numbering_payload(fresh.counter, fresh.numbers())
   fresh.store_size += records.header_size + store_payload.size
-  Plan { index: fresh, obstacle, store_payload, restored }
+  Plan { index: fresh, obstacle, store_payload, changes, deleted: newly_deleted }
 }
 
 pub fn deleted_messages(saved: Index?, changes: [Change]) -> Set<MessageId> {
@@ -223,6 +234,7 @@ fn choose_numbering(
   live: [MessageId],
   now: Moment,
   wants_new_generation: Bool,
+  skipped: Set<Number>,
 ) -> (Numbering, Obstacle?) {
   claim if succeeds {
     (chosen, obstacle) = result
@@ -249,9 +261,12 @@ fn choose_numbering(
     numbering.is_past_lost_raises(result.0.counter.generation, files, now)
   }
 
-  if wants_new_generation { return (numbering.renumber(files, live, now), :requested) }
+  if wants_new_generation {
+    return (numbering.renumber(files, live, now, skipped), :requested)
+  }
+
   kept = numbering.preserve(files, live) catch obstacle {
-    return (numbering.renumber(files, live, now), obstacle)
+    return (numbering.renumber(files, live, now, skipped), obstacle)
   }
 
   (kept, none)

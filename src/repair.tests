@@ -70,3 +70,35 @@ test "the store is told the numbering when it has lost track of it" {
   expect made.obstacle is none and made.store_payload == payload
   expect made.index.store_size == 200 + records.header_size + payload.size
 }
+
+fn named(pairs: [(Number, u8)]) -> Map<Number, MessageId> {
+  Map.of(pairs, ((number, name)) => (number, id_of(name)))
+}
+
+test "a named message is deleted as if by its user, unless it already was" {
+  var files = healthy("abc")
+  if each(true, false) { files.index = none }
+  add_change(edit files, binding(5, 1, 'a'), :delete)
+  made = plan(files, now, false, named([(1, 'a'), (3, 'c')]))
+  expect made.changes == [(binding(5, 3, 'c'), Action.delete)] and made.deleted == named([(3, 'c')])
+
+  add_change(edit files, binding(5, 3, 'c'), :delete)
+  expect made.index == Index { ..plan(files, now, false).index, journal_size: 100 + 113 }
+}
+
+test "a raise gives no message a number that was named" {
+  var files = healthy("abcde")
+  add_change(edit files, binding(5, 1, 'a'), :delete)
+  made = plan(files, now, true, named([(1, 'a'), (2, 'b'), (4, 'd')]))
+  expect numbers(made) == [('c', 3), ('e', 5)] and made.index.counter.next == 6
+
+  last = plan(files, now, true, named([(5, 'e')]))
+  expect numbers(last) == [('b', 1), ('c', 2), ('d', 3)] and last.index.counter.next == 4
+}
+
+test "a message that's back doesn't raise the generation if it's named" {
+  var files = healthy("ab")
+  if edit files.index is some(saved) { _ = saved.entries.swap_remove(id_of('b')) }
+  expect plan(files, now, false).obstacle == :returned
+  expect plan(files, now, false, named([(2, 'b')])).obstacle is none
+}

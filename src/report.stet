@@ -24,7 +24,7 @@ pub fn describe(files: Mailbox, plan: Plan) -> Report {
     report.add_file(:journal, files.journal.condition, files.index?.journal_size else 0)
   }
 
-  restored = Set.of(plan.restored.map(((message, _)) => message.id)).size
+  restored = Set.of(plan.changes.map(((message, _)) => message.id)).size
   if restored > 0 {
     report.add("journal: changes restored for {restored.with_noun("message", "messages")}")
   }

@@ -1,4 +1,5 @@
 // Works out what a repair adds to the journal, so that nothing is left in the index alone.
+// That includes the deletions that the operator asks for.
 part of repair
 
 // Whether these changes alone give the index's marks, and its deletions of the stored messages.
@@ -34,17 +35,10 @@ pub spec fn is_in_force(fresh: Index, id: MessageId, action: Action) -> Bool {
 // Returns the changes that the journal lacks, if it's to give what the fresh index does by itself.
 // Each one only states what that index has, so making some of them, or all twice, does no harm.
 fn lost_changes(files: Mailbox, fresh: Index) -> List<(Binding, Action)> {
-  proved require if files.index is none {
-    has_journal_copy(files.journal.changes, files.store, fresh)
-  }
-
   claim has_journal_copy(changes_after(files.journal, result), files.store, fresh)
   claim if has_journal_copy(files.journal.changes, files.store, fresh) { result.is_empty() }
   claim every (message, action) in result { is_in_force(fresh, message.id, action) }
   claim every (message, _) in result { files.store.is_delivery(message) }
-
-  // Then the fresh index comes from the journal alone.
-  if files.index is none { return [] }
 
   lost = lost_edits(files.journal.changes, fresh) + lost_deletions(files, fresh)
   if lost.is_empty() { return [] }
