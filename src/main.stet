@@ -3,8 +3,9 @@ import cli
 import io
 import system
 import ./compaction { NeedsRepair }
+import ./deleting { CannotDelete }
 import ./disk
-import ./identity { UnknownRecord }
+import ./identity { Number, UnknownRecord }
 import ./listing
 import ./numbering { NoGenerationLeft }
 import ./repair
@@ -39,17 +40,30 @@ type Command =
 data RepairOptions {
   dry_run: Bool,         // only report what a repair would do
   new_generation: Bool,  // raise the generation regardless, as after restoring a backup
+  delete: List<Digits>,  // also delete the message that clients know by this number
 }
+
+// This isn't a Number, so that one that's too large is refused like any other that no message has.
+type Digits = Text where is_whole_number(it), "has to be a whole number from 1 up"
 
 data CompactOptions {
   dry_run: Bool,  // only report what a compaction would do
 }
 
 Options is cli.Cli { command as "COMMAND" }
-RepairOptions is cli.Cli { dry_run as "-n --dry-run" }
+RepairOptions is cli.Cli { dry_run as "-n --dry-run", delete as "--delete NUMBER" }
 CompactOptions is cli.Cli { dry_run as "-n --dry-run" }
 
 data NoIndex {}
+
+fn is_whole_number(text: Str) -> Bool {
+  text.bytes.all(byte => byte.is_digit()) and text.bytes.any(byte => byte != '0')
+}
+
+fn message_number(digits: Digits) -> Number {
+  if digits.to_int() is some(whole) and Number.of(whole) is some(number) { return number }
+  fail CannotDelete { number: digits, reason: :unknown }
+}
 
 fn repair_mailbox(path: Path, options: RepairOptions) -> Report {
   claim before repair.plan(files: given, wants_new_generation: is_wanted) {
@@ -75,7 +89,9 @@ fn repair_mailbox(path: Path, options: RepairOptions) -> Report {
   folder = if options.dry_run { io.Folder.open_to_read(path) } else { io.Folder.open_to_edit(path) }
   _lock = folder.lock(shared: options.dry_run)
   (id, files) = disk.load(folder)
-  plan = repair.plan(files, Clock.now(), options.new_generation)
+  named =
+    deleting.find_messages(files, Set.of(options.delete.map(digits => message_number(digits))))
+  plan = repair.plan(files, Clock.now(), options.new_generation, named)
   var summary = report.describe(files, plan)
   if options.dry_run {
     summary.text.add(dry_run_line)
@@ -148,6 +164,7 @@ fn main() -> u8 {
       disk.Refusal(refusal) => refusal.explanation()
       NoIndex(_) => "the index is missing or damaged, so repair the mailbox first"
       NeedsRepair(_) => "the mailbox can't be compacted as it is, so run a repair first"
+      CannotDelete(refusal) => "can't delete message {refusal.number}: {refusal.reason.explanation}"
       NoGenerationLeft(_) => "the generation can't be raised any further"
       UnknownRecord(record) =>
         "the {record.file.name} has an intact record at offset {record.offset} that makes no sense"

@@ -44,9 +44,9 @@ fn raised(findings: Str, reason: Str) -> CommandResult {
   }
 }
 
-fn expect_refusal(message: Str) {
+fn expect_refusal(message: Str, command: Str = "repair box") {
   before = all_files()
-  expect run_command("repair box") == CommandResult { exit_code: 2, stderr: "reindex: {message}\n" }
+  expect run_command(command) == CommandResult { exit_code: 2, stderr: "reindex: {message}\n" }
   expect all_files() == before
 }
 
@@ -705,5 +705,140 @@ test "several repairs at once raise the generation only once" with scenarios {
     codes = simulate(only: [], () => tasks.map_index(3, _ => run_command("repair box").exit_code))
     expect codes.sorted() == [0, 0, 1]
     expect_only_second_message(1)
+  })
+}
+
+test "the sample's messages are deleted by their numbers" with scenarios {
+  scenarios.run(main, autostart: false, () => {
+    torn = "store: 90 bytes damaged at offset 397\n"
+    verdict = "generation 1 kept\nclients can keep the numbers that they have from it\n"
+    (one_left, none_left) =
+      ("1 message, 2 deleted, next number 6\n", "0 messages, 3 deleted, next number 6\n")
+    expect run_command("sample box") == CommandResult {}
+    expect_refusal(
+      "can't delete message 4: no intact message has that number",
+      "repair box --delete 2 --delete 4",
+    )
+
+    before = all_files()
+    expect run_command("repair box -n --delete 3 --delete 2 --delete 3") == CommandResult {
+      exit_code: 3,
+      stdout: "{torn}deleted: message 2\ndeleted: message 3\n{none_left}{verdict}{dry_run_line}",
+    }
+
+    expect all_files() == before
+    expect run_command("repair box --delete 3 --delete 1")
+      == CommandResult { exit_code: 3, stdout: "{torn}deleted: message 3\n{one_left}{verdict}" }
+    expect run_command("show box")
+      == CommandResult { stdout: "generation 1, next number 6\n2 2f07f700b6cd seen \"travel\"\n" }
+    wrong = run_command("repair box --delete 0")
+    expect wrong.exit_code == 2 and wrong.stdout == "" and contents(:store).contains("Minutes")
+
+    removed = "store: 2 deleted messages removed, 211 bytes\nstore: 90 damaged bytes set aside\n"
+    expect run_command("compact box") == CommandResult {
+      stdout: "{removed}journal: 6 changes reduced to 4\n{one_left}generation 1 kept\n",
+    }
+
+    expect run_command("repair box --delete 2")
+      == CommandResult { stdout: "deleted: message 2\n{none_left}{verdict}" }
+  })
+}
+
+test "a deletion leaves the files as its user's would, with or without an index" with scenarios {
+  with_mailbox(() => {
+    record_change(2, :mark(:add_label("tax")))
+    (journaled, indexed) = (contents(:journal), contents(:index))
+    record_change(2, :delete)
+    _ = run_command("repair box")
+    wanted = all_files()
+
+    write_file("box/journal", journaled)
+    has_index = each(true, false)
+    if has_index { write_file("box/index", indexed) } else { remove_file("box/index") }
+    findings = if has_index { "" } else { "index: missing\n" }
+    counts = "2 messages, 1 deleted, next number 4"
+    command = "repair box --delete 2 --delete=02"
+    expect run_command(command) == kept(0, "{findings}deleted: message 2\n{counts}")
+    expect all_files() == wanted
+    expect run_command(command) == kept(0, counts) and all_files() == wanted
+  })
+}
+
+test "deletions come after the losses, and aren't counted as restored" with scenarios {
+  with_mailbox(() => {
+    for text in ["ten", "end"] { _ = deliver(text) }
+    leave_in_index([(1, :delete), (2, :mark(:set_flags(1))), (4, :mark(:set_flags(1)))])
+    flip(:store, 300)
+    remove_file("box/journal")
+    expect run_command("repair box --delete 5 --delete 1 --delete 2") == kept(3, """
+      store: 84 bytes damaged at offset 249
+      journal: missing
+      journal: changes restored for 2 messages
+      lost: message 3 of generation 5
+      deleted: message 2
+      deleted: message 5
+      1 message, 3 deleted, next number 6
+      """)
+    expect contents(:journal).size == 114 + 3 * 113
+  })
+}
+
+test "a missing journal is created for a deletion" with scenarios {
+  with_mailbox(() => {
+    for name in ["journal", "index"] { remove_file("box/{name}") }
+    counts = "2 messages, 1 deleted, next number 4"
+    expect run_command("repair box --delete 3")
+      == kept(3, "journal: missing\nindex: missing\ndeleted: message 3\n{counts}")
+
+    remove_file("box/index")
+    expect run_command("repair box") == kept(0, "index: missing\n{counts}")
+  })
+}
+
+test "a torn change that a deletion happens to complete stays lost" with scenarios {
+  with_mailbox(() => {
+    for label in ["work", "SPAM"] { record_change(2, :mark(:add_label(label))) }
+    truncate(:journal, contents(:journal).size - 1)
+    if each(true, false) { remove_file("box/index") }
+    expect run_command("repair box --delete 1 --delete 3").exit_code == 3
+    expect_only_second_message(2)
+
+    remove_file("box/index")
+    _ = run_command("repair box")
+    expect_only_second_message(2)
+  })
+}
+
+test "a number that no intact message has refuses the whole repair" with scenarios {
+  with_mailbox(() => {
+    // Message 1 has been removed, 2 is deleted and damaged, and 3 is damaged.
+    _ = deliver("ten")
+    record_change(1, :delete)
+    _ = run_command("compact box")
+    record_change(2, :delete)
+    for offset in [160, 240] { flip(:store, offset) }
+    for number in ["1", "2", "3", "5", "{(1 << 62) + 1}", "9".repeat(30)] {
+      for options in ["", " -n", " --new-generation"] {
+        expect_refusal(
+          "can't delete message {number}: no intact message has that number",
+          "repair box --delete 4 --delete {number}{options}",
+        )
+      }
+    }
+  })
+}
+
+test "anything but a whole number from 1 up is a wrong command line" with scenarios {
+  with_mailbox(() => {
+    before = all_files()
+    for value in [
+      "", "=", " 0", " 00", " -1", " +1", " 1.0", " 1,2", " 1e0", " 0x1", " two", " ２",
+    ] {
+      outcome = run_command("repair box --delete 3 --delete{value}")
+      expect outcome.exit_code == 2 and outcome.stdout == "" and outcome.stderr.contains("--delete")
+    }
+
+    expect all_files() == before
+    expect run_command("repair --help").stdout.contains("--delete NUMBER")
   })
 }

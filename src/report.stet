@@ -24,7 +24,8 @@ pub fn describe(files: Mailbox, plan: Plan) -> Report {
     report.add_file(:journal, files.journal.condition, files.index?.journal_size else 0)
   }
 
-  restored = Set.of(plan.changes.map(((message, _)) => message.id)).size
+  changed = Set.of(plan.changes.map(((message, _)) => message.id))
+  restored = changed.difference(Set.of(plan.deleted.values())).size
   if restored > 0 {
     report.add("journal: changes restored for {restored.with_noun("message", "messages")}")
   }
@@ -37,6 +38,8 @@ pub fn describe(files: Mailbox, plan: Plan) -> Report {
   } else {
     report.add(if files.missing.has(:index) { "index: missing" } else { "index: damaged" })
   }
+
+  for number in plan.deleted.keys().sorted() { report.add("deleted: message {number}") }
 
   counter = plan.index.counter
   report.add_totals(plan.index)
