@@ -1,6 +1,7 @@
 // These tests run the real main on a simulated machine.
 import file_details
 import io
+import sha256
 import tasks
 import server/scenarios {
   CommandResult, check_concurrent, main_host, power_loss, read_file_bytes, remove_file, run_command,
@@ -840,5 +841,105 @@ test "anything but a whole number from 1 up is a wrong command line" with scenar
 
     expect all_files() == before
     expect run_command("repair --help").stdout.contains("--delete NUMBER")
+  })
+}
+
+test "a raise deletes by the old number, and running it again deletes no more" with scenarios {
+  with_mailbox(() => {
+    expect run_command("repair box --new-generation --delete 2") == raised(
+      "deleted: message 2\n2 messages, 1 deleted, next number 4",
+      "--new-generation was given",
+    )
+    listing = run_command("show box").stdout
+    expect listing.ends_with("next number 4\n1 f90c255e229b\n3 cb5159af5286\n")
+
+    has_index = each(true, false)
+    if not has_index { remove_file("box/index") }
+    again = run_command("repair box --delete 2")
+    expect again.exit_code == (if has_index { 0 } else { 1 })
+      and not again.stdout.contains("deleted:")
+    expect run_command("show box").stdout == listing and contents(:journal).size == 113
+  })
+}
+
+test "a deletion doesn't pass for the server's having used a raised generation" with scenarios {
+  with_mailbox(() => {
+    record_change(1, :delete)
+    _ = run_command("repair box --new-generation")
+    expect run_command("repair box --delete 1").exit_code == 0
+    expect run_command("show box").stdout.ends_with("next number 3\n2 cb5159af5286\n")
+
+    remove_file("box/index")
+    findings = "index: missing\n1 message, 2 deleted, next number 3"
+    expect run_command("repair box")
+      == raised(findings, "an earlier repair raised it, and may not have finished")
+  })
+}
+
+const renumbered = "the numbers may have changed, so repair without --delete, and find its new one"
+
+test "a number is refused if there's no telling which side of a raise it's from" with scenarios {
+  with_mailbox(() => {
+    record_change(1, :delete)
+    old_index = contents(:index)
+    _ = run_command("repair box --new-generation")
+    if each(true, false) { write_file("box/index", old_index) } else { remove_file("box/index") }
+    if each(true, false) { flip(:store, contents(:store).size - 1) }
+    expect_refusal("can't delete message 2: {renumbered}", "repair box --delete 2")
+  })
+}
+
+test "a repair that's interrupted as it deletes can be run again" with scenarios {
+  set_time_limit(120s)
+  with_mailbox(() => {
+    // A plain raise would give number 1 to the message that stays.
+    record_change(2, :mark(:add_label("work")))
+    (has_index, is_raised) = each((true, false), (true, true), (false, true))
+    if has_index {
+      record_change(3, :delete)
+    } else {
+      truncate(:store, 300)
+      remove_file("box/index")
+    }
+
+    option = if has_index and is_raised { " --new-generation" } else { "" }
+    command = "repair box --delete 1{option}"
+    (stored, journaled) = (contents(:store), contents(:journal))
+    first = simulate(() => run_command(command))
+    is_finished = first.exit_code == if is_raised { 1 } else { 0 }
+    if is_finished { power_loss() }
+    if is_finished { expect_only_second_message(2) }
+
+    // A torn raise looks like one that clients were told of, and that has been damaged since.
+    added = copy contents(:store)[stored.size..]
+    is_raise_torn =
+      added.size >= 81 and sha256.sha256(added[64..])[..] != added[28..60] and added[64] == 2
+    if is_raise_torn {
+      expect_refusal("can't delete message 1: {renumbered}", command)
+      return
+    }
+
+    expect run_command(command).exit_code != 2
+    expect contents(:store).starts_with(stored) and contents(:journal).starts_with(journaled)
+    expect (current_index().counter.generation > 5) == is_raised
+    expect_only_second_message(2)
+
+    remove_file("box/index")
+    _ = run_command("repair box")
+    expect_only_second_message(2)
+  })
+}
+
+test "several repairs at once delete a message only once, and no other" with scenarios {
+  with_mailbox(() => {
+    record_change(2, :mark(:add_label("work")))
+    truncate(:store, 300)
+    if each(true, false) { remove_file("box/index") }
+    reports =
+      simulate(only: [], () => tasks.map_index(3, _ => run_command("repair box --delete 1")))
+    expect reports.count(report => report.stdout.contains("deleted: message 1\n")) == 1
+    expect reports.count(report => report.exit_code == 0) == 2
+    expect contents(:journal).size == 117 + 113
+    expect_only_second_message(2)
   })
 }
