@@ -51,11 +51,23 @@ test "the numbers are the new ones once the index or a change shows that a raise
   expect meanings(files) == "a c d unknown"
 }
 
-test "a number that an unfinished raise gives to another message is refused" {
+test "a number that an unfinished raise has changed the meaning of is refused" {
   var files = renumbered()
   if each(true, false) { raise(edit files, Moment.from_ms(9500)) }
   files.index = each(none, healthy("abcd").index)
-  expect meanings(files) == "a renumbered renumbered d"
+  expect meanings(files) == "a renumbered renumbered renumbered"
+}
+
+test "an unfinished raise that left a message out doesn't put its number in doubt" {
+  var files = healthy("abc")
+  raise(edit files, Moment.from_ms(9000))
+  files.store.bindings.retain(known => known != binding(9000, 2, 'b'))
+  files.index = each(none, healthy("abc").index)
+  expect meanings(files) == "a b c unknown"
+
+  // Then the raise may have finished, and been followed by deliveries that are lost.
+  if each(true, false) { files.store.counter.next += 1 } else { files.store.condition.size += 80 }
+  expect meanings(files) == "a renumbered c unknown"
 }
 
 test "a number that only an unfinished raise gives is refused" {
@@ -72,10 +84,12 @@ test "a deleted message answers to its old number until the server uses the new 
   raise(edit files, Moment.from_ms(9000))
   expect meaning(files, 2) == "b"
 
-  if each(true, false) {
-    add_change(edit files, binding(9000, 1, 'a'), :mark(:set_flags(1)))
-  } else {
-    _ = files.store.messages.swap_remove(id_of('b'))
+  match each(0..4) {
+    0 => add_change(edit files, binding(9000, 1, 'a'), :mark(:set_flags(1)))
+    1 => _ = files.store.messages.swap_remove(id_of('b'))
+    // Number 2 may have gone to a message that was torn, with or without a repair since.
+    2 => if edit files.index is some(saved) { saved.counter.next = 3 }
+    else => files.store.condition.size += 80
   }
 
   expect meaning(files, 2) == "unknown"

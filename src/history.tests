@@ -22,7 +22,8 @@ const label_names: List<Label> = ["home", "work", "Work", "work ", "été"]
   + [Label("SPAM"), Label("5 MB"), Label("MBJ1\u{7}")]
 
 // The first number picks a message. `label` adds or removes a run of `label_names`. `rot` changes a
-// byte of the journal, which goes unnoticed until the next repair.
+// byte of the journal, which goes unnoticed until the next repair. `raise_deleting` and
+// `crash_deleting` repair with --delete.
 type Step =
   | deliver
   | delete(u8)
@@ -34,6 +35,8 @@ type Step =
   | compact
   | crash(Crash)
   | one_fault(FileKind, Harm)
+  | raise_deleting(u8)
+  | crash_deleting(u8, Crash)
 
 data Run { first: u8, more: u8 }
 
@@ -246,12 +249,62 @@ fn World.has_lost_trace_of_cut(self) -> Bool {
   })
 }
 
-// Returns the exit code.
-fn World.repair(edit self, wants_new_generation: Bool) -> Int {
+// Whether the index or any intact record still has the generation that clients were told.
+fn World.has_trace_of_generation(self) -> Bool {
+  @indexed.counter?.generation == @told_counter.generation
+    or (@store_records + @journal_records).any(((record, counter)) => {
+      record.is_intact() and counter.generation == @told_counter.generation
+    })
+}
+
+// Picks a number that clients know, and returns it with its message, unless a repair refuses it.
+fn World.accepted_number(self, pick: u8) -> (Int, Text)? {
+  known = @told.keys().filter(((generation, _)) => generation == @told_counter.generation)
+  if known.is_empty() { return none }
+  key = known[Int(pick) % known.size]
+  (number, text) = (key.1, @told[key])
+  is_intact = @mail[text].record.is_intact()
+  dry_run = run_command("repair box -n --delete {number}")
+  if dry_run.exit_code != 2 {
+    if is_intact { return (number, text) }
+
+    // A delivery that has left no trace after a raise makes this look like the raise's rerun.
+    expect @looks_like_earlier_crash()
+    expect @told.any((earlier, other) => earlier.1 == number and @mail[other].wanted.is_deleted)
+    return none
+  }
+
+  before = files_in("box")
+  expect run_command("repair box --delete {number}") == dry_run and files_in("box") == before
+
+  // Only a later numbering can put an intact message's number in doubt, and not if the index has
+  // it.
+  numberings = @store_records.count(((record, _)) => record.bytes[records.header_size] == 2)
+  is_listed = is_intact
+    and @indexed.bytes == @old_indexes[@old_indexes.size - 1].bytes
+    and not @indexed.states[text].is_deleted
+  expect not is_intact or (numberings > 1 and not is_listed) or not @store_records[0].0.is_intact()
+  none
+}
+
+// Returns the exit code. `pick` picks a message to delete.
+fn World.repair(edit self, wants_new_generation: Bool, pick: u8? = none) -> Int {
   (stored, journaled) = (contents(:store), contents(:journal))
   @recover_states()
+  var command =
+    Text(if wants_new_generation { "repair box --new-generation" } else { "repair box" })
+  var deleted = Set<Text>(), lines = List<Text>()
+  if pick is some(at) and @accepted_number(at) is some((number, text)) {
+    command.add(" --delete {number}")
+    if not @indexed.states[text].is_deleted {
+      deleted.add(text)
+      lines.push("deleted: message {number}")
+      @indexed.states[text].apply(:delete)
+      @mail[text].wanted.apply(:delete)
+    }
+  }
+
   unjournaled = @unjournaled()
-  command = if wants_new_generation { "repair box --new-generation" } else { "repair box" }
   wait(1s)
   CommandResult { exit_code, stdout, .. } = run_command(command)
   expect contents(:store).starts_with(stored) and contents(:journal).starts_with(journaled)
@@ -263,8 +316,11 @@ fn World.repair(edit self, wants_new_generation: Bool) -> Int {
   added = Written { kind: :store, offset: stored.size, bytes: copy contents(:store)[stored.size..] }
   fresh = current_index()
   if not added.bytes.is_empty() { @store_records.push((added, fresh.counter)) }
-  restored = unjournaled.union(@upset_by_record_across(journaled.size))
-  expect @read_restored(journaled.size) == restored
+  changed = unjournaled.union(@upset_by_record_across(journaled.size))
+  expect @read_restored(journaled.size) == changed
+  expect stdout.lines().filter(line => line.starts_with("deleted:")).map(line => Text(line))
+    == lines
+  restored = changed.difference(deleted)
   count = restored.size.with_noun("message", "messages")
   expect stdout.contains("changes restored for {count}\n") == (restored.size > 0)
   @note_journal_indexed()
@@ -289,7 +345,7 @@ fn World.check_without_index(self, fresh: Index) {
 }
 
 // Returns false if the mailbox is beyond repair.
-fn World.crash_and_repair(edit self, crash: Crash) -> Bool {
+fn World.crash_and_repair(edit self, crash: Crash, pick: u8? = none) -> Bool {
   deleted = @indexed.states.keys().filter(text => @indexed.states[text].is_deleted)
   @start_delivery(crash.delivery)
   is_store_harmed = @harm(:store, crash.store) or crash.delivery is :torn(_)
@@ -297,7 +353,12 @@ fn World.crash_and_repair(edit self, crash: Crash) -> Bool {
   is_index_harmed = @harm(:index, crash.index)
 
   is_cut = crash.store is :cut(_) | :last_record_gone or @has_lost_trace_of_cut()
-  exit_code = @repair(wants_new_generation: is_cut and @looks_like_earlier_crash())
+
+  // README.md says not to delete by a number from a generation that has left no trace.
+  exit_code = @repair(
+    wants_new_generation: is_cut and @looks_like_earlier_crash(),
+    pick: if is_cut and not @has_trace_of_generation() { none } else { pick },
+  )
   if exit_code == 2 {
     expect not @store_records[0].0.is_intact()
     return false
@@ -393,6 +454,12 @@ fn World.check_messages(self, fresh: Index) {
     expect state == @indexed.states[text]
     if not @was_journal_harmed { expect state == @mail[text].wanted }
   }
+}
+
+fn World.raise(edit self, pick: u8?) {
+  expect @repair(wants_new_generation: true, pick: pick) == 1
+  expect current_index().counter.generation > @told_counter.generation
+  @sync_clients()
 }
 
 fn World.compact(edit self) {
@@ -520,13 +587,11 @@ fn World.take_step(edit self, step: Step) -> Bool {
     :flag(pick, bits, false) => @change(pick, :mark(:clear_flags(bits)))
     :catch_up => @catch_up()
     :rot(at) => if @harm(:journal, :changed(at)) { @was_journal_harmed = true }
-    :raise => {
-      expect @repair(wants_new_generation: true) == 1
-      expect current_index().counter.generation > @told_counter.generation
-      @sync_clients()
-    }
+    :raise => @raise(pick: none)
+    :raise_deleting(pick) => @raise(pick)
     :compact => @compact()
     :crash(faults) => return @crash_and_repair(faults)
+    :crash_deleting(pick, faults) => return @crash_and_repair(faults, pick)
     :one_fault(:store, harm) => return @crash_and_repair(Crash { store: harm })
     :one_fault(:journal, harm) => return @crash_and_repair(Crash { journal: harm })
     :one_fault(:index, harm) => return @crash_and_repair(Crash { index: harm })
@@ -638,6 +703,57 @@ test "the rules hold through crashes between compactions" (seed: Int) with scena
   }
 
   live_through(steps)
+}
+
+test "the rules hold when repairs delete messages" (seed: Int) with scenarios {
+  set_time_limit(120s)
+  var rng = random.new(seed), steps = List<Step>()
+  for _ in 0..6 {
+    (pick, at) = (u8(rng.below(256)), u16(rng.below(1 << 16)))
+    steps.push(:deliver)
+    steps.push(one_of<Step>(edit rng, [:deliver, :delete(pick), :flag(pick, 1, true), :compact]))
+    steps.push(one_of<Step>(edit rng, [:deliver, :catch_up, :raise, :raise_deleting(pick)]))
+    journal = one_of<Harm>(edit rng, [:unharmed, :unharmed, :changed(at), :cut(at), :removed])
+    steps.push(:crash_deleting(u8(rng.below(256)), Crash { ..crash_near_end(edit rng), journal }))
+  }
+
+  live_through(steps)
+}
+
+test "a repair deletes the message that clients mean, or none, just after a raise" with scenarios {
+  set_time_limit(120s)
+  later = each<List<Step>>([], [:raise], [:compact], [:deliver], [:flag(0, 1, true)])
+  crash = Crash {
+    store: each<Harm>(:unharmed, :last_record_changed(64), :last_record_changed(83), :cut(0)),
+    index: each<Harm>(:unharmed, :removed, :stale(2)),
+  }
+
+  live_through([Step.delete(0), :raise] + later + [Step.crash_deleting(each(0, 1), crash)])
+}
+
+test "a lost message's number doesn't pass for a deleted one's from before a raise" with scenarios {
+  live_through([
+    :raise_deleting(2),
+    :deliver,
+    :one_fault(:store, :cut(0)),
+    :crash_deleting(2, Crash {}),
+  ])
+}
+
+test "a lost message's number doesn't delete the one that had it before a raise" with scenarios {
+  crash = Crash { delivery: each<Delivery>(:idle, :torn(70)), index: :removed }
+  live_through([
+    :delete(0),
+    :raise,
+    :deliver,
+    :one_fault(:store, :cut(0)),
+    :crash_deleting(2, crash),
+  ])
+}
+
+test "a delivery that has left no trace after a raise costs no other message" with scenarios {
+  crash = Crash { store: :last_record_gone, index: :removed }
+  live_through([:raise_deleting(2), :deliver, :crash_deleting(2, crash)])
 }
 
 test "a change that's restored just where it was leaves nothing to compact" with scenarios {
