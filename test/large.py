@@ -142,3 +142,26 @@ os.remove("box/index")
 run(1, "repair", "box")
 assert read_index() == (generation, len(live) + 1, moved, deleted)
 assert run(0, "compact", "box").startswith(b"nothing to compact\n")
+
+# A repair deletes many messages at once, by their numbers from before it raises the generation.
+doomed = {message[0]: message[1] for message in moved[::len(moved) // 5000 + 1]}
+options = [f"--delete={number}" for number in reversed(doomed)]
+journal_size = os.path.getsize("box/journal")
+report = run(1, "repair", "box", "--new-generation", *options).decode().splitlines()
+assert report[:-3] == [f"deleted: message {number}" for number in doomed]
+records = read_records("box/journal", b"MBJ1")
+added = [payload[16:] for _, offset, _, payload in records if offset >= journal_size]
+assert added == [id + b"\5" for id in doomed.values()]
+
+# The new numbers skip those, so running it again deletes no more.
+staying = [message for message in moved if message[0] not in doomed]
+after = (staying, deleted | set(doomed.values()))
+assert read_index()[2:] == after
+assert b"deleted:" not in run(0, "repair", "box", *options)
+assert read_index()[2:] == after
+
+# The server has used neither raise, so without the index a number could be from any generation.
+os.remove("box/index")
+run(2, "repair", "box", *options)
+run(1, "repair", "box")
+assert read_index()[2:] == after
