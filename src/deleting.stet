@@ -1,5 +1,8 @@
 // Works out which messages the operator means by the numbers that a repair is to delete.
+part proofs/deleting
+
 import ./identity { Binding, Generation, MessageId, Number }
+import ./index { Index }
 import ./mailbox { Mailbox }
 import ./numbering
 import ./repair
@@ -21,8 +24,59 @@ data Evidence {
   deleted: Set<MessageId>,
 }
 
+// Whether the index, a delivery or a change shows that clients have moved on from this generation.
+spec fn is_superseded(files: Mailbox, generation: Generation) -> Bool {
+  (files.index is some(saved) and saved.counter.generation > generation)
+    or files.has_use_after(generation)
+}
+
+// Whether the message has had this number, and no other has it in a generation that clients may
+// have.
+pub spec fn is_meant(files: Mailbox, number: Number, id: MessageId) -> Bool {
+  files.store.messages.has(id)
+    and (any known: Binding {
+      files.states(known) and known.number == number and known.id == id
+    })
+    and every known: Binding {
+      if files.states(known) and known.number == number and known.id != id {
+        is_superseded(files, known.generation)
+      }
+    }
+}
+
+// Whether the files give this number to a stored message in this generation, and to no other.
+spec fn is_plain(files: Mailbox, generation: Generation, number: Number) -> Bool {
+  any meant: Binding {
+    files.states(meant)
+      and meant.generation == generation
+      and meant.number == number
+      and files.store.messages.has(meant.id)
+      and every known: Binding {
+        if files.states(known) and known.generation == generation and known.number == number {
+          known.id == meant.id
+        }
+      }
+  }
+}
+
 // Returns the stored message that each number means to clients, which may be deleted already.
 pub fn find_messages(files: Mailbox, numbers: Set<Number>) -> Map<Number, MessageId> {
+  claim if succeeds {
+    every number in numbers { result.has(number) }
+  }
+
+  claim if succeeds {
+    every number, id in result { numbers.has(number) and is_meant(files, number, id) }
+  }
+
+  claim if numbers.is_empty() { succeeds }
+  claim if files.index is some(saved)
+      and saved.counter.generation == files.latest_generation()
+      and files.store.damaged_numberings.is_empty()
+      and every number in numbers { is_plain(files, saved.counter.generation, number) } {
+    succeeds
+  }
+
   var found = Map<Number, MessageId>()
   if numbers.is_empty() { return found }
 
@@ -35,11 +89,26 @@ pub fn find_messages(files: Mailbox, numbers: Set<Number>) -> Map<Number, Messag
   }
 
   is_raise_lost = numbering.has_damaged_raise(files, evidence.told)
-  mentions = files.bindings()
-    .filter(known => known.generation >= used and numbers.has(known.number))
-    .group_by(known => known.number)
+  spec is_settled = files.index?.counter.generation == evidence.latest
+  prove if is_settled { evidence.told == evidence.latest }
+  prove every known: Binding {
+    if files.states(known) { known.generation <= evidence.latest }
+  }
 
-  for number in numbers.keys().sorted() {
+  mentions = mentions_of(files, numbers, used)
+  rising = numbers.keys().sorted()
+  for at, number in rising {
+    invariant every done in rising[..at] { found.has(done) }
+    invariant every done, id in found { numbers.has(done) and is_meant(files, done, id) }
+
+    prove if is_settled and is_plain(files, evidence.told, number) {
+      mentions.get(number) is some(stated) and any meant in stated {
+        meant.generation == evidence.told
+          and files.store.messages.has(meant.id)
+          and every known in stated { known.generation < evidence.told or known.id == meant.id }
+      }
+    }
+
     if is_raise_lost {
       fail CannotDelete { number: "{number}", reason: :renumbered }
     }
@@ -52,15 +121,49 @@ pub fn find_messages(files: Mailbox, numbers: Set<Number>) -> Map<Number, Messag
       fail CannotDelete { number: "{number}", reason: :unknown }
     }
 
+    prove is_meant(files, number, id)
     found[number] = id
   }
 
   found
 }
 
+// Returns what the files say about each of the numbers, from a generation on.
+fn mentions_of(
+  files: Mailbox,
+  numbers: Set<Number>,
+  from: Generation,
+) -> Map<Number, List<Binding>> {
+  claim every number, mentions in result {
+    every known in mentions { files.states(known) and known.number == number }
+  }
+
+  claim every known: Binding {
+    if files.states(known) and known.generation >= from and numbers.has(known.number) {
+      result.get(known.number) is some(mentions) and mentions.has(known)
+    }
+  }
+
+  files.bindings()
+    .filter(known => known.generation >= from and numbers.has(known.number))
+    .group_by(known => known.number)
+}
+
 // `mentions` are all of one number. If the latest generation doesn't have it, it may only mean a
 // message that was left out, as it is when the same command has raised the generation and stopped.
 fn Evidence.one_meaning(self, mentions: [Binding]) -> MessageId fails Reason {
+  claim if succeeds {
+    (any known in mentions { known.id == result })
+      and every known in mentions { known.generation < @told or known.id == result }
+  }
+
+  claim if @told == @latest and any meant in mentions {
+    meant.generation == @told
+      and every known in mentions { known.generation < @told or known.id == meant.id }
+  } {
+    succeeds and any known in mentions { known.generation == @told and known.id == result }
+  }
+
   current = mentions.filter(known => known.generation >= @told)
   if current.is_empty() {
     gone = mentions.first_where(known => @left_out.has(known.id) and @deleted.has(known.id))

@@ -64,15 +64,40 @@ pub fn Mailbox.before_unused_raise(self) -> Counter? {
   earlier
 }
 
+// Whether the store or the journal shows that the server has used a later generation than this.
+pub spec fn Mailbox.has_use_after(self, generation: Generation) -> Bool {
+  (@store.raised_from is none and @store.counter.generation > generation)
+    or (any change in @journal.changes { change.message.generation > generation })
+    or any known in @store.bindings {
+      @store.is_delivery(known) and @store.messages.has(known.id) and known.generation > generation
+    }
+}
+
 // Returns the latest generation that the server is known to have used. Clients may never have been
 // told of a later one, since the repair that raised it may not have finished.
 pub fn Mailbox.used_generation(self) -> Generation {
-  var used = @store.counter.generation
-  if @store.raised_from is not none {
-    delivered = @store.deliveries().filter((id, _) => @store.messages.has(id))
-    used = delivered.map((_, known) => known.generation).max() else 1
+  claim every earlier: Generation {
+    if earlier < result { @has_use_after(earlier) }
   }
 
-  for change in @journal.changes { used = max(used, change.message.generation) }
+  claim not @is_older_than(result)
+
+  var used = @store.counter.generation
+  if @store.raised_from is not none {
+    delivered = @store.deliveries().values()
+    intact =
+      delivered.filter(known => @store.messages.has(known.id) and @store.completable != known)
+    prove every known in intact { @states(known) }
+    used = intact.map(known => known.generation).max() else 1
+  }
+
+  prove not @is_older_than(used)
+  for change in @journal.changes {
+    invariant not @is_older_than(used)
+
+    prove @states(change.message)
+    used = max(used, change.message.generation)
+  }
+
   used
 }

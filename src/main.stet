@@ -72,6 +72,15 @@ fn repair_mailbox(path: Path, options: RepairOptions) -> Report {
       and identical(loaded.1, given)
   }
 
+  // Nothing is planned, and so nothing is written, unless each number has been found.
+  claim before repair.plan(named: given) {
+    last deleting.find_messages returned found and identical(found, given)
+  }
+
+  claim before deleting.find_messages(files: given) {
+    last disk.load returned loaded and identical(loaded.1, given)
+  }
+
   claim before disk.commit(plan: saved) {
     last repair.plan returned made and identical(made, saved)
   }

@@ -102,6 +102,11 @@ pub fn preserve(files: Mailbox, live: [MessageId]) -> Numbering fails Obstacle {
   claim if succeeds { safe_counter(files) == result.counter }
   claim if succeeds { all_agree(files.bindings(), result.counter) }
   claim if can_preserve(files, live) { succeeds }
+  claim if succeeds {
+    every id, number in result.numbers {
+      files.states(Binding { generation: result.counter.generation, number, id })
+    }
+  }
 
   counter = safe_counter(files) else fail Obstacle.unknown_next
   numbers = agreed_numbers(files.bindings(), counter)
@@ -133,6 +138,9 @@ pub fn renumber(
 
   claim if succeeds { is_past_lost_raises(result.counter.generation, files, now) }
   claim if has_generations_left(files) { succeeds }
+  claim if succeeds {
+    every _, number in result.numbers { not skipped.has(number) }
+  }
 
   // The time is used whenever it will do, since a later raise could fall below one that ran ahead.
   latest = files.latest_generation()
@@ -232,6 +240,12 @@ fn agreed_numbers(bindings: [Binding], counter: Counter) -> Map<MessageId, Numbe
   claim if succeeds {
     every known in bindings {
       if known.generation == counter.generation { result.get(known.id) == known.number }
+    }
+  }
+
+  claim if succeeds {
+    every id, number in result {
+      bindings.has(Binding { generation: counter.generation, number, id })
     }
   }
 

@@ -135,6 +135,26 @@ pub fn plan(
     }
   }
 
+  // It reports just the named messages that weren't deleted already.
+  claim if succeeds {
+    every number: Number {
+      every id: MessageId {
+        (result.deleted.get(number) == id)
+          == (named.get(number) == id and not was_deleted(files.index, files.journal.changes, id))
+      }
+    }
+  }
+
+  // A named number only stays in use if the files already give it to a message that isn't named.
+  claim if succeeds {
+    every id, entry in result.index.entries {
+      if named.has(entry.number) {
+        generation = result.index.counter.generation
+        files.states(Binding { generation, number: entry.number, id })
+      }
+    }
+  }
+
   // Each number leads to its own message's bytes.
   claim if succeeds {
     every id, entry in result.index.entries { files.store.messages.get(id) == entry.span }
@@ -247,6 +267,14 @@ fn choose_numbering(
 
   claim if numbering.can_preserve(files, live) and not wants_new_generation {
     succeeds and result.1 is none
+  }
+
+  claim if succeeds {
+    every id, number in result.0.numbers {
+      if skipped.has(number) {
+        files.states(Binding { generation: result.0.counter.generation, number, id })
+      }
+    }
   }
 
   claim if numbering.has_generations_left(files) { succeeds }
