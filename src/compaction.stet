@@ -99,6 +99,11 @@ pub fn plan(files: Mailbox, now: Moment) -> Compaction {
   repaired = repair.plan(files, now, false)
   if not is_settled(files, repaired) { fail NeedsRepair {} }
 
+  prove every id, span in files.store.messages {
+    repair.was_deleted(files.index, files.journal.changes, id)
+      or repaired.index.entries.get(id)?.span == span
+  }
+
   var fresh = take repaired.index
   changes = changes_to_keep(files.journal.changes, fresh)
 
