@@ -92,44 +92,53 @@ Backups from before and after a compaction only mix within these limits, and `--
 Compacting 200,000 messages of 4 KB took about 4 seconds and 330 MB of memory, and 2 million of 1 KB with 9 million changes took 19 seconds and 2.6 GB. Each damaged stretch takes a sync, so 10,000 of them added about 8 seconds. It holds only one message's text at a time.
 
 ## What's proved
-These hold for whatever was read from the intact records, whenever a fresh index is worked out:
-- A number that any of the files gives in the fresh index's generation still means the same message or nothing, and is below the next number. No two messages share a number.
-- The generation is never lower than one that the files mention. When a repair raises it, as it always does on request, it's higher than all of them.
-- A raised generation is at least the time in milliseconds. If the clock isn't ahead of the files, it's also past the store's by more than the size of its damaged end. A raise is only refused when the generations have run out, and the report's verdict on it is always "raised".
-- Otherwise it's kept if the store's end is intact, the files agree on the numbers, and no message is back that a repair had left out, unless it's deleted. A damaged end keeps it too, if the index isn't behind the store, the journal mentions no number beyond it, no damaged numbering was found, and there are numbers to spare.
-- If it's kept despite a damaged end, the next number is past the index's by as many messages as the damage could have held.
-- The fresh index lists exactly the stored messages that neither the journal nor the old index says were deleted, and that `--delete` doesn't name. It remembers all those deletions.
-- Each flag and each label is as the last change to it says, among the journal's changes that the old index doesn't have, going by the journal's size that it gives. If there's no such change, it's as the old index had it.
-- A numbering is added to the store exactly when the store alone wouldn't give the fresh index's counter and numbers, and it holds just those. So if that index is lost and the store isn't harmed, the next repair gives its messages the same numbers and reuses none, or else raises the generation.
-- Changes are added to the journal exactly when it alone wouldn't give each listed message's flags and labels, and the deletion of each stored message that's deleted, by `--delete` or before. With them it does, even if they complete a torn edit.
-- Such a change never deletes a listed message, and only sets a flag or a label to what the fresh index has. It names its message by the first number that the store gives it.
-- A number for `--delete` is only taken for a stored message that has had it. No intact record gives it to another message, except in a generation that the index or the server has moved on from. Afterwards no listed message has that number, even if the generation was raised.
-- No number is refused if the index is of the latest generation, no damaged numbering was found, and in that generation the files give each number to one stored message and no other.
+The proofs start from what was read from the intact records. So they say nothing of what a damaged record said, or of what clients were told if the files have lost it. They don't cover checksums or what a disk does, and they don't rule out a panic.
 
-These hold for the payloads of records:
-- An index that's written reads back the same, with each message's number, flags and label names. So does one that follows FORMAT.md with any other choice of bits.
-- A change or a numbering reads back as it was written, and a message is found under the number that it was delivered with.
+**Numbers and generations, in a repair**
+- Within the fresh index's generation, a number that any file gives still means the same message or nothing, and is below the next number. No two messages share a number.
+- The generation is never lower than one that the files mention. A raise takes it above them all, and is reported as one.
+- `--new-generation` always raises it. A raise is only refused when the generations have run out.
+- A raised generation is at least the time in milliseconds. If the clock isn't ahead of the files, it's also above the store's generation plus the size of the store's damaged end.
+- Without that option, the generation is kept if the store's end is intact, the files agree on the numbers, and each remaining message has a number in the latest generation and isn't back after being left out.
+- A damaged end doesn't change that if the index is as far on as the store and the journal in its numbers, no damaged numbering was found, and there are numbers to spare.
+- If the generation is kept despite a damaged end, the next number skips as many messages as the damage could have held.
+- The store gets a copy of the fresh index's numbering exactly when it lacks one. So if only that index is lost, the next repair gives the same numbers and reuses none, or else raises the generation.
 
-It's also proved that a repair only appends that numbering to the store and those changes to the journal, creates a missing index or a missing journal that has changes to hold, by way of `.reindex-new`, and replaces the index with the fresh one. It's proved that it syncs the other two files, and what it has added to them, before it replaces the index, and that a dry run, or a repair that refuses a number, writes nothing.
+**Messages, flags and labels, in a repair**
+- The fresh index lists exactly the stored messages that aren't deleted by the journal, the old index or `--delete`. It remembers all those deletions.
+- Each flag and label is as the journal's last new change to it says, or else as the old index had it. A change isn't new if the old index lists its message, and gives a journal size that's past its start.
+- Changes are added to the journal exactly when it alone would get a listed message's flags or labels wrong, or lacks a stored message's deletion. Afterwards it gives them all by itself, even if the first added change completes a torn edit.
+- An added change only says what the fresh index does, so it never deletes a listed message. It names its message by the first number that the store gives it.
 
-These hold for whatever was read from the intact records, whenever a compaction is worked out:
-- It goes ahead exactly when the index is intact, a repair's verdict would be "kept" with no losses, and that repair would add nothing to the store or the journal.
-- Its index has that repair's counter, deletions, messages, order, numbers, flags and labels. A stored message is only left out if it was deleted.
-- Its journal alone gives each remaining message's flags and labels, and the deletion of each deleted message that the old one named. It says nothing that the index doesn't, and mentions no new number.
-- With no index, and with the old journal or the new, a repair keeps the generation, and gives the same next number, messages, numbers, flags and labels. That's proved for the old store, and for any store that ends intact, has just the remaining messages, gives their numbers and the counter, and states no number that's new. That the store it writes is such a one is only tested.
+**`--delete`**
+- It only deletes a stored message that has had the number, now or in an earlier generation. No intact record gives that number to another message, except in a generation that the index or the server has moved on from.
+- The fresh index lists no message under that number, even if the generation was raised. After a raise, a later delivery may still get it.
+- No number is refused if the index is of the latest generation, no damaged numbering was found, and in that generation the files give each of the numbers to just one message, which is stored.
 
-It's also proved that a compaction writes only to its temporary names, and renames those without overwriting anything but the three files. It only removes the index once the steps that write the new files and set the damage aside have succeeded. Only then does it replace the store, the journal and the index, in that order and durably. A dry run or a refusal changes no file. Each message's checksum is checked again as it's copied.
+**It isn't proved that this is the message that clients mean.** If an earlier raise's numbering is damaged and the index is lost, it can be another. REVIEWS.md has the cases.
 
-The proofs are about calls that return, so they don't rule out a panic. They stop at a record's payload, and say nothing of what a disk does.
+**What a compaction works out**
+- It goes ahead exactly when the index is intact, and a repair would exit with 0 and add nothing to the store or the journal. That such a repair notices every loss is only tested.
+- The new index has that repair's generation, next number, deletions, messages, order, numbers, flags and labels. A stored message is only left out if it was deleted.
+- The new journal gives each remaining message's flags and labels by itself, and the deletion of each deleted message that the old one named. It says nothing that the index doesn't, and mentions no new number.
+- If the index is then missing, a repair gives the same generation, next number, messages, numbers, flags and labels, with the old journal or the new. That's proved for the old store, and for a new store that holds just the remaining messages and their numbering. That the store it writes is like that is only tested.
+
+**The files**
+- An index, a change or a numbering reads back as it was written, and a message is found under the number that it was delivered with. Labels keep their names, whichever bits an index has chosen.
+- A repair only appends its numbering to the store and its changes to the journal, and replaces the index with the fresh one. It may first create a missing index or journal, by way of `.reindex-new`.
+- A repair syncs the store and the journal, and what it has added to them, before it replaces the index.
+- A compaction writes only to its temporary names, and overwrites nothing else but the three files.
+- A compaction only removes the index once the steps that write the new files and set the damage aside have succeeded. Then it replaces the store, the journal and the index, in that order and durably.
+- A dry run changes no file. Nor does a repair that refuses a number, or a compaction that needs a repair first.
 
 ## What's only tested
 - Records' headers and checksums, finding the intact records in a damaged file, and gathering what they say. A Python script checks those against FORMAT.md, on 100,000 messages, before and after a compaction.
 - Recognizing a damaged numbering or a torn record that the next would complete, and noticing that a message is back.
-- Reading the numbers from the command line, that each message gets just one deletion, and that a repair which deletes can be interrupted and run again. Also that a number means what clients were told when the records that said so are damaged: the histories below check that a repair deletes that message or refuses.
-- Writing the restored changes as records, and that they don't pass for the server's having used a raised generation.
+- Reading the numbers from the command line, that each message gets just one deletion, and that a repair which deletes can be interrupted and run again. The histories below also check that it deletes the message that clients mean, or refuses, but they miss the cases in REVIEWS.md.
+- Writing the restored changes and the deletions for `--delete` as records, and that they don't pass for the server's having used a raised generation.
 - That the rules hold for what clients were told, even if the files have since lost it. A model of the clients checks the numbers, deletions, flags and labels through generated histories of deliveries, changes, crashes, repairs and compactions, and that the generation is kept when only one file is harmed. After each repair, it also loses the index and expects the same mail. A crash there changes a byte, cuts or removes a file, or brings back an old index. It's followed by `--new-generation` only if the store has been cut, and the three files look just as an earlier crash might have left them.
 - That a repair survives a kill, a power cut or a full disk at any point, and takes turns with other repairs and with the mail server.
-- The bytes that a compaction writes: each message's text and its place in the index, the store's numberings, that the journal has no change to spare, and that each damaged stretch is set aside whole. The histories check those against their model.
+- The bytes that a compaction writes: that the index and the journal are the ones it worked out, each message's text and its place in the index, the store's numberings, that the journal has no change to spare, and that each damaged stretch is set aside whole. The histories check those against their model. Each message's checksum is also checked again as it's copied.
 - That a compaction survives a kill, a power cut or a full disk at any point, leaves no wrong index, is cleared up by the next, and takes turns with the other commands and with the mail server.
 - That skipping generations keeps two raises apart when the clock is behind them.
 - The other refusals, the rest of the reports, the exit codes and each file's owner and permissions.
