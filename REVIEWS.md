@@ -1,5 +1,60 @@
 # Reviews
 
+## 2027-01-08, a second review, of commit ab3abcd
+Three more bugs. The first deletes the wrong message with no file lost and no numbering damaged. The three bugs of the review below are still open, since the code hasn't changed.
+
+### What was tried
+- 20,000 generated histories with what that review didn't list: a mail server that carries on after a stopped repair, and any mix of files from a backup. They also checked that exit code 0 hides no loss. They met all three bugs. Their other failures were limits that are already known, or losses that left no trace.
+- ACLs, extended attributes, hard links, pipes and folders in place of the files, leftover files, limits on open files and file size, and more wrong command lines.
+- A lock held for two minutes, a server that holds it nearly all the time, and a sync that takes 70 seconds.
+- 5 GB of damage in one stretch, 100,000 damaged messages, a store with a sector missing, 300 torn deliveries of 25 MB, 300,000 labels on one message, and 100 raises. No command took over 10 seconds, except on damage that no crash is likely to make: changing just the type byte of the last 100,000 of 200,000 messages took 79.
+
+### Bugs, worst first
+Each starts from this mailbox. Clients have generation 1, and know "Your flight" (`2f07f700b6cd`) as 2, and "Minutes" (`de1ef6c22882`) as 3.
+
+    reindex sample box
+    reindex repair box
+
+**1. The wrong message is deleted if a raise was stopped, and the server has delivered a message since.**
+
+    strace -f -o /dev/null -e inject=renameat,renameat2:error=ENOSPC:when=1 \
+      reindex repair box --new-generation    # "the disk is full", and exit code 2
+    python3 - <<'END'    # The server delivers under the index's next number, 6 in generation 1.
+    import hashlib, struct, zlib
+    store = open("box/store", "rb").read()
+    payload = struct.pack("<BQQ", 1, 1, 6) + b"Subject: New\r\n\r\n"
+    header = store[:20] + struct.pack("<Q", len(payload)) + hashlib.sha256(payload).digest()
+    crc = zlib.crc32(struct.pack("<Q", len(store)) + header)
+    open("box/store", "ab").write(header + struct.pack("<I", crc) + payload)
+    END
+    reindex show box    # generation 1, with "Your flight" as 2
+    reindex repair box --delete 2
+
+- Right: delete "Your flight", or refuse with exit code 2, as it does before the delivery. NOTES.md reads a number in the index's generation, or the latest with a delivery or a change by the server, and both are 1. README.md says to give the number that `show` lists. The server has followed FORMAT.md, which only asks it for a repair after a crash or when there's no index.
+- Seen: `deleted: message 2` and exit code 1. "Minutes" is deleted and "Your flight" stays. A compaction then removes the text of "Minutes" for good. `--delete 3` and `--delete 6` are refused instead, with `no intact message has that number`, which isn't so.
+- It's the same if the raise is killed, and if the server goes on to replace the index, so that it's current.
+
+**2. Mail that a compacted store has lost goes unreported, though the journal names it.**
+
+    reindex compact box
+    truncate -s 186 box/store    # between "Your flight" and "Minutes"
+    rm box/index
+    reindex repair box
+
+- Right: exit code 3 with a line about the loss, or a raise. NOTES.md says that records lost from the store's end go unnoticed "unless the journal mentions them", and the journal has the label of "Minutes", and no deletion. Without the compaction, the same cut (at 296) raises the generation and exits with 1.
+- Seen: `index: missing`, `1 message, 1 deleted, next number 6`, `generation 1 kept` and exit code 0. A compaction then goes ahead, and drops the journal's last mention of "Minutes". No number is reused.
+
+**3. A raise that clients have never seen is reported as a kept generation.**
+
+Stop the raise and deliver message 6, as in bug 1. Have its user delete it, by a change in generation 1. Then `rm box/index` and `reindex repair box`.
+
+- Right: `generation raised` and exit code 1, as it is without that delivery. NOTES.md says that an earlier raise is reported again "if the index is lost and no delivery or change by the server has been found in that generation".
+- Seen: `generation 1799442914292 kept`, `clients can keep the numbers that they have from it` and exit code 3, which is for the sample's old damage. Clients have generation 1, and all must download again. No mail is lost.
+
+### For the owner to decide
+- **Should a journal from a backup bring back a change that was lost to damage?** On a new sample, copy the journal, change its last byte, and repair, which exits with 3. Put the copy back, and repair with `--new-generation`, as README.md says. "Minutes" doesn't get its label `work` back. The repair adds a change that removes it for good, and reports `changes restored for 1 message`. README.md's warnings are only about an index from a backup, or a compaction in between.
+- **Should a torn delivery raise the generation because of what its text holds?** It does if the text has a raw copy of the mailbox's own store, though the index is current. The copied numberings pass for damaged ones, despite their wrong offsets. That only costs a download.
+
 ## 2027-01-08, of commit 40994e9
 Three bugs, all in `repair --delete` when the numbering from an earlier raise is damaged. None was found in a plain repair, a compaction or `show`.
 
