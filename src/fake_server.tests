@@ -1,13 +1,13 @@
 // Plays the mail server for the mailbox in box/, as FORMAT.md says, and damages its files.
 import io
 import sha256
-import server/scenarios { main_host, read_file_bytes, write_file }
+import server/scenarios { main_host, read_file_bytes, remove_file, run_command, write_file }
 import ./helpers { ours }
 import ./identity { Binding, Counter, Generation, MessageId, Number }
 import ./index { Entry, Index }
 import ./journal { Action }
 import ./marks { Label }
-import ./records { FileKind, Span }
+import ./records { FileKind, MailboxId, Span }
 import ./store
 
 pub fn contents(kind: FileKind) -> List<u8> { read_file_bytes("box/{kind.name}") else [] }
@@ -31,9 +31,12 @@ pub fn flip(kind: FileKind, offset: Size) {
   write_file("box/{kind.name}", bytes)
 }
 
+// A sample has an id of its own.
+fn mailbox_id() -> MailboxId { records.parse_header(contents(:index), 0)?.mailbox else ours }
+
 pub fn append(kind: FileKind, payload: [u8]) {
   before = contents(kind)
-  write_file("box/{kind.name}", before + records.encode(kind, ours, before.size, payload))
+  write_file("box/{kind.name}", before + records.encode(kind, mailbox_id(), before.size, payload))
 }
 
 pub fn current_index() -> Index { index.parse(contents(:index)[records.header_size..]) }
@@ -65,7 +68,7 @@ fn save_index(fresh: Index) {
   }
 
   for id in fresh.deleted { out.extend(id) }
-  write_file("box/index", records.encode(:index, ours, 0, out))
+  write_file("box/index", records.encode(:index, mailbox_id(), 0, out))
 }
 
 fn numbers(values: [Int]) -> List<u8> {
@@ -140,4 +143,17 @@ pub fn catch_up(changes: [(Number, Action)]) {
 
   fresh.journal_size = contents(:journal).size
   save_index(fresh)
+}
+
+// Leaves the files as a repair does if it's stopped once it has added to the store.
+pub fn stop_repair(command: Str) {
+  before = ["journal", "index"].map(name => (name, read_file_bytes("box/{name}")))
+  _ = run_command(command)
+  for (name, had) in before {
+    if had is some(bytes) {
+      write_file("box/{name}", bytes)
+    } else if read_file_bytes("box/{name}") is not none {
+      remove_file("box/{name}")
+    }
+  }
 }

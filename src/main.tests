@@ -8,7 +8,8 @@ import server/scenarios {
   write_file,
 }
 import ./fake_server {
-  append, catch_up, contents, create, current_index, deliver, flip, record_change, truncate,
+  append, catch_up, contents, create, current_index, deliver, flip, record_change, stop_repair,
+  truncate,
 }
 import ./helpers { ours }
 import ./identity { Number }
@@ -941,5 +942,45 @@ test "several repairs at once delete a message only once, and no other" with sce
     expect reports.count(report => report.exit_code == 0) == 2
     expect contents(:journal).size == 117 + 113
     expect_only_second_message(2)
+  })
+}
+
+// Runs a test's commands beside a new sample, where "Your flight" is 2 and "Minutes" is 3.
+fn with_sample(scene: fn()) {
+  scenarios.run(main, autostart: false, () => {
+    expect run_command("sample box") == CommandResult {}
+    scene()
+  })
+}
+
+fn deliver_after_stopped_raise() {
+  _ = run_command("repair box")
+  stop_repair("repair box --new-generation")
+  expect deliver("Subject: New\r\n\r\n").number == 6
+}
+
+test "a delivery after a stopped raise doesn't give the numbers their new meanings" with scenarios {
+  with_sample(() => {
+    deliver_after_stopped_raise()
+    for number in [2, 3] {
+      expect_refusal("can't delete message {number}: {renumbered}", "repair box --delete {number}")
+    }
+
+    deleting = run_command("repair box --delete 6")
+    expect deleting.exit_code == 1 and deleting.stdout.contains("deleted: message 6\n")
+    expect run_command("show box").stdout
+      .ends_with("\n1 2f07f700b6cd seen \"travel\"\n2 de1ef6c22882 \"work\"\n")
+  })
+}
+
+test "a delivery after a stopped raise doesn't keep it from being reported" with scenarios {
+  with_sample(() => {
+    deliver_after_stopped_raise()
+    record_change(6, :delete)
+    remove_file("box/index")
+    findings =
+      "store: 90 bytes damaged at offset 397\nindex: missing\n2 messages, 2 deleted, next number 3"
+    expect run_command("repair box")
+      == raised(findings, "an earlier repair raised it, and may not have finished")
   })
 }
