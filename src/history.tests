@@ -6,7 +6,7 @@ import server/scenarios {
 }
 import ./fake_server {
   append, catch_up, contents, create, current_index, deliver, files_in, read_change, record_change,
-  truncate,
+  stop_repair, truncate,
 }
 import ./identity { Counter, Generation, Number }
 import ./index { Entry, Index }
@@ -23,7 +23,7 @@ const label_names: List<Label> = ["home", "work", "Work", "work ", "été"]
 
 // The first number picks a message. `label` adds or removes a run of `label_names`. `rot` changes a
 // byte of the journal, which goes unnoticed until the next repair. `raise_deleting` and
-// `crash_deleting` repair with --delete.
+// `crash_deleting` repair with --delete. The server carries on after `stop_raise`.
 type Step =
   | deliver
   | delete(u8)
@@ -37,6 +37,7 @@ type Step =
   | one_fault(FileKind, Harm)
   | raise_deleting(u8)
   | crash_deleting(u8, Crash)
+  | stop_raise
 
 data Run { first: u8, more: u8 }
 
@@ -70,6 +71,18 @@ fn written(kind: FileKind, write: fn()) -> Written {
 
 fn Written.is_intact(self) -> Bool {
   contents(@kind).slice(@offset, @offset + @bytes.size) == @bytes[..]
+}
+
+fn Written.is_numbering(self) -> Bool { @bytes[records.header_size] == 2 }
+
+// Returns the counter that a record of the store gives.
+fn Written.counter(self) -> Counter {
+  payload = @bytes[records.header_size..]
+  number = Number(payload.load_le64(9))
+  Counter {
+    generation: Generation(payload.load_le64(1)),
+    next: if @is_numbering() { number } else { number + 1 },
+  }
 }
 
 // What a client should see of a message.
@@ -241,7 +254,7 @@ fn World.has_lost_trace_of_cut(self) -> Bool {
       not state.is_deleted and 0 <= record.offset - message.offset < message.bytes.size
     })
 
-    is_lost_numbering = record.bytes[records.header_size] == 2 and not record.is_intact()
+    is_lost_numbering = record.is_numbering() and not record.is_intact()
     is_lost_numbering
       and saved.is_behind(counter)
       and record.offset < @indexed.store_size
@@ -277,12 +290,18 @@ fn World.accepted_number(self, pick: u8) -> (Int, Text)? {
   before = files_in("box")
   expect run_command("repair box --delete {number}") == dry_run and files_in("box") == before
 
-  // Only a later numbering can put an intact message's number in doubt, and not if the index has
-  // it.
-  numberings = @store_records.count(((record, _)) => record.bytes[records.header_size] == 2)
+  // Unless it's deleted, an intact message isn't said to be missing.
+  if is_intact and not @indexed.states[text].is_deleted {
+    expect not dry_run.stderr.contains("no intact message")
+  }
+
+  // Only a later numbering can put an intact message's number in doubt, and not if the index is
+  // from after it and has the message.
+  numberings = @store_records.count(((record, _)) => record.is_numbering())
   is_listed = is_intact
     and @indexed.bytes == @old_indexes[@old_indexes.size - 1].bytes
     and not @indexed.states[text].is_deleted
+    and not @has_stopped_raise()
   expect not is_intact or (numberings > 1 and not is_listed) or not @store_records[0].0.is_intact()
   none
 }
@@ -344,6 +363,18 @@ fn World.check_without_index(self, fresh: Index) {
     == fresh.entries.map((id, entry) => (id, entry.marks))
 }
 
+// Stops a repair once it has added to the store, so that clients hear nothing of it.
+fn World.stop_repair(edit self, command: Str) {
+  wait(1s)
+  record = written(:store, () => stop_repair(command))
+  if not record.bytes.is_empty() { @store_records.push((record, record.counter())) }
+}
+
+// Whether the store was given a later generation than clients have, by a repair that was stopped.
+fn World.has_stopped_raise(self) -> Bool {
+  @store_records.any(((_, counter)) => counter.generation > @told_counter.generation)
+}
+
 // Returns false if the mailbox is beyond repair.
 fn World.crash_and_repair(edit self, crash: Crash, pick: u8? = none) -> Bool {
   deleted = @indexed.states.keys().filter(text => @indexed.states[text].is_deleted)
@@ -351,6 +382,7 @@ fn World.crash_and_repair(edit self, crash: Crash, pick: u8? = none) -> Bool {
   is_store_harmed = @harm(:store, crash.store) or crash.delivery is :torn(_)
   if @harm(:journal, crash.journal) { @was_journal_harmed = true }
   is_index_harmed = @harm(:index, crash.index)
+  has_stopped_raise = @has_stopped_raise()
 
   is_cut = crash.store is :cut(_) | :last_record_gone or @has_lost_trace_of_cut()
 
@@ -370,7 +402,9 @@ fn World.crash_and_repair(edit self, crash: Crash, pick: u8? = none) -> Bool {
   is_raised = fresh.counter.generation != @told_counter.generation
   if is_raised { expect exit_code == 1 }
   if exit_code == 1 { expect is_raised or is_index_harmed }
-  if not (is_index_harmed and (is_store_harmed or is_any_back)) { expect not is_raised }
+  if is_raised {
+    expect has_stopped_raise or (is_index_harmed and (is_store_harmed or is_any_back))
+  }
 
   @sync_clients()
   true
@@ -545,20 +579,14 @@ fn World.read_compacted_store(edit self) {
     size = records.header_size + Size(bytes.load_le64(offset + 20))
     record = Written { kind: :store, offset, bytes: copy bytes[offset..offset + size] }
     payload = record.bytes[records.header_size..]
-    var counter = Counter {
-      generation: Generation(payload.load_le64(1)),
-      next: Number(payload.load_le64(9)),
-    }
-
     if payload[0] == 1 {
       text = payload[17..].utf8_lossy()
       expect payload == @mail[text].record.bytes[records.header_size..]
       texts.push(text)
       @mail[text].record = record
-      counter.next += 1
     }
 
-    @store_records.push((record, counter))
+    @store_records.push((record, record.counter()))
     offset += size
   }
 
@@ -589,6 +617,7 @@ fn World.take_step(edit self, step: Step) -> Bool {
     :rot(at) => if @harm(:journal, :changed(at)) { @was_journal_harmed = true }
     :raise => @raise(pick: none)
     :raise_deleting(pick) => @raise(pick)
+    :stop_raise => @stop_repair("repair box --new-generation")
     :compact => @compact()
     :crash(faults) => return @crash_and_repair(faults)
     :crash_deleting(pick, faults) => return @crash_and_repair(faults, pick)
@@ -729,6 +758,43 @@ test "a repair deletes the message that clients mean, or none, just after a rais
   }
 
   live_through([Step.delete(0), :raise] + later + [Step.crash_deleting(each(0, 1), crash)])
+}
+
+test "the rules hold when the server carries on after a stopped raise" (seed: Int) with scenarios {
+  set_time_limit(120s)
+  var rng = random.new(seed), steps = List<Step>()
+  for _ in 0..4 {
+    steps.push(:deliver)
+    for _ in 0..6 {
+      pick = u8(rng.below(256))
+      steps.push(one_of<Step>(edit rng, [
+        :stop_raise,
+        :stop_raise,
+        :deliver,
+        :deliver,
+        :delete(pick),
+        :delete(pick),
+        :flag(pick, 1, true),
+        one_of<Step>(edit rng, [:raise, :compact, :catch_up]),
+      ]))
+    }
+
+    (pick, at) = (u8(rng.below(256)), u16(rng.below(1 << 16)))
+    crash = one_of<Crash>(edit rng, [
+      Crash {},
+      Crash { index: :removed },
+      Crash { store: :changed(at), index: :removed },
+      crash_near_end(edit rng),
+    ])
+    steps.push(one_of<Step>(edit rng, [:crash(crash), :crash_deleting(pick, crash)]))
+  }
+
+  live_through(steps)
+}
+
+test "a number that was only in a damaged numbering isn't said to be no message's" with scenarios {
+  crash = Crash { store: :changed(400), index: each<Harm>(:removed, :stale(2)) }
+  live_through([:delete(0), :raise, :deliver, :crash_deleting(0, crash)])
 }
 
 test "a lost message's number doesn't pass for a deleted one's from before a raise" with scenarios {

@@ -106,6 +106,14 @@ pub fn Store.add(edit self, record: Record) {
     id == record.digest or @messages.get(id) == (old @messages).get(id)
   }
 
+  // A raise only counts as used once a message has been delivered in its generation.
+  claim if succeeds and old @raised_from is not none and @raised_from is none {
+    @messages.has(record.digest)
+      and @bindings.last() is some(known)
+      and known.id == record.digest
+      and known.generation == @counter.generation
+  }
+
   // A numbering reads back as it was written.
   claim every counter: Counter {
     every numbers: List<(Number, MessageId)> {
