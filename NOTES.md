@@ -20,7 +20,7 @@
 ## Other rules
 - The generation is raised if the store's end is damaged while the index is lost or behind it, if that damage still reads like a numbering that shows the index to be stale, if the journal mentions a number or a generation beyond both, if the files disagree about a number, if a message has no number in the latest generation, or if a message is back that the index had left out.
 - A raised generation is the time in milliseconds, if that's above the latest in the files. Otherwise it's the first that's above both that one and the store's plus the size of its damaged end.
-- An earlier repair's raise is reported again, with exit code 1, if the index is from before it, or if the index is lost and no delivery or change by the server has been found in that generation.
+- An earlier repair's raise is reported again, with exit code 1, if the index is from before it, or if the index is lost and no delivery or change by the server has been found in that generation. A delivery in an earlier generation, after a raise that was stopped, doesn't count.
 - A raise numbers the messages from 1, in the store's order, skipping any number that `--delete` gave. Flags, labels and deletions carry over.
 - Damage at the store's end uses up one number for each 81 bytes, rounded up, so numbers can have gaps.
 - A message whose record is damaged is left out of the index, and its number isn't used again in that generation.
@@ -45,6 +45,7 @@
 - The exit code is what it would be had the user deleted the message. So a message that's back, or has no number in the latest generation, doesn't raise the generation if it's the one that's deleted, since rule 2 outranks the ticket.
 - A number is read in the last generation that clients are known to have had. That's the index's, or the latest with a delivery or a change by the server, whichever is later.
 - The whole repair is refused, with exit code 2 and nothing written, if no intact message has a number or the files disagree about it. So it is if clients may have a later generation, whose numbering is damaged or doesn't give that number to the same message. The error gives one such number. A dry run is refused in the same way.
+- If some message's number has been lost with a numbering, a number that no file gives is refused as one that may have changed, and not as one that no message has.
 - A stored message that a raise has left out still answers to its old number, if the raise didn't give that to another, until there's any sign that the server has used the new generation. So the same command can be run again.
 - A raise that has left no trace can't be allowed for, as when a backup is restored, or its numbering is wiped or cut off and the index is lost or stale. The number is then read in the generation that the files have.
 - A number is written in digits alone, and is 1 or more. Anything else is a wrong command line.

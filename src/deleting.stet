@@ -22,6 +22,7 @@ data Evidence {
   latest: Generation,
   left_out: Set<MessageId>,  // The stored messages that a raise has just left without a number.
   deleted: Set<MessageId>,
+  has_lost_numbers: Bool,  // No file says what number some message has in the `told` generation.
 }
 
 // Whether the index, a delivery or a change shows that clients have moved on from this generation.
@@ -81,11 +82,14 @@ pub fn find_messages(files: Mailbox, numbers: Set<Number>) -> Map<Number, Messag
   if numbers.is_empty() { return found }
 
   used = files.used_generation()
+  told = max(used, files.index?.counter.generation else used)
+  deleted = repair.deleted_messages(files.index, files.journal.changes)
   evidence = Evidence {
-    told: max(used, files.index?.counter.generation else used),
+    told,
     latest: files.latest_generation(),
     left_out: left_out_by_raise(files),
-    deleted: repair.deleted_messages(files.index, files.journal.changes),
+    has_lost_numbers: has_lost_numbers(files, told, deleted),
+    deleted,
   }
 
   is_raise_lost = numbering.has_damaged_raise(files, evidence.told)
@@ -167,7 +171,7 @@ fn Evidence.one_meaning(self, mentions: [Binding]) -> MessageId fails Reason {
   current = mentions.filter(known => known.generation >= @told)
   if current.is_empty() {
     gone = mentions.first_where(known => @left_out.has(known.id) and @deleted.has(known.id))
-    return gone?.id else fail Reason.unknown
+    return gone?.id else fail if @has_lost_numbers { Reason.renumbered } else { Reason.unknown }
   }
 
   meant = current.first_where(known => known.generation == @told) else fail Reason.renumbered
@@ -178,6 +182,13 @@ fn Evidence.one_meaning(self, mentions: [Binding]) -> MessageId fails Reason {
   is_current = current.any(known => known.generation == @latest)
   if not is_current and not @left_out.has(meant.id) { fail Reason.renumbered }
   meant.id
+}
+
+fn has_lost_numbers(files: Mailbox, generation: Generation, deleted: Set<MessageId>) -> Bool {
+  if files.index?.counter.generation == generation { return false }
+  stated = files.bindings().filter(known => known.generation == generation)
+  numbered = Set.of(stated.map(known => known.id))
+  repair.live_messages(files.store, deleted).any(id => not numbered.has(id))
 }
 
 // Returns nothing if a number may have been given out since the raise. It could be a lost

@@ -17,8 +17,8 @@ pub data DamagedNumbering { offset: Size, generation: u64, next: u64 }
 
 // What the intact records of a store say. `counter` is the highest that any of them gives, and
 // `damaged_numberings` are those that come after them all. `raised_from` is the counter from before
-// a repair raised the generation, if no message has come since. `completable` is a torn message at
-// the end, which adding any record would make intact.
+// a repair raised the generation, if no message has been delivered in it. `completable` is a torn
+// message at the end, which adding any record would make intact.
 pub data Store {
   messages: Map<MessageId, Span> = Map(),
   bindings: List<Binding> = [],
@@ -134,7 +134,9 @@ pub fn Store.add(edit self, record: Record) {
       @advance(Counter { generation, next: Number.of(number + 1) else fail InvalidField {} })
       @bindings.push(Binding { generation, number, id: record.digest })
       @messages[record.digest] = record.span
-      @raised_from = none
+
+      // If a raise was stopped before it reached the index, the server keeps its old generation.
+      if generation == @counter.generation { @raised_from = none }
     }
     store.numbering_type => {
       counter = identity.read_counter(edit input)
