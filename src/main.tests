@@ -984,3 +984,49 @@ test "a delivery after a stopped raise doesn't keep it from being reported" with
       == raised(findings, "an earlier repair raised it, and may not have finished")
   })
 }
+
+fn overwrite(offset: Size, text: Str) {
+  var stored = contents(:store)
+  stored[offset..offset + text.size].copy_from(text)
+  write_file("box/store", stored)
+}
+
+test "a number is refused if the index is lost, however a raise was damaged" with scenarios {
+  with_sample(() => {
+    _ = run_command("repair box --new-generation")
+    remove_file("box/index")
+    if each(true, false) {
+      overwrite(487, "XX")
+    } else {
+      overwrite(487, "X")
+      truncate(:journal, 0)
+      stop_repair("repair box")
+    }
+
+    expect_refusal("can't delete message 2: {renumbered}", "repair box --delete 2")
+  })
+}
+
+test "the sample's torn delivery refuses a number until its index is rebuilt" with scenarios {
+  with_sample(() => {
+    if each(true, false) { _ = run_command("repair box") }
+    write_file("box/index", "")
+    for options in ["", " -n", " --new-generation"] {
+      expect_refusal("can't delete message 3: {renumbered}", "repair box --delete 3{options}")
+    }
+
+    _ = run_command("repair box")
+    expect run_command("repair box --delete 2").stdout.contains("deleted: message 2\n")
+  })
+}
+
+test "a compacted sample's message is deleted without an index" with scenarios {
+  with_sample(() => {
+    for command in ["repair box", "compact box"] { _ = run_command(command) }
+    write_file("box/index", "")
+    expect run_command("repair box --delete 3") == CommandResult {
+      stdout: "index: damaged\ndeleted: message 3\n1 message, 2 deleted, next number 6\n"
+        + "generation 1 kept\nclients can keep the numbers that they have from it\n",
+    }
+  })
+}
