@@ -70,6 +70,13 @@ pub fn find_messages(files: Mailbox, numbers: Set<Number>) -> Map<Number, Messag
     every number, id in result { numbers.has(number) and is_meant(files, number, id) }
   }
 
+  // Without an index, the numbering that clients have may be in any damage that no delivery follows.
+  claim if succeeds and not numbers.is_empty() and files.index is none {
+    every damage in files.store.condition.damage {
+      any _, span in files.store.messages { span.offset > damage.offset }
+    }
+  }
+
   claim if numbers.is_empty() { succeeds }
   claim if files.index is some(saved)
       and saved.counter.generation == files.latest_generation()

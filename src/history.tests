@@ -41,7 +41,8 @@ type Step =
 
 data Run { first: u8, more: u8 }
 
-// A number picks a byte of the file or of its last record, or one of the earlier indexes.
+// A number picks a byte of the file or of its last record, or one of the earlier indexes. A second
+// says how many more bytes are wiped.
 type Harm =
   | unharmed
   | changed(u16)
@@ -50,6 +51,7 @@ type Harm =
   | last_record_gone
   | removed
   | stale(u8)
+  | last_record_wiped(u8, u8)
 
 type Delivery = idle | torn(u8) | unindexed
 
@@ -58,6 +60,7 @@ data Crash {
   store: Harm = :unharmed,
   journal: Harm = :unharmed,
   index: Harm = :unharmed,
+  is_first_repair_stopped: Bool = false,
 }
 
 // The bytes that were added to a file. They're intact as long as they're still there.
@@ -208,6 +211,11 @@ fn World.harm(edit self, kind: FileKind, harm: Harm) -> Bool {
   match harm {
     :changed(at) if bytes.size > 0 => bytes[Int(at) % bytes.size] +%= 1
     :last_record_changed(at) if bytes.size > 0 => bytes[last + Int(at) % (bytes.size - last)] +%= 1
+    :last_record_wiped(at, more) if bytes.size > 0 => {
+      start = last + Int(at) % (bytes.size - last)
+      bytes[start..min(start + more + 1, bytes.size)].fill(0)
+      if bytes == contents(kind) { return false }
+    }
     :cut(at) if bytes.size > 0 => bytes.truncate(bytes.size - 1 - Int(at) % bytes.size)
     :last_record_gone if bytes.size > 0 => bytes.truncate(last)
     :stale(at) if kind == :index => {
@@ -270,6 +278,12 @@ fn World.has_trace_of_generation(self) -> Bool {
     })
 }
 
+fn World.is_damaged_after_its_mail(self) -> Bool {
+  intact = @mail.values().filter(mail => mail.record.is_intact())
+  stretches(:store, @store_records)
+    .any(damage => intact.all(mail => mail.record.offset < damage.offset))
+}
+
 // Picks a number that clients know, and returns it with its message, unless a repair refuses it.
 fn World.accepted_number(self, pick: u8) -> (Int, Text)? {
   known = @told.keys().filter(((generation, _)) => generation == @told_counter.generation)
@@ -278,7 +292,9 @@ fn World.accepted_number(self, pick: u8) -> (Int, Text)? {
   (number, text) = (key.1, @told[key])
   is_intact = @mail[text].record.is_intact()
   dry_run = run_command("repair box -n --delete {number}")
+  must_refuse = @indexed.counter is none and @is_damaged_after_its_mail()
   if dry_run.exit_code != 2 {
+    expect not must_refuse
     if is_intact { return (number, text) }
 
     // A delivery that has left no trace after a raise makes this look like the raise's rerun.
@@ -295,8 +311,10 @@ fn World.accepted_number(self, pick: u8) -> (Int, Text)? {
     expect not dry_run.stderr.contains("no intact message")
   }
 
-  // Only a later numbering can put an intact message's number in doubt, and not if the index is
-  // from after it and has the message.
+  if must_refuse { return none }
+
+  // Otherwise only a later numbering can put an intact message's number in doubt, and not if the
+  // index is from after it and has the message.
   numberings = @store_records.count(((record, _)) => record.is_numbering())
   is_listed = is_intact
     and @indexed.bytes == @old_indexes[@old_indexes.size - 1].bytes
@@ -306,12 +324,15 @@ fn World.accepted_number(self, pick: u8) -> (Int, Text)? {
   none
 }
 
+fn repair_command(wants_new_generation: Bool) -> Text {
+  if wants_new_generation { "repair box --new-generation" } else { "repair box" }
+}
+
 // Returns the exit code. `pick` picks a message to delete.
 fn World.repair(edit self, wants_new_generation: Bool, pick: u8? = none) -> Int {
   (stored, journaled) = (contents(:store), contents(:journal))
   @recover_states()
-  var command =
-    Text(if wants_new_generation { "repair box --new-generation" } else { "repair box" })
+  var command = repair_command(wants_new_generation)
   var deleted = Set<Text>(), lines = List<Text>()
   if pick is some(at) and @accepted_number(at) is some((number, text)) {
     command.add(" --delete {number}")
@@ -364,8 +385,9 @@ fn World.check_without_index(self, fresh: Index) {
 }
 
 // Stops a repair once it has added to the store, so that clients hear nothing of it.
-fn World.stop_repair(edit self, command: Str) {
+fn World.stop_repair(edit self, wants_new_generation: Bool) {
   wait(1s)
+  command = repair_command(wants_new_generation)
   record = written(:store, () => stop_repair(command))
   if not record.bytes.is_empty() { @store_records.push((record, record.counter())) }
 }
@@ -384,12 +406,19 @@ fn World.crash_and_repair(edit self, crash: Crash, pick: u8? = none) -> Bool {
   is_index_harmed = @harm(:index, crash.index)
   has_stopped_raise = @has_stopped_raise()
 
-  is_cut = crash.store is :cut(_) | :last_record_gone or @has_lost_trace_of_cut()
+  // With a stale index, a wiped numbering is as good as cut off.
+  is_stale = crash.index is :stale(_)
+  is_cut = crash.store is :cut(_) | :last_record_gone
+    or (is_stale and crash.store is :last_record_wiped(_, _))
+    or @has_lost_trace_of_cut()
+  wants_new_generation = is_cut and @looks_like_earlier_crash()
+  if crash.is_first_repair_stopped { @stop_repair(wants_new_generation) }
 
   // README.md says not to delete by a number from a generation that has left no trace.
+  is_hidden = is_cut or (is_stale and crash.is_first_repair_stopped)
   exit_code = @repair(
-    wants_new_generation: is_cut and @looks_like_earlier_crash(),
-    pick: if is_cut and not @has_trace_of_generation() { none } else { pick },
+    wants_new_generation,
+    pick: if is_hidden and not @has_trace_of_generation() { none } else { pick },
   )
   if exit_code == 2 {
     expect not @store_records[0].0.is_intact()
@@ -522,7 +551,7 @@ fn World.compact(edit self) {
   expect exit_code == 0 and (files_in("box") != before) == is_needed
   kept = files_in("box/damaged")
   expect aside.all((name, bytes) => kept.get(name) == bytes)
-  expect kept.values().sorted() == (aside.values() + damage).sorted()
+  expect kept.values().sorted() == (aside.values() + damage.map(stretch => stretch.bytes)).sorted()
   if not is_needed { return }
 
   self = after
@@ -538,16 +567,22 @@ fn World.compact(edit self) {
 }
 
 // Returns the runs of bytes in a file that belong to none of the records that are still there.
-fn stretches(kind: FileKind, added: [(Written, Counter)]) -> List<List<u8>> {
+fn stretches(kind: FileKind, added: [(Written, Counter)]) -> List<Written> {
   bytes = contents(kind)
   intact = added.map(((record, _)) => record).filter(record => record.is_intact())
-  var found = List<List<u8>>(), end = 0
+  var found = List<Written>(), end = 0
   for record in intact.sorted_by(record => record.offset) {
-    if record.offset > end { found.push(copy bytes[end..record.offset]) }
+    if record.offset > end {
+      found.push(Written { kind, offset: end, bytes: copy bytes[end..record.offset] })
+    }
+
     end = record.offset + record.bytes.size
   }
 
-  if bytes.size > end { found.push(copy bytes[end..]) }
+  if bytes.size > end {
+    found.push(Written { kind, offset: end, bytes: copy bytes[end..] })
+  }
+
   found
 }
 
@@ -617,7 +652,7 @@ fn World.take_step(edit self, step: Step) -> Bool {
     :rot(at) => if @harm(:journal, :changed(at)) { @was_journal_harmed = true }
     :raise => @raise(pick: none)
     :raise_deleting(pick) => @raise(pick)
-    :stop_raise => @stop_repair("repair box --new-generation")
+    :stop_raise => @stop_repair(wants_new_generation: true)
     :compact => @compact()
     :crash(faults) => return @crash_and_repair(faults)
     :crash_deleting(pick, faults) => return @crash_and_repair(faults, pick)
@@ -758,6 +793,30 @@ test "a repair deletes the message that clients mean, or none, just after a rais
   }
 
   live_through([Step.delete(0), :raise] + later + [Step.crash_deleting(each(0, 1), crash)])
+}
+
+test "a repair deletes the message that clients mean, however a raise is wiped" (seed: Int)
+    with scenarios {
+  set_time_limit(120s)
+  var rng = random.new(seed), steps = List<Step>()
+  for _ in 0..4 {
+    (pick, at, more) = (u8(rng.below(256)), u8(rng.below(256)), u8(rng.below(256)))
+    steps.extend([:deliver, :deliver, :delete(pick), :raise])
+    crash = Crash {
+      store: one_of<Harm>(edit rng, [
+        :last_record_changed(at),
+        :last_record_wiped(at, more),
+        :last_record_wiped(at % 20, more),
+      ]),
+      journal: one_of<Harm>(edit rng, [:unharmed, :removed]),
+      index: one_of<Harm>(edit rng, [:unharmed, :removed, :changed(at), :stale(at)]),
+      is_first_repair_stopped: rng.below(2) == 0,
+    }
+
+    steps.push(:crash_deleting(u8(rng.below(256)), crash))
+  }
+
+  live_through(steps)
 }
 
 test "the rules hold when the server carries on after a stopped raise" (seed: Int) with scenarios {
