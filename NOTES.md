@@ -45,9 +45,9 @@
 - The exit code is what it would be had the user deleted the message. So a message that's back, or has no number in the latest generation, doesn't raise the generation if it's the one that's deleted, since rule 2 outranks the ticket.
 - A number is read in the last generation that clients are known to have had. That's the index's, or the latest with a delivery or a change by the server, whichever is later.
 - The whole repair is refused, with exit code 2 and nothing written, if no intact message has a number or the files disagree about it. So it is if clients may have a later generation, whose numbering is damaged or doesn't give that number to the same message. The error gives one such number. A dry run is refused in the same way.
+- If the index is missing or damaged, any damage after the store's last intact message refuses every number, even one whose message is deleted already. That last message may be a deleted one.
 - If some message's number has been lost with a numbering, a number that no file gives is refused as one that may have changed, and not as one that no message has.
 - A stored message that a raise has left out still answers to its old number, if the raise didn't give that to another, until there's any sign that the server has used the new generation. So the same command can be run again.
-- A raise that has left no trace can't be allowed for, as when a backup is restored, or its numbering is wiped or cut off and the index is lost or stale. The number is then read in the generation that the files have.
 - A number is written in digits alone, and is 1 or more. Anything else is a wrong command line.
 
 ### Compacting

@@ -65,7 +65,9 @@ The message is deleted just as if its user had done it, so its text stays in the
 
 **Give the number that clients have now,** which is the one that `show` lists before the repair if the index is current. If this repair raises the generation, the number is still read as it was before. The new numbering skips it, so the same command can be run again without deleting another message. But if an earlier repair has raised the generation since the user gave you the number, it may be another message's by now, so find the new one first.
 
-It's also refused if the files disagree about the number, or if there's no telling which generation it's from. That can happen when the index is lost or out of date after a raise that the server hasn't used, or when a raise was torn as it was written. Then repair without `--delete`, leave the server stopped, find the message's new number with `show`, and repair again. A message's id never changes, so note it first if `show` still works. Do the same after restoring a backup, or if the store's end is wiped or cut off and the index is lost too, since a raise that has left no trace can't be allowed for.
+**If the index is missing or damaged, and the store has any damage after its last intact message, `--delete` is refused,** since that damage may have been a raise. It's also refused if the files disagree about the number, or if there's no telling which generation it's from. That can happen when the index is lost or out of date after a raise that the server hasn't used, or when a raise was stopped or torn. Then repair without `--delete`, leave the server stopped, find the message's new number with `show`, and repair again. A message's id never changes, so note it first if `show` still works.
+
+**A raise that has left no trace can't be allowed for,** and then the wrong message can be deleted. That's so if the index is lost and the store has been cut between two records, taking the raise with it. It's also so if an index from before the raise has been put back, and the raise's record in the store is damaged or gone. So after restoring a backup, or if the store may have been cut while the index was lost, repair with `--new-generation` first, and find the new number as above.
 
 ## Compacting
 Once the sample has been repaired:

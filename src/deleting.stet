@@ -70,7 +70,8 @@ pub fn find_messages(files: Mailbox, numbers: Set<Number>) -> Map<Number, Messag
     every number, id in result { numbers.has(number) and is_meant(files, number, id) }
   }
 
-  // Without an index, the numbering that clients have may be in any damage that no delivery follows.
+  // Without an index, the numbering that clients have may be in any damage that no delivery
+  // follows.
   claim if succeeds and not numbers.is_empty() and files.index is none {
     every damage in files.store.condition.damage {
       any _, span in files.store.messages { span.offset > damage.offset }
@@ -99,7 +100,7 @@ pub fn find_messages(files: Mailbox, numbers: Set<Number>) -> Map<Number, Messag
     deleted,
   }
 
-  is_raise_lost = numbering.has_damaged_raise(files, evidence.told)
+  is_raise_hidden = numbering.may_hide_raise(files, evidence.told)
   spec is_settled = files.index?.counter.generation == evidence.latest
   prove if is_settled { evidence.told == evidence.latest }
   prove every known: Binding {
@@ -120,7 +121,7 @@ pub fn find_messages(files: Mailbox, numbers: Set<Number>) -> Map<Number, Messag
       }
     }
 
-    if is_raise_lost {
+    if is_raise_hidden {
       fail CannotDelete { number: "{number}", reason: :renumbered }
     }
 

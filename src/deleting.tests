@@ -1,4 +1,5 @@
 import ./helpers { add_change, binding, healthy, id_of, raise }
+import ./records { Span }
 import ./store { DamagedNumbering }
 
 // Returns the name of the message that a number means, or why it can't be deleted.
@@ -97,7 +98,6 @@ test "a deleted message answers to its old number until the server uses the new 
 
 test "no number is trusted if the numbering of a later generation is damaged" {
   var files = healthy("abc")
-  if each(true, false) { files.index = none }
   files.store.condition.size += 161
   files.store.damaged_numberings = [DamagedNumbering { offset: 300, generation: 5, next: 9 }]
   expect meaning(files, 2) == "b"
@@ -112,4 +112,16 @@ test "a damaged numbering that the index has seen casts no doubt" {
   files.store.condition.size += 161
   if edit files.index is some(saved) { saved.store_size += 161 }
   expect meaning(files, 2) == "b"
+}
+
+test "without an index, no number is trusted if any damage comes after the last message" {
+  var files = healthy("abc")
+  files.index = none
+  add_change(edit files, binding(5, 3, 'c'), :delete)
+  _ = files.store.messages.swap_remove(id_of('b'))
+  files.store.condition.damage = [Span { offset: 100, size: 100 }]
+  expect meanings(files) == "a unknown c unknown"
+
+  files.store.condition.damage.push(Span { offset: 300, size: 1 })
+  expect meanings(files) == "renumbered renumbered renumbered renumbered"
 }

@@ -890,18 +890,20 @@ test "a number is refused if there's no telling which side of a raise it's from"
   })
 }
 
+// Leaves no damage, but a journal that's ahead of the store, so the generation has to be raised.
+fn lose_third_message_and_index() {
+  record_change(3, :mark(:set_flags(1)))
+  truncate(:store, 249)
+  remove_file("box/index")
+}
+
 test "a repair that's interrupted as it deletes can be run again" with scenarios {
   set_time_limit(120s)
   with_mailbox(() => {
     // A plain raise would give number 1 to the message that stays.
     record_change(2, :mark(:add_label("work")))
     (has_index, is_raised) = each((true, false), (true, true), (false, true))
-    if has_index {
-      record_change(3, :delete)
-    } else {
-      truncate(:store, 300)
-      remove_file("box/index")
-    }
+    if has_index { record_change(3, :delete) } else { lose_third_message_and_index() }
 
     option = if has_index and is_raised { " --new-generation" } else { "" }
     command = "repair box --delete 1{option}"
@@ -913,8 +915,14 @@ test "a repair that's interrupted as it deletes can be run again" with scenarios
 
     // A torn raise looks like one that clients were told of, and that has been damaged since.
     added = copy contents(:store)[stored.size..]
-    is_raise_torn =
+    is_whole = added.size >= 81
+      and records.parse_header(added, stored.size)?.digest == sha256.sha256(added[64..])
+    is_raise_torn = if has_index {
       added.size >= 81 and sha256.sha256(added[64..])[..] != added[28..60] and added[64] == 2
+    } else {
+      not added.is_empty() and not is_whole
+    }
+
     if is_raise_torn {
       expect_refusal("can't delete message 1: {renumbered}", command)
       return
@@ -934,13 +942,13 @@ test "a repair that's interrupted as it deletes can be run again" with scenarios
 test "several repairs at once delete a message only once, and no other" with scenarios {
   with_mailbox(() => {
     record_change(2, :mark(:add_label("work")))
-    truncate(:store, 300)
-    if each(true, false) { remove_file("box/index") }
+    if each(true, false) { lose_third_message_and_index() } else { truncate(:store, 300) }
+    journal_size = contents(:journal).size
     reports =
       simulate(only: [], () => tasks.map_index(3, _ => run_command("repair box --delete 1")))
     expect reports.count(report => report.stdout.contains("deleted: message 1\n")) == 1
     expect reports.count(report => report.exit_code == 0) == 2
-    expect contents(:journal).size == 117 + 113
+    expect contents(:journal).size == journal_size + 113
     expect_only_second_message(2)
   })
 }

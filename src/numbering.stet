@@ -205,12 +205,12 @@ pub fn safe_counter(files: Mailbox) -> Counter? {
   if files.store.has_damaged_end() { none } else { files.store.counter }
 }
 
-// Whether the store ends with what's left of a raise from this generation, which clients may have
-// had.
-pub fn has_damaged_raise(files: Mailbox, generation: Generation) -> Bool {
+// Whether damage may hide a raise from this generation, which clients may have had. Without an
+// index, only a later delivery rules that out, whatever the damage looks like.
+pub fn may_hide_raise(files: Mailbox, generation: Generation) -> Bool {
+  saved = files.index else return files.store.has_damage_after_messages()
   files.store.damaged_numberings.any(lost => {
-    is_new = if files.index is some(saved) { is_later(lost, files.store, saved) } else { true }
-    is_new and lost.generation != u64(generation)
+    is_later(lost, files.store, saved) and lost.generation != u64(generation)
   })
 }
 

@@ -31,6 +31,11 @@ pub data Store {
 
 pub fn Store.has_damaged_end(self) -> Bool { @condition.intact_end < @condition.size }
 
+pub fn Store.has_damage_after_messages(self) -> Bool {
+  last = @condition.damage.map(damage => damage.offset).max() else return false
+  @messages.all((_, span) => span.offset <= last)
+}
+
 // Returns all that comes after the last intact record.
 pub fn Store.damaged_end(self) -> Span {
   Span { offset: @condition.intact_end, size: max(@condition.size - @condition.intact_end, 0) }
