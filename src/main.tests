@@ -1038,3 +1038,19 @@ test "a compacted sample's message is deleted without an index" with scenarios {
     }
   })
 }
+
+test "mail that's cut from a compacted store is reported lost, without an index" with scenarios {
+  with_sample(() => {
+    for command in ["repair box", "compact box"] { _ = run_command(command) }
+    truncate(:store, 186)
+    remove_file("box/index")
+    rest = "1 message, 1 deleted, next number 6\ngeneration 1 kept\n"
+      + "clients can keep the numbers that they have from it\n"
+    expect run_command("repair box") == CommandResult {
+      exit_code: 3,
+      stdout: "lost: message 3 of generation 1\nindex: missing\n{rest}",
+    }
+
+    expect run_command("repair box") == CommandResult { stdout: rest }
+  })
+}
