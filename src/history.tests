@@ -42,7 +42,7 @@ type Step =
 data Run { first: u8, more: u8 }
 
 // A number picks a byte of the file or of its last record, or one of the earlier indexes. A second
-// says how many more bytes are wiped.
+// says how many more bytes are wiped. `records_gone` cuts between two records.
 type Harm =
   | unharmed
   | changed(u16)
@@ -52,6 +52,7 @@ type Harm =
   | removed
   | stale(u8)
   | last_record_wiped(u8, u8)
+  | records_gone(u8)
 
 type Delivery = idle | torn(u8) | unindexed
 
@@ -218,6 +219,9 @@ fn World.harm(edit self, kind: FileKind, harm: Harm) -> Bool {
     }
     :cut(at) if bytes.size > 0 => bytes.truncate(bytes.size - 1 - Int(at) % bytes.size)
     :last_record_gone if bytes.size > 0 => bytes.truncate(last)
+    :records_gone(more) if last > 0 => for _ in 0..=more % 8 {
+      if bytes.find_last_bytes(kind.magic) is some(start) and start > 0 { bytes.truncate(start) }
+    }
     :stale(at) if kind == :index => {
       @indexed = @old_indexes[Int(at) % @old_indexes.size]
       bytes = @indexed.bytes
@@ -363,6 +367,11 @@ fn World.repair(edit self, wants_new_generation: Bool, pick: u8? = none) -> Int 
   restored = changed.difference(deleted)
   count = restored.size.with_noun("message", "messages")
   expect stdout.contains("changes restored for {count}\n") == (restored.size > 0)
+  for (generation, number), text in @told {
+    is_reported = stdout.contains("lost: message {number} of generation {generation}\n")
+    if is_reported { expect not @indexed.states.has(text) }
+  }
+
   @note_journal_indexed()
   @check_messages(fresh)
   @check_without_index(fresh)
@@ -400,6 +409,7 @@ fn World.has_stopped_raise(self) -> Bool {
 // Returns false if the mailbox is beyond repair.
 fn World.crash_and_repair(edit self, crash: Crash, pick: u8? = none) -> Bool {
   deleted = @indexed.states.keys().filter(text => @indexed.states[text].is_deleted)
+  listed = served(current_index()).map(((text, _)) => text)
   @start_delivery(crash.delivery)
   is_store_harmed = @harm(:store, crash.store) or crash.delivery is :torn(_)
   if @harm(:journal, crash.journal) { @was_journal_harmed = true }
@@ -408,7 +418,7 @@ fn World.crash_and_repair(edit self, crash: Crash, pick: u8? = none) -> Bool {
 
   // With a stale index, a wiped numbering is as good as cut off.
   is_stale = crash.index is :stale(_)
-  is_cut = crash.store is :cut(_) | :last_record_gone
+  is_cut = crash.store is :cut(_) | :last_record_gone | :records_gone(_)
     or (is_stale and crash.store is :last_record_wiped(_, _))
     or @has_lost_trace_of_cut()
   wants_new_generation = is_cut and @looks_like_earlier_crash()
@@ -435,8 +445,15 @@ fn World.crash_and_repair(edit self, crash: Crash, pick: u8? = none) -> Bool {
     expect has_stopped_raise or (is_index_harmed and (is_store_harmed or is_any_back))
   }
 
+  // A lost message isn't passed over if the journal names it.
+  if listed.any(text => @is_missed_by_journal(text)) { expect exit_code != 0 }
   @sync_clients()
   true
+}
+
+// Whether a message is gone from the store, and the journal has a change to it but no deletion.
+fn World.is_missed_by_journal(self, text: Text) -> Bool {
+  not @indexed.states.has(text) and @mail[text].changes.any(((record, _)) => record.is_intact())
 }
 
 // Works out what a fresh index should hold, from the old one and the records that are left.
@@ -894,6 +911,16 @@ test "the rules hold when a compacted store loses any record, and the index too"
     earlier + [:flag(0, 1, true), :delete(each(1, 2)), :compact, :crash(crash), :deliver],
     generation: each(5, 1 << 60),
   )
+}
+
+test "the rules hold when a compacted store is cut between any two records" with scenarios {
+  set_time_limit(120s)
+  earlier =
+    each<List<Step>>([], [:raise], [:raise, :deliver], [:crash(Crash { delivery: :torn(70) })])
+  changes: List<Step> = [:flag(each(0, 1, 2), 1, true), :delete(each(0, 2))]
+  later = each<List<Step>>([], [:deliver, :flag(2, 1, true)])
+  crash = Crash { store: :records_gone(u8(each(0..4))), index: each<Harm>(:removed, :stale(0)) }
+  live_through(earlier + changes + [Step.compact] + later + [Step.crash(crash)])
 }
 
 // Nothing is cut here, since only the clock can make up for a numbering that has left no trace.
