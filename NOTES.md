@@ -24,6 +24,7 @@
 - A raise numbers the messages from 1, in the store's order, skipping any number that `--delete` gave. Flags, labels and deletions carry over.
 - Damage at the store's end uses up one number for each 81 bytes, rounded up, so numbers can have gaps.
 - A message whose record is damaged is left out of the index, and its number isn't used again in that generation.
+- If a compacted store is cut between two records and the index is lost or stale, that needn't raise the generation, since its first record still has the next number. If it's kept, each message that was cut off, and that the journal names and doesn't delete, gets a `lost:` line, and the exit code is 3. Losing the index again may report it again, until a delivery or a compaction.
 - A change in a damaged journal record is lost, unless the index already had it. So a deleted message comes back if both records of its deletion are destroyed with no repair in between.
 - Damaged bytes stay in the store and the journal until a compaction, and every repair lists them. They only cause exit code 3 if they're newer than the index, or have cost it a message.
 - A missing index or journal is made with the store's owner and permissions, as far as the user can give them, and its owner may write it. A repair that's interrupted may leave it empty, or leave an empty `.reindex-new`, which the rerun removes.

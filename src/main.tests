@@ -1054,3 +1054,23 @@ test "mail that's cut from a compacted store is reported lost, without an index"
     expect run_command("repair box") == CommandResult { stdout: rest }
   })
 }
+
+test "a compacted store's cut is no loss if it only took a numbering" with scenarios {
+  with_sample(() => {
+    for command in ["repair box", "compact box"] { _ = run_command(command) }
+    truncate(:store, 287)
+    remove_file("box/index")
+    expect run_command("repair box").exit_code == 0
+  })
+}
+
+test "a loss that the store has recorded isn't reported again from the journal" with scenarios {
+  with_mailbox(() => {
+    record_change(3, :mark(:set_flags(1)))
+    truncate(:store, 249)
+    expect run_command("repair box").exit_code == 3
+    remove_file("box/index")
+    expect run_command("repair box")
+      == kept(0, "index: missing\n2 messages, 0 deleted, next number 4")
+  })
+}

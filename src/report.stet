@@ -1,6 +1,8 @@
 // Tells the operator what a repair found and decided, or what a compaction removes.
 import ./compaction { Compaction }
+import ./identity { Binding, MessageId }
 import ./index { Index }
+import ./journal { Change }
 import ./mailbox { Mailbox }
 import ./records { Condition, FileKind, Span }
 import ./repair { Plan }
@@ -30,12 +32,11 @@ pub fn describe(files: Mailbox, plan: Plan) -> Report {
     report.add("journal: changes restored for {restored.with_noun("message", "messages")}")
   }
 
-  if files.index is some(saved) {
-    for id, entry in saved.entries {
-      if plan.index.entries.has(id) or plan.index.deleted.has(id) { continue }
-      report.add_loss("lost: message {entry.number} of generation {saved.counter.generation}")
-    }
-  } else {
+  for _, lost in lost_messages(files, plan) {
+    report.add_loss("lost: message {lost.number} of generation {lost.generation}")
+  }
+
+  if files.index is none {
     report.add(if files.missing.has(:index) { "index: missing" } else { "index: damaged" })
   }
 
@@ -73,6 +74,32 @@ pub fn describe_compaction(files: Mailbox, plan: Compaction) -> Report {
   report.add_totals(plan.index)
   report.add("generation {plan.index.counter.generation} kept")
   report
+}
+
+// Returns the messages that are neither stored nor deleted, and that no repair has left out before.
+fn lost_messages(files: Mailbox, plan: Plan) -> Map<MessageId, Binding> {
+  var lost = Map<MessageId, Binding>(), seen = files.store.reached
+  if files.index is some(saved) {
+    if seen.is_behind(saved.counter) { seen = saved.counter }
+    for id, entry in saved.entries {
+      if not is_gone(plan.index, id) { continue }
+      lost[id] = Binding { generation: saved.counter.generation, number: entry.number, id }
+    }
+  }
+
+  // The journal's other messages were cut off. That raises the generation, unless the store is a
+  // compacted one, whose opening numbering still counts them.
+  if plan.obstacle is not none { return lost }
+  for Change { message, .. } in files.journal.changes {
+    is_unseen = (message.generation, message.number) >= (seen.generation, seen.next)
+    if is_unseen and is_gone(plan.index, message.id) { lost[message.id] = message }
+  }
+
+  lost
+}
+
+fn is_gone(fresh: Index, id: MessageId) -> Bool {
+  not fresh.entries.has(id) and not fresh.deleted.has(id)
 }
 
 fn reason_for_raising(files: Mailbox, plan: Plan) -> Str? {

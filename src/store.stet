@@ -16,13 +16,15 @@ pub const min_message_size = records.header_size + head_size
 pub data DamagedNumbering { offset: Size, generation: u64, next: u64 }
 
 // What the intact records of a store say. `counter` is the highest that any of them gives, and
-// `damaged_numberings` are those that come after them all. `raised_from` is the counter from before
-// a repair raised the generation, if no message has been delivered in it. `completable` is a torn
-// message at the end, which adding any record would make intact.
+// `reached` leaves out the opening numbering, which a compaction writes ahead of the messages that
+// it counts. `damaged_numberings` are those that come after them all. `raised_from` is the counter
+// from before a repair raised the generation, if no message has been delivered in it. `completable`
+// is a torn message at the end, which adding any record would make intact.
 pub data Store {
   messages: Map<MessageId, Span> = Map(),
   bindings: List<Binding> = [],
   counter: Counter = Counter { generation: 1, next: 1 },
+  reached: Counter = Counter { generation: 1, next: 1 },
   raised_from: Counter? = none,
   condition: Condition = Condition {},
   damaged_numberings: List<DamagedNumbering> = [],
@@ -136,7 +138,8 @@ pub fn Store.add(edit self, record: Record) {
     store.message_type => {
       generation = identity.read_generation(edit input)
       number = identity.read_number(edit input)
-      @advance(Counter { generation, next: Number.of(number + 1) else fail InvalidField {} })
+      next = Number.of(number + 1) else fail InvalidField {}
+      @advance(Counter { generation, next }, record.span)
       @bindings.push(Binding { generation, number, id: record.digest })
       @messages[record.digest] = record.span
 
@@ -149,7 +152,7 @@ pub fn Store.add(edit self, record: Record) {
         @raised_from = @counter
       }
 
-      @advance(counter)
+      @advance(counter, record.span)
       read_bindings(edit input, counter.generation, edit @bindings)
     }
     else => fail InvalidField {}
@@ -190,8 +193,9 @@ fn read_pair(edit input: cursor.Cursor) -> (Number, MessageId) {
   (number, identity.read_id(edit input))
 }
 
-fn Store.advance(edit self, counter: Counter) {
+fn Store.advance(edit self, counter: Counter, record: Span) {
   if @counter.is_behind(counter) { @counter = counter }
+  if record.offset > 0 and @reached.is_behind(counter) { @reached = counter }
 }
 
 pub fn message_payload(generation: Generation, number: Number, message: [u8]) -> List<u8> {
