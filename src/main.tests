@@ -1074,3 +1074,27 @@ test "a loss that the store has recorded isn't reported again from the journal" 
       == kept(0, "index: missing\n2 messages, 0 deleted, next number 4")
   })
 }
+
+test "a deletion can be repeated when only the index had its number" with scenarios {
+  with_sample(() => {
+    _ = run_command("repair box --new-generation")
+    if each(true, false) {
+      overwrite(487, "X")
+    } else {
+      truncate(:store, contents(:store).size - 1)
+    }
+
+    is_raised = each(false, true)
+    first = run_command("repair box --delete 2{if is_raised { " --new-generation" } else { "" }}")
+    expect first.stdout.contains("deleted: message 2\n")
+    expect run_command("show box").stdout.ends_with("\n1 2f07f700b6cd seen \"travel\"\n")
+
+    before = all_files()
+    again = run_command("repair box --delete 2")
+    expect again.exit_code == 0 and not again.stdout.contains("deleted:") and all_files() == before
+
+    // The deletion still doesn't pass for the server's having used the generation.
+    remove_file("box/index")
+    expect run_command("repair box").stdout.contains("an earlier repair raised it")
+  })
+}
