@@ -338,7 +338,8 @@ fn World.repair(edit self, wants_new_generation: Bool, pick: u8? = none) -> Int 
   @recover_states()
   var command = repair_command(wants_new_generation)
   var deleted = Set<Text>(), lines = List<Text>()
-  if pick is some(at) and @accepted_number(at) is some((number, text)) {
+  named = if pick is some(at) { @accepted_number(at) } else { none }
+  if named is some((number, text)) {
     command.add(" --delete {number}")
     if not @indexed.states[text].is_deleted {
       deleted.add(text)
@@ -375,6 +376,11 @@ fn World.repair(edit self, wants_new_generation: Bool, pick: u8? = none) -> Int 
   @note_journal_indexed()
   @check_messages(fresh)
   @check_without_index(fresh)
+  if named is some((number, _)) {
+    again = run_command("repair box -n --delete {number}")
+    expect again.exit_code != 2 and again == run_command("repair box -n")
+  }
+
   exit_code
 }
 
