@@ -34,7 +34,7 @@ Records are only ever added at the end, until a compaction replaces the whole fi
 | 1, a message | The generation and the number that it was delivered under, and then the message itself |
 | 2, a numbering | A counter, and then a number and an id for each message that was in the mailbox |
 
-A store starts with a numbering that lists no messages. Later ones are added by repairs.
+A store starts with a numbering that lists no messages. Later ones are added by repairs. One may also list a message that the same repair deletes, if only the old index had its number.
 
 A compacted store has such a numbering, and then the remaining messages in their order, with the payloads that they had. It ends with a full numbering, unless the messages all have their current numbers and the last one gives the counter. The first numbering has the current counter too, or the one from before a raise that the server hasn't used yet.
 
@@ -55,7 +55,7 @@ The flags are 1 for seen, 2 for answered, 4 for flagged and 8 for draft. A label
 
 A change applies to the message with that id, so it still finds its message after the generation is raised. It spells a label out, so it doesn't depend on any index's bit positions.
 
-A repair adds changes too, when the journal alone wouldn't give the deletions, flags and labels that its index has. Those have the generation and the number that the message was delivered under. So a change in a raised generation still shows that the server has used it.
+A repair adds changes too, when the journal alone wouldn't give the deletions, flags and labels that its index has. Those have the generation and the number that the message was delivered under. So a change in a raised generation still shows that the server has used it. But if only the old index had the number by which the operator deletes a message, and the fresh index is of a later generation, the deletion has that number and its generation.
 
 A compacted journal has the deletions, and then changes that set each remaining message's flags and add its labels. Each has the generation and the number of the old journal's last change to that message.
 

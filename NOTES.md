@@ -49,6 +49,7 @@
 - If the index is missing or damaged, any damage after the store's last intact message refuses every number, even one whose message is deleted already. That last message may be a deleted one.
 - If some message's number has been lost with a numbering, a number that no file gives is refused as one that may have changed, and not as one that no message has.
 - A stored message that a raise has left out still answers to its old number, if the raise didn't give that to another, until there's any sign that the server has used the new generation. So the same command can be run again.
+- If only the index had a number that's deleted, the repair records it in the store or the journal, so that the same command can be run again. But if a deleted message's number is only in a numbering, and that's damaged afterwards, the number is refused.
 - A number is written in digits alone, and is 1 or more. Anything else is a wrong command line.
 
 ### Compacting

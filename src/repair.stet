@@ -1,7 +1,7 @@
 // Reconciles the three files. This works out what a repair will write, and touches no file.
 part restoring, proofs/repair, proofs/restoring
 
-import ./identity { Binding, MessageId, Number }
+import ./identity { Binding, Generation, MessageId, Number }
 import ./index { Entry, Index }
 import ./journal { Action, Change, Journal }
 import ./mailbox { Mailbox }
@@ -56,6 +56,15 @@ pub spec fn has_copy(stored: Store, fresh: Index) -> Bool {
         id,
       })
     }
+}
+
+// Whether the old index gives a named message this number, and the store doesn't.
+spec fn is_only_in_index(files: Mailbox, named: Map<Number, MessageId>, known: Binding) -> Bool {
+  named.get(known.number) == known.id
+    and files.index is some(saved)
+    and saved.counter.generation == known.generation
+    and saved.entries.get(known.id)?.number == known.number
+    and not files.store.bindings.has(known)
 }
 
 // `named` has the messages that the operator wants deleted, by the numbers that were given.
@@ -176,10 +185,14 @@ pub fn plan(
     result.changes.is_empty()
   }
 
-  // None of them deletes mail that's listed, changes a mark, or mentions a number that's new.
+  // None of them deletes mail that's listed, changes a mark, or mentions a number that's new. Nor
+  // can one pass for the server's having used the fresh index's generation.
   claim if succeeds {
     every (message, action) in result.changes {
-      is_in_force(result.index, message.id, action) and files.store.is_delivery(message)
+      is_in_force(result.index, message.id, action)
+        and (files.store.is_delivery(message)
+          or (is_only_in_index(files, named, message)
+            and message.generation < result.index.counter.generation))
     }
   }
 
@@ -188,13 +201,16 @@ pub fn plan(
     result.index.journal_size == files.journal.condition.size + journal.records_size(result.changes)
   }
 
-  // A numbering is added to the store exactly when it has no copy, and it's the fresh index's.
+  // A numbering is added to the store exactly when it has no copy. It's the fresh index's, with any
+  // number of that generation which is named and which the store lacks.
   claim if succeeds {
-    (result.store_payload is none) == has_copy(files.store, result.index)
+    retired = numbers_in(result.index.counter.generation, only_in_index(files, named))
+    (result.store_payload is none) == (has_copy(files.store, result.index) and retired.is_empty())
   }
 
   claim if succeeds and result.store_payload is some(payload) {
-    payload == store.numbering_bytes(result.index.counter, result.index.numbers())
+    retired = numbers_in(result.index.counter.generation, only_in_index(files, named))
+    payload == store.numbering_bytes(result.index.counter, result.index.numbers() + retired)
   }
 
   // The index gives the size that the store will have.
@@ -217,15 +233,26 @@ pub fn plan(
     deleted,
   }
 
+  // A named number has to outlast the old index, or the same command would fail the next time. The
+  // store gets it if its generation goes on, since a change in it would pass for the server's.
+  unrecorded = only_in_index(files, named)
+  retired = numbers_in(fresh.counter.generation, unrecorded)
+  former = unrecorded.filter(known => known.generation < fresh.counter.generation)
+
   // With no index and nothing to delete, the fresh index comes from the journal alone.
-  changes = if files.index is none and named.is_empty() { [] } else { lost_changes(files, fresh) }
+  changes = if files.index is none and named.is_empty() {
+    []
+  } else {
+    lost_changes(files, fresh, former)
+  }
+
   fresh.journal_size += journal.encoded_size(changes)
-  if tells_numbering(files.store, fresh) {
+  if tells_numbering(files.store, fresh) and retired.is_empty() {
     return Plan { index: fresh, obstacle, store_payload: none, changes, deleted: newly_deleted }
   }
 
   // The store has to hold a second copy of the numbering, in case this index is lost in its turn.
-  store_payload = store.numbering_payload(fresh.counter, fresh.numbers())
+  store_payload = store.numbering_payload(fresh.counter, fresh.numbers() + retired)
   fresh.store_size += records.header_size + store_payload.size
   Plan { index: fresh, obstacle, store_payload, changes, deleted: newly_deleted }
 }
@@ -247,6 +274,20 @@ pub fn live_messages(stored: Store, deleted: Set<MessageId>) -> List<MessageId> 
   }
 
   stored.messages.keys().filter(id => not deleted.has(id))
+}
+
+fn only_in_index(files: Mailbox, named: Map<Number, MessageId>) -> List<Binding> {
+  claim every known: Binding { result.has(known) == is_only_in_index(files, named, known) }
+
+  saved = files.index else return []
+  stored = Set.of(files.store.bindings.filter(known => named.has(known.number)))
+  named
+    .map((number, id) => Binding { generation: saved.counter.generation, number, id })
+    .filter(known => saved.entries.get(known.id)?.number == known.number and not stored.has(known))
+}
+
+fn numbers_in(generation: Generation, bindings: [Binding]) -> List<(Number, MessageId)> {
+  bindings.filter(known => known.generation == generation).map(known => (known.number, known.id))
 }
 
 fn choose_numbering(

@@ -102,3 +102,17 @@ test "a message that's back doesn't raise the generation if it's named" {
   expect plan(files, now, false).obstacle == :returned
   expect plan(files, now, false, named([(2, 'b')])).obstacle is none
 }
+
+test "a named number that only the index has is recorded, though nothing else needs a numbering" {
+  var files = healthy("abc")
+  files.store.bindings[1] = binding(4, 7, 'b')
+  kept = plan(files, now, false, named([(2, 'b')]))
+  listed: List<(Number, MessageId)> = [(1, id_of('a')), (3, id_of('c')), (2, id_of('b'))]
+  expect kept.store_payload == store.numbering_payload(kept.index.counter, listed)
+  expect kept.changes == [(binding(4, 7, 'b'), Action.delete)]
+
+  raised = plan(files, now, true, named([(2, 'b')]))
+  expect raised.store_payload
+    == store.numbering_payload(raised.index.counter, raised.index.numbers())
+  expect raised.changes == [(binding(5, 2, 'b'), Action.delete)]
+}

@@ -34,20 +34,22 @@ pub spec fn is_in_force(fresh: Index, id: MessageId, action: Action) -> Bool {
 
 // Returns the changes that the journal lacks, if it's to give what the fresh index does by itself.
 // Each one only states what that index has, so making some of them, or all twice, does no harm.
-fn lost_changes(files: Mailbox, fresh: Index) -> List<(Binding, Action)> {
+// It names its message as `former` does, or else as it was delivered.
+fn lost_changes(files: Mailbox, fresh: Index, former: [Binding]) -> List<(Binding, Action)> {
   claim has_journal_copy(changes_after(files.journal, result), files.store, fresh)
   claim if has_journal_copy(files.journal.changes, files.store, fresh) { result.is_empty() }
   claim every (message, action) in result { is_in_force(fresh, message.id, action) }
-  claim every (message, _) in result { files.store.is_delivery(message) }
+  claim every (message, _) in result { files.store.is_delivery(message) or former.has(message) }
 
   lost = lost_edits(files.journal.changes, fresh) + lost_deletions(files, fresh)
   if lost.is_empty() { return [] }
 
   // A number from a later numbering would pass for the server's having used that generation.
-  delivered = files.store.deliveries()
+  var names = files.store.deliveries()
+  for known in former { names[known.id] = known }
   added = undo_completable(files.journal, fresh) + lost
   restored = added.map(((id, action)) => {
-    (delivered.get(id) else panic("every stored message was delivered"), action)
+    (names.get(id) else panic("every stored message was delivered"), action)
   })
 
   proof restores(files.journal, files.store, fresh, added, restored)
