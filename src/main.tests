@@ -1098,3 +1098,30 @@ test "a deletion can be repeated when only the index had its number" with scenar
     expect run_command("repair box").stdout.contains("an earlier repair raised it")
   })
 }
+
+test "a second repair keeps the generation after a message has lost its last M" with scenarios {
+  with_mailbox(() => {
+    _ = deliver("9 PM")
+    truncate(:store, contents(:store).size - 1)
+    first = run_command("repair box")
+    expect first.exit_code == 3 and first.stdout.contains("lost: message 4 of generation 5\n")
+
+    before = all_files()
+    expect run_command("repair box").exit_code == 0 and all_files() == before
+    expect current_index().counter.generation == 5
+  })
+}
+
+test "a torn change that a repair completes doesn't make the next one raise" with scenarios {
+  with_mailbox(() => {
+    _ = deliver("ten")
+    record_change(4, :mark(:add_label("SPAM")))
+    truncate(:journal, contents(:journal).size - 1)
+    truncate(:store, 333)
+    remove_file("box/index")
+
+    // The torn change is all that's left to show that number 4 was given out.
+    expect run_command("repair box --delete 1").exit_code == 1
+    expect run_command("repair box").exit_code == 0
+  })
+}
