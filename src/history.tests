@@ -125,6 +125,7 @@ type World {
   old_indexes: List<Snapshot> = [],
   unindexed_changes: List<(Number, Action)> = [],
   was_journal_harmed: Bool = false,
+  ending: Text,  // How each message's text ends.
 }
 
 // What a client would download: each entry, and the text that it leads to.
@@ -179,7 +180,7 @@ fn World.note_journal_indexed(edit self) {
   @indexed.journal_size = contents(:journal).size
 }
 
-fn World.next_text(self) -> Text { "mail {@mail.size}." }
+fn World.next_text(self) -> Text { "mail {@mail.size}{@ending}" }
 
 fn World.deliver(edit self) {
   text = @next_text()
@@ -376,9 +377,14 @@ fn World.repair(edit self, wants_new_generation: Bool, pick: u8? = none) -> Int 
   @note_journal_indexed()
   @check_messages(fresh)
   @check_without_index(fresh)
+
+  // Another repair would keep the generation and the mail, even if it's given the same number.
+  again = run_command("repair box -n")
+  totals =
+    stdout.lines().first_where(line => line.contains("next number")) else panic("it has totals")
+  expect again.stdout.contains("{totals}\ngeneration {fresh.counter.generation} kept\n")
   if named is some((number, _)) {
-    again = run_command("repair box -n --delete {number}")
-    expect again.exit_code != 2 and again == run_command("repair box -n")
+    expect run_command("repair box -n --delete {number}") == again
   }
 
   exit_code
@@ -688,11 +694,11 @@ fn World.take_step(edit self, step: Step) -> Bool {
 }
 
 // Every history starts with three deliveries, and ends with a repair.
-fn live_through(steps: [Step], generation: Generation = 5) {
+fn live_through(steps: [Step], generation: Generation = 5, ending: Str = ".") {
   scenarios.run(main.main, autostart: false, files: [("box/journal", "")], () => {
     counter = Counter { generation, next: 1 }
     first_record = written(:store, () => create(generation))
-    var world = World { store_records: [(first_record, counter)], told_counter: counter }
+    var world = World { store_records: [(first_record, counter)], told_counter: counter, ending }
     for _ in 0..3 { world.deliver() }
     for step in steps + [:crash(Crash {})] {
       if not world.take_step(step) { return }
@@ -974,6 +980,45 @@ test "the rules hold when the next record may complete a torn change" with scena
       + each<List<Step>>([], [:catch_up])
       + [Step.one_fault(:journal, :cut(u16(each(0..6))))]
   )
+}
+
+// These end as a record of the store starts, so the next record could complete a torn message.
+const endings: List<Text> = ["M", "MB", "MBS1\u{7}"]
+
+test "the rules hold when the next record may complete a torn message" with scenarios {
+  set_time_limit(120s)
+  ending = each(endings)
+  earlier = each<List<Step>>([], [:raise, :deliver], [:delete(2), :catch_up])
+  crash = Crash {
+    delivery: each<Delivery>(:idle, :unindexed),
+    store: :cut(u16(ending.size - 1)),
+    journal: each<Harm>(:unharmed, :removed),
+    index: each<Harm>(:unharmed, :removed, :stale(2)),
+    is_first_repair_stopped: each(false, true),
+  }
+
+  live_through(earlier + [:crash(crash), :compact, :deliver], ending: ending)
+}
+
+test "the rules hold when the store's end keeps losing a few bytes" (seed: Int) with scenarios {
+  set_time_limit(120s)
+  var rng = random.new(seed), steps = List<Step>()
+  ending = one_of(edit rng, endings)
+  for _ in 0..6 {
+    (pick, at) = (u8(rng.below(256)), u16(ending.size - 1))
+    label: Step = :label(pick, Run { first: 20, more: 0 }, true)
+    steps.push(:deliver)
+    steps.push(one_of<Step>(edit rng, [:deliver, :delete(pick), label, label, :raise]))
+    crash = Crash {
+      ..crash_near_end(edit rng),
+      store: one_of<Harm>(edit rng, [:cut(at), :cut(at), :cut(0)]),
+      journal: one_of<Harm>(edit rng, [:unharmed, :cut(0)]),
+    }
+
+    steps.push(one_of<Step>(edit rng, [:crash(crash), :crash_deleting(pick, crash)]))
+  }
+
+  live_through(steps, ending: ending)
 }
 
 // Generated steps seldom aim at the store's end and at a recent index together.
