@@ -36,6 +36,8 @@ Records are only ever added at the end, until a compaction replaces the whole fi
 
 A store starts with a numbering that lists no messages. Later ones are added by repairs. One may also list a message that the same repair deletes, if only the old index had its number.
 
+If a numbering's first bytes would complete a torn record, the repair writes a zero byte before it, which is damage like the rest.
+
 A compacted store has such a numbering, and then the remaining messages in their order, with the payloads that they had. It ends with a full numbering, unless the messages all have their current numbers and the last one gives the counter. The first numbering has the current counter too, or the one from before a raise that the server hasn't used yet.
 
 A repair also looks for the remains of a numbering in the damage after the last intact record, allowing for one wrong byte in the magic and the mailbox id. It only uses those to notice that the index is out of date.

@@ -38,7 +38,8 @@
 - The report then has `journal: changes restored for 3 messages`, after the other lines about the store and the journal, and before any `lost:` line. A dry run prints it too.
 - Restoring doesn't raise the generation or change the exit code, and doesn't count as the server's having used a raised generation. But a repair that has changes to restore and can't write the journal exits with 2, and leaves the index as it was.
 - The first restored change can complete a torn one, such as a label that has lost its last `M`. The repair then undoes that edit too, and counts its message. If it's interrupted before it has, or the torn change is a deletion, the next repair takes that change for intact.
-- A repair's numbering can complete a torn message in the same way. If it was deleted, its deletion is restored. Otherwise the next repair lists it, since rule 5 outranks rule 7.
+- The number in such a torn change counts as given out, so it raises the generation if it's beyond the store and the index.
+- A repair's numbering never completes a torn message in that way. It puts a zero byte first, so the message stays lost, and later repairs list one more damaged byte.
 
 ### Deleting
 - `--delete NUMBER` adds one deletion to the journal, and the fresh index leaves the message out and counts it as deleted. Its text stays in the store until a compaction. Like a restored change, the deletion doesn't count as the server's having used a raised generation, and if it completes a torn edit, that's undone and reported as restored.

@@ -83,8 +83,10 @@ pub fn commit(folder: io.Folder, id: MailboxId, files: Mailbox, plan: Plan) {
   claim before io.Appender.add(appender, bytes) {
     last io.Folder.open_appender(_, name) returned _
       and if name == "store" {
+        separator = files.store.separator()
         plan.store_payload is some(payload)
-          and bytes == records.encode(:store, id, appender.size, payload)
+          and bytes
+            == separator + records.encode(:store, id, appender.size + separator.size, payload)
       } else {
         bytes == journal.encode(id, appender.size, plan.changes)
       }
@@ -116,8 +118,9 @@ pub fn commit(folder: io.Folder, id: MailboxId, files: Mailbox, plan: Plan) {
   folder.sync(FileKind.store.name)
   folder.sync(FileKind.journal.name)
   if plan.store_payload is some(payload) {
-    end = files.store.condition.size
-    append(folder, :store, end, records.encode(:store, id, end, payload))
+    (end, separator) = (files.store.condition.size, files.store.separator())
+    record = records.encode(:store, id, end + separator.size, payload)
+    append(folder, :store, end, separator + record)
   }
 
   if not plan.changes.is_empty() {

@@ -333,6 +333,13 @@ fn repair_command(wants_new_generation: Bool) -> Text {
   if wants_new_generation { "repair box --new-generation" } else { "repair box" }
 }
 
+// Returns the record that a repair has added to a store of this size, after any separator.
+fn added_numbering(size: Size) -> Written? {
+  bytes = contents(:store)
+  offset = if (try bytes.get(size)) == 0 { size + 1 } else { size }
+  Written { kind: :store, offset, bytes: copy bytes[offset..] }
+}
+
 // Returns the exit code. `pick` picks a message to delete.
 fn World.repair(edit self, wants_new_generation: Bool, pick: u8? = none) -> Int {
   (stored, journaled) = (contents(:store), contents(:journal))
@@ -359,9 +366,8 @@ fn World.repair(edit self, wants_new_generation: Bool, pick: u8? = none) -> Int 
     return exit_code
   }
 
-  added = Written { kind: :store, offset: stored.size, bytes: copy contents(:store)[stored.size..] }
   fresh = current_index()
-  if not added.bytes.is_empty() { @store_records.push((added, fresh.counter)) }
+  if added_numbering(stored.size) is some(added) { @store_records.push((added, fresh.counter)) }
   changed = unjournaled.union(@upset_by_record_across(journaled.size))
   expect @read_restored(journaled.size) == changed
   expect stdout.lines().filter(line => line.starts_with("deleted:")).map(line => Text(line))
@@ -408,9 +414,9 @@ fn World.check_without_index(self, fresh: Index) {
 // Stops a repair once it has added to the store, so that clients hear nothing of it.
 fn World.stop_repair(edit self, wants_new_generation: Bool) {
   wait(1s)
-  command = repair_command(wants_new_generation)
-  record = written(:store, () => stop_repair(command))
-  if not record.bytes.is_empty() { @store_records.push((record, record.counter())) }
+  size = contents(:store).size
+  stop_repair(repair_command(wants_new_generation))
+  if added_numbering(size) is some(added) { @store_records.push((added, added.counter())) }
 }
 
 // Whether the store was given a later generation than clients have, by a repair that was stopped.

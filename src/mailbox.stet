@@ -13,10 +13,12 @@ pub data Mailbox {
   missing: List<FileKind> = [],
 }
 
-// Whether any of the files says that this number means this message.
+// Whether any of the files says that this number means this message. A torn change counts if
+// the next one would complete it, or that would spring a new number on the next repair.
 pub spec fn Mailbox.states(self, known: Binding) -> Bool {
   @store.bindings.has(known)
     or @journal.changes.any(change => change.message == known)
+    or @journal.completable?.message == known
     or (@index is some(saved)
       and saved.counter.generation == known.generation
       and saved.entries.get(known.id)?.number == known.number)
@@ -34,7 +36,8 @@ pub spec fn Mailbox.is_older_than(self, generation: Generation) -> Bool {
 pub fn Mailbox.bindings(self) -> List<Binding> {
   claim every known: Binding { result.has(known) == @states(known) }
 
-  stated = @store.bindings + @journal.changes.map(change => change.message)
+  var stated = @store.bindings + @journal.changes.map(change => change.message)
+  if @journal.completable is some(change) { stated.push(change.message) }
   saved = @index else return stated
   generation = saved.counter.generation
   stated + saved.entries.map((id, entry) => Binding { generation, number: entry.number, id })
@@ -85,8 +88,7 @@ pub fn Mailbox.used_generation(self) -> Generation {
   var used = @store.counter.generation
   if @store.raised_from is not none {
     delivered = @store.deliveries().values()
-    intact =
-      delivered.filter(known => @store.messages.has(known.id) and @store.completable != known)
+    intact = delivered.filter(known => @store.messages.has(known.id))
     prove every known in intact { @states(known) }
     used = intact.map(known => known.generation).max() else 1
   }

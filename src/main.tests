@@ -651,12 +651,24 @@ test "several repairs at once restore changes only once" with scenarios {
   })
 }
 
-test "a torn delivery that the next record happens to complete does no harm" with scenarios {
+test "a torn delivery that the next record would complete stays torn" with scenarios {
   with_mailbox(() => {
     // The missing byte is the first of the magic, with which the repair's own record starts.
     append(:store, store.message_payload(5, 4, "9 PM"))
     truncate(:store, contents(:store).size - 1)
-    expect run_command("repair box").exit_code == 3
+    counts = "3 messages, 0 deleted, next number 6"
+    expect run_command("repair box") == kept(3, "store: 84 bytes damaged at offset 333\n{counts}")
+    expect run_command("repair box") == kept(0, "store: 85 bytes damaged at offset 333\n{counts}")
+  })
+}
+
+test "a torn delivery that a numbering has already completed does no harm" with scenarios {
+  with_mailbox(() => {
+    append(:store, store.message_payload(5, 4, "9 PM"))
+    truncate(:store, contents(:store).size - 1)
+    _ = run_command("repair box")
+    truncate(:store, 417)
+    append(:store, store.numbering_payload(current_index().counter, current_index().numbers()))
     expect run_command("repair box").stdout.contains("since a message is back")
     expect current_index().entries.size == 4
   })
@@ -676,17 +688,18 @@ test "a torn change that the restored ones happen to complete stays lost" with s
   })
 }
 
-test "a deleted message that the numbering happens to complete stays deleted" with scenarios {
+test "a deleted message that the numbering would complete stays deleted" with scenarios {
   with_mailbox(() => {
     _ = deliver("9 PM")
     leave_in_index([(4, :delete)])
     truncate(:store, contents(:store).size - 1)
     expect run_command("repair box").exit_code == 3
 
+    // As for any message that's no longer stored, only the index had its deletion.
     fresh = current_index()
     remove_file("box/index")
     _ = run_command("repair box")
-    expect current_index() == fresh
+    expect current_index() == Index { ..fresh, deleted: Set() }
   })
 }
 

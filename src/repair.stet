@@ -215,7 +215,12 @@ pub fn plan(
 
   // The index gives the size that the store will have.
   claim if succeeds {
-    added = if result.store_payload is some(payload) { 64 + payload.size } else { 0 }
+    added = if result.store_payload is some(payload) {
+      files.store.separator().size + 64 + payload.size
+    } else {
+      0
+    }
+
     result.index.store_size == files.store.condition.size + added
   }
 
@@ -253,7 +258,7 @@ pub fn plan(
 
   // The store has to hold a second copy of the numbering, in case this index is lost in its turn.
   store_payload = store.numbering_payload(fresh.counter, fresh.numbers() + retired)
-  fresh.store_size += records.header_size + store_payload.size
+  fresh.store_size += files.store.separator().size + records.header_size + store_payload.size
   Plan { index: fresh, obstacle, store_payload, changes, deleted: newly_deleted }
 }
 

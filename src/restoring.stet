@@ -6,7 +6,7 @@ part of repair
 pub spec fn has_journal_copy(changes: [Change], stored: Store, fresh: Index) -> Bool {
   (every id, entry in fresh.entries { is_up_to_date(none, changes, id, entry.marks) })
     and every id in fresh.deleted {
-      if stored.messages.has(id) or stored.completable?.id == id { was_deleted(none, changes, id) }
+      if stored.messages.has(id) { was_deleted(none, changes, id) }
     }
 }
 
@@ -124,9 +124,7 @@ fn lost_deletions(files: Mailbox, fresh: Index) -> List<(MessageId, Action)> {
   journaled = deleted_messages(none, files.journal.changes)
   var lost = List<(MessageId, Action)>()
   for id in fresh.deleted {
-    // A torn message counts if the repair's own numbering is about to complete it.
-    is_stored = files.store.messages.has(id) or files.store.completable?.id == id
-    if is_stored and not journaled.has(id) { lost.push((id, :delete)) }
+    if files.store.messages.has(id) and not journaled.has(id) { lost.push((id, :delete)) }
   }
 
   lost

@@ -18,8 +18,7 @@ pub data DamagedNumbering { offset: Size, generation: u64, next: u64 }
 // What the intact records of a store say. `counter` is the highest that any of them gives, and
 // `reached` leaves out the opening numbering, which a compaction writes ahead of the messages that
 // it counts. `damaged_numberings` are those that come after them all. `raised_from` is the counter
-// from before a repair raised the generation, if no message has been delivered in it. `completable`
-// is a torn message at the end, which adding any record would make intact.
+// from before a repair raised the generation, if no message has been delivered in it.
 pub data Store {
   messages: Map<MessageId, Span> = Map(),
   bindings: List<Binding> = [],
@@ -28,7 +27,7 @@ pub data Store {
   raised_from: Counter? = none,
   condition: Condition = Condition {},
   damaged_numberings: List<DamagedNumbering> = [],
-  completable: Binding? = none,
+  is_completable: Bool = false,  // Adding any record would make a torn one at the end intact.
 }
 
 pub fn Store.has_damaged_end(self) -> Bool { @condition.intact_end < @condition.size }
@@ -43,9 +42,15 @@ pub fn Store.damaged_end(self) -> Span {
   Span { offset: @condition.intact_end, size: max(@condition.size - @condition.intact_end, 0) }
 }
 
-// Whether this is the first number that the store gives the message, or will once it's completed.
+// Returns what has to go before a record that's added, so that a torn one stays torn. Otherwise the
+// next repair would find a message that clients had just been told was lost.
+pub fn Store.separator(self) -> List<u8> {
+  if @is_completable { [0] } else { [] }
+}
+
+// Whether this is the first number that the store gives the message.
 pub spec fn Store.is_delivery(self, known: Binding) -> Bool {
-  @completable == known or @bindings.first_where(binding => binding.id == known.id) == known
+  @bindings.first_where(binding => binding.id == known.id) == known
 }
 
 // Returns the number that each message was delivered under, since its record is the first to name
@@ -58,7 +63,6 @@ pub fn Store.deliveries(self) -> Map<MessageId, Binding> {
     if not first.has(binding.id) { first[binding.id] = binding }
   }
 
-  if @completable is some(binding) { first[binding.id] = binding }
   first
 }
 
@@ -73,12 +77,7 @@ pub fn load(file: io.File, mailbox: MailboxId) -> Store {
   store.condition = condition
   remnants = records.remnants(file, :store, mailbox, store.damaged_end(), head_size)
   store.damaged_numberings = remnants.filter_map(remnant => as_numbering(file, remnant))
-  records.find_completable(file, :store, mailbox, condition, record => {
-    var alone = Store {}
-    alone.add(record) catch _ { return }
-    if alone.messages.has(record.digest) { store.completable = alone.bindings[0] }
-  })
-
+  records.find_completable(file, :store, mailbox, condition, _ => store.is_completable = true)
   store
 }
 

@@ -38,7 +38,7 @@ proof fn more_mends(
 
 spec fn is_lost_deletion(files: Mailbox, fresh: Index, id: MessageId) -> Bool {
   fresh.deleted.has(id)
-    and (files.store.messages.has(id) or files.store.completable?.id == id)
+    and files.store.messages.has(id)
     and not was_deleted(none, files.journal.changes, id)
 }
 
@@ -80,7 +80,7 @@ proof fn restores(
   }
 
   require every id in fresh.deleted {
-    if stored.messages.has(id) or stored.completable?.id == id {
+    if stored.messages.has(id) {
       was_deleted(none, journaled.changes, id) or added.has((id, :delete))
     }
   }
