@@ -46,7 +46,14 @@ fn lost_changes(files: Mailbox, fresh: Index, former: [Binding]) -> List<(Bindin
 
   // A number from a later numbering would pass for the server's having used that generation.
   var names = files.store.deliveries()
-  for known in former { names[known.id] = known }
+  for known in former {
+    invariant every id, name in names {
+      name.id == id and (files.store.is_delivery(name) or former.has(name))
+    }
+
+    names[known.id] = known
+  }
+
   added = undo_completable(files.journal, fresh) + lost
   restored = added.map(((id, action)) => {
     (names.get(id) else panic("every stored message was delivered"), action)
