@@ -1,4 +1,5 @@
 import ./helpers { add_change, binding, healthy, id_of, raise }
+import ./journal { Change }
 import ./records { Span }
 import ./store { DamagedNumbering }
 
@@ -124,4 +125,12 @@ test "without an index, no number is trusted if any damage comes after the last 
 
   files.store.condition.damage.push(Span { offset: 300, size: 1 })
   expect meanings(files) == "renumbered renumbered renumbered renumbered"
+}
+
+test "a torn change that could be completed shows that clients have its generation" {
+  var files = renumbered()
+  files.index = none
+  message = binding(9000, 1, 'a')
+  files.journal.completable = Change { offset: 100, message, action: :mark(:add_label("SPAM")) }
+  expect meanings(files) == "a c d unknown"
 }

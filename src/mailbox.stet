@@ -71,6 +71,7 @@ pub fn Mailbox.before_unused_raise(self) -> Counter? {
 pub spec fn Mailbox.has_use_after(self, generation: Generation) -> Bool {
   (@store.raised_from is none and @store.counter.generation > generation)
     or (any change in @journal.changes { change.message.generation > generation })
+    or (@journal.completable is some(torn) and torn.message.generation > generation)
     or any known in @store.bindings {
       @store.is_delivery(known) and @store.messages.has(known.id) and known.generation > generation
     }
@@ -91,11 +92,21 @@ pub fn Mailbox.used_generation(self) -> Generation {
     intact = delivered.filter(known => @store.messages.has(known.id))
     prove every known in intact { @states(known) }
     used = intact.map(known => known.generation).max() else 1
+    prove every known in intact { @store.is_delivery(known) and @store.bindings.has(known) }
+    prove used == 1 or any known in intact { known.generation == used }
+  }
+
+  if @journal.completable is some(torn) {
+    prove @states(torn.message)
+    used = max(used, torn.message.generation)
   }
 
   prove not @is_older_than(used)
   for change in @journal.changes {
     invariant not @is_older_than(used)
+    invariant every earlier: Generation {
+      if earlier < used { @has_use_after(earlier) }
+    }
 
     prove @states(change.message)
     used = max(used, change.message.generation)
