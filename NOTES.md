@@ -1,8 +1,7 @@
 # Notes
 
 ## Open questions
-- **Should `--delete` go ahead in a repair that raises the generation?** The ticket doesn't say. It does here, going by the numbers from before the raise. The new numbering then skips the numbers that were given, since a rerun of an interrupted repair would otherwise delete whichever message had got one, against rule 6.
-- **Is it right to refuse a number when the files don't show which generation it's from?** It's refused here, since a guess could delete the wrong message, against rule 5. "Deleting" below says when. That includes the rerun of a repair whose raise was torn as it was written. The operator then has to repair without `--delete`, and find the message's new number.
+- **Should a compacted store that's been cut short raise the generation when the index is lost?** Its first record shows that it was cut. But it's only reported here if the journal names a lost message, and the generation is kept, as was settled for any store whose last record is intact. So a number that was delivered after the compaction, and that the journal doesn't mention, can be given again, against rule 1. Raising would prevent that, at the cost of a download when only the closing numbering was cut off.
 
 ## Rules that must always hold
 1. Within one generation, a message number never comes to mean a different message.
@@ -16,6 +15,9 @@
 9. Compacting never destroys a message that I haven't deleted, or a damaged byte. Nothing in `damaged` is ever overwritten or removed.
 10. A compaction never leaves an index that's wrong for the store or the journal beside it. It may leave none.
 11. A message that I delete with `repair --delete` is as gone as one that its user deleted.
+12. `--delete` deletes the message that clients know by that number, or refuses, within the limits that README.md gives.
+13. A raise that never reached the index is never reported as a kept generation.
+14. Repairing again after a finished repair, with nothing else changed, never raises the generation unless I ask.
 
 ## Other rules
 - The generation is raised if the store's end is damaged while the index is lost or behind it, if that damage still reads like a numbering that shows the index to be stale, if the journal mentions a number or a generation beyond both, if the files disagree about a number, if a message has no number in the latest generation, or if a message is back that the index had left out.
@@ -82,3 +84,11 @@
 - A repair appends to the journal too, since a server may have the file open. If the restored changes fail to sync, and a crash or a second failure keeps them from being cut off again, the next repair takes them for saved. A power cut can then destroy them and up to 4 KB of what follows. The repair after that restores what the index has, but rule 7 doesn't hold if the index is lost first.
 - An interrupted compaction may forget a deletion that only the index has. That's a deletion of a message which is no longer in the store, and which the journal doesn't name, as when the journal was lost after an earlier compaction. It goes with the index if a compaction leaves none. The count of deleted messages then drops, and a store from a backup could bring that message back. A compaction that finishes keeps it.
 - A mailbox with no journal isn't compacted, since a repair exits with 3 for it. A repair doesn't create a journal that would be empty, so repairing doesn't always help. README.md says to create an empty one.
+- `--delete` goes ahead in a repair that raises the generation, by the numbers from before the raise. The new numbering skips those, so that a rerun deletes no other message. But later deliveries don't: with three messages, `--new-generation --delete 3` leaves the next number at 3, and after one delivery the same command deletes the new message.
+- A number is refused when the files don't show which generation it's from. That includes the rerun of a repair whose raise was torn as it was written. The operator then has to repair without `--delete`, and find the message's new number.
+- A raise that has left no trace can't be allowed for, so the number is read in the generation that the files have, and may be another message's. That's so if the index is lost and the raise was cut off between two records, or if the index is from before the raise, whose numbering is gone or damaged.
+- `--delete` takes only a number, and no id or generation. So a number from before a finished raise deletes whichever message has it now, even if the server hasn't been started since. Neither the report nor a dry run shows that.
+- A journal that can't be written isn't a refusal. The repair exits with 2 and gives no number, and may already have added a raise to the store. A rerun finishes the job.
+- `--delete` may change the exit code. Deleting a message that's back turns 1 into 0, since the raise is no longer needed.
+- A journal from a backup doesn't bring back a change that a repair has already lost. The index outranks the part of the journal that it has seen, so the next repair undoes that change for good, and reports it as restored.
+- A torn delivery whose text has a raw copy of the mailbox's own store may raise the generation, though the index is current, since the copied numberings pass for damaged ones. That only costs a download.

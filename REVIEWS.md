@@ -1,4 +1,5 @@
 # Reviews
+The six bugs below have all been fixed, and the owner has settled the questions. NOTES.md has the answers.
 
 ## 2027-01-08, a second review, of commit ab3abcd
 Three more bugs. The first deletes the wrong message with no file lost and no numbering damaged. The three bugs of the review below are still open, since the code hasn't changed.
