@@ -44,8 +44,11 @@ A repair that's stopped, or loses its output, just after it has saved the index 
 
 **Remove an index that came from a backup before you repair,** unless the store or the journal is damaged or came from that backup too. An index from before the journal was cut can hide later flag and label changes, and restoring then makes that last.
 
+**A journal from a backup doesn't bring back a change that a repair has already lost,** such as a label whose record was damaged. The repair goes by its index, undoes that change for good, and reports it as `changes restored`. So put the journal back before the first repair, or make the change again by hand.
+
 A repair has these limits too, and NOTES.md has the details:
 - A message that's back, after a repair had left it out, isn't noticed if the index is lost too.
+- Mail that's cut from the store between two records isn't noticed if the index is lost too, unless the journal names it.
 - A mailbox in which no file starts with an intact header is refused, however much mail is intact.
 - Tens of thousands of labels can make the index very large.
 
@@ -61,7 +64,7 @@ To take a bad message out before the server starts again, give the repair its nu
     generation 1 kept
     clients can keep the numbers that they have from it
 
-The message is deleted just as if its user had done it, so its text stays in the store until a compaction. Repeat the option for more messages. One that's already deleted and still in the store is no error, and gets no line. If any of them can't be deleted, as when no intact message has that number, the whole repair is refused: it writes nothing, gives the number and the reason, and exits with 2. `-n` reports or refuses in the same way. Each number adds little time, and 70,000 of them took about 3 seconds more on a million messages.
+The message is deleted just as if its user had done it, so its text stays in the store until a compaction. Repeat the option for more messages. One that's already deleted and still in the store is no error, and gets no line, unless the only record of its number has been damaged since it was deleted. If any of them can't be deleted, as when no intact message has that number, the whole repair is refused: it writes nothing, gives the number and the reason, and exits with 2. `-n` reports or refuses in the same way. Each number adds little time, and 70,000 of them took about 3 seconds more on a million messages.
 
 **Give the number that clients have now,** which is the one that `show` lists before the repair if the index is current. If this repair raises the generation, the number is still read as it was before. The new numbering skips it, so the same command can be run again without deleting another message. But if an earlier repair has raised the generation since the user gave you the number, it may be another message's by now, so find the new one first.
 
@@ -94,7 +97,7 @@ Backups from before and after a compaction only mix within these limits, and `--
 Compacting 200,000 messages of 4 KB took about 4 seconds and 330 MB of memory, and 2 million of 1 KB with 9 million changes took 19 seconds and 2.6 GB. Each damaged stretch takes a sync, so 10,000 of them added about 8 seconds. It holds only one message's text at a time.
 
 ## What's proved
-The proofs start from what was read from the intact records. So they say nothing of what a damaged record said, or of what clients were told if the files have lost it. They don't cover checksums or what a disk does, and they don't rule out a panic.
+The proofs start from what was read from the intact records, and from a torn change that the next would complete. So they say nothing of what any other damaged record said, or of what clients were told if the files have lost it. They don't cover checksums or what a disk does, and they don't rule out a panic.
 
 **Numbers and generations, in a repair**
 - Within the fresh index's generation, a number that any file gives still means the same message or nothing, and is below the next number. No two messages share a number.
@@ -104,20 +107,21 @@ The proofs start from what was read from the intact records. So they say nothing
 - Without that option, the generation is kept if the store's end is intact, the files agree on the numbers, and each remaining message has a number in the latest generation and isn't back after being left out.
 - A damaged end doesn't change that if the index is as far on as the store and the journal in its numbers, no damaged numbering was found, and there are numbers to spare.
 - If the generation is kept despite a damaged end, the next number skips as many messages as the damage could have held.
-- The store gets a copy of the fresh index's numbering exactly when it lacks one. So if only that index is lost, the next repair gives the same numbers and reuses none, or else raises the generation.
+- The store gets a copy of the fresh index's numbering exactly when it lacks one, or lacks a number in that generation that `--delete` was given and the old index had. So if only that index is lost, the next repair gives the same numbers and reuses none, or else raises the generation.
 
 **Messages, flags and labels, in a repair**
 - The fresh index lists exactly the stored messages that aren't deleted by the journal, the old index or `--delete`. It remembers all those deletions.
 - Each flag and label is as the journal's last new change to it says, or else as the old index had it. A change isn't new if the old index lists its message, and gives a journal size that's past its start.
 - Changes are added to the journal exactly when it alone would get a listed message's flags or labels wrong, or lacks a stored message's deletion. Afterwards it gives them all by itself, even if the first added change completes a torn edit.
-- An added change only says what the fresh index does, so it never deletes a listed message. It names its message by the first number that the store gives it.
+- An added change only says what the fresh index does, so it never deletes a listed message. It names its message by the first number that the store gives it, or by the one that `--delete` was given, if only the old index had that and its generation is over.
 
 **`--delete`**
-- It only deletes a stored message that has had the number, now or in an earlier generation. No intact record gives that number to another message, except in a generation that the index or the server has moved on from.
+- It only deletes a stored message that has had the number, now or in an earlier generation. No intact record gives that number to another message, except in a generation that the index or the server has moved on from. Reading a store only counts a raise as used once it finds a delivery in that generation.
+- Without an intact index, it's refused if the store has any damage after its last intact message.
 - The fresh index lists no message under that number, even if the generation was raised. After a raise, a later delivery may still get it.
 - No number is refused if the index is of the latest generation, no damaged numbering was found, and in that generation the files give each of the numbers to just one message, which is stored.
 
-**It isn't proved that this is the message that clients mean.** If an earlier raise's numbering is damaged and the index is lost, it can be another. REVIEWS.md has the cases.
+**It isn't proved that this is the message that clients mean.** After a raise that has left no trace, it can be another, as "Deleting a message" says.
 
 **What a compaction works out**
 - It goes ahead exactly when the index is intact, and a repair would exit with 0 and add nothing to the store or the journal. That such a repair notices every loss is only tested.
@@ -127,7 +131,7 @@ The proofs start from what was read from the intact records. So they say nothing
 
 **The files**
 - An index, a change or a numbering reads back as it was written, and a message is found under the number that it was delivered with. Labels keep their names, whichever bits an index has chosen.
-- A repair only appends its numbering to the store and its changes to the journal, and replaces the index with the fresh one. It may first create a missing index or journal, by way of `.reindex-new`.
+- A repair only appends its numbering to the store, after at most one zero byte, and its changes to the journal, and replaces the index with the fresh one. It may first create a missing index or journal, by way of `.reindex-new`.
 - A repair syncs the store and the journal, and what it has added to them, before it replaces the index.
 - A compaction writes only to its temporary names, and overwrites nothing else but the three files.
 - A compaction only removes the index once the steps that write the new files and set the damage aside have succeeded. Then it replaces the store, the journal and the index, in that order and durably.
@@ -136,9 +140,9 @@ The proofs start from what was read from the intact records. So they say nothing
 ## What's only tested
 - Records' headers and checksums, finding the intact records in a damaged file, and gathering what they say. A Python script checks those against FORMAT.md, on 100,000 messages, before and after a compaction.
 - Recognizing a damaged numbering or a torn record that the next would complete, and noticing that a message is back.
-- Reading the numbers from the command line, that each message gets just one deletion, and that a repair which deletes can be interrupted and run again. The histories below also check that it deletes the message that clients mean, or refuses, but they miss the cases in REVIEWS.md.
+- Reading the numbers from the command line, that each message gets just one deletion, and that a repair which deletes can be interrupted and run again. The histories below also check that it deletes the message that clients mean, or refuses, and that the same number can be given again.
 - Writing the restored changes and the deletions for `--delete` as records, and that they don't pass for the server's having used a raised generation.
-- That the rules hold for what clients were told, even if the files have since lost it. A model of the clients checks the numbers, deletions, flags and labels through generated histories of deliveries, changes, crashes, repairs and compactions, and that the generation is kept when only one file is harmed. After each repair, it also loses the index and expects the same mail. A crash there changes a byte, cuts or removes a file, or brings back an old index. It's followed by `--new-generation` only if the store has been cut, and the three files look just as an earlier crash might have left them.
+- That the rules hold for what clients were told, even if the files have since lost it. A model of the clients checks the numbers, deletions, flags and labels through generated histories of deliveries, changes, crashes, repairs and compactions, and that the generation is kept when only one file is harmed. It checks that each new generation is reported as a raise, even if the server carried on after it was stopped, and that a lost message which the journal names rules out exit code 0. After each repair, it expects another to keep the generation, and also loses the index and expects the same mail. A crash there changes a byte, wipes some, cuts or removes a file, or brings back an old index. It's followed by `--new-generation` only if the store has been cut, or wiped while the index is old, and the three files look just as an earlier crash might have left them.
 - That a repair survives a kill, a power cut or a full disk at any point, and takes turns with other repairs and with the mail server.
 - The bytes that a compaction writes: that the index and the journal are the ones it worked out, each message's text and its place in the index, the store's numberings, that the journal has no change to spare, and that each damaged stretch is set aside whole. The histories check those against their model. Each message's checksum is also checked again as it's copied.
 - That a compaction survives a kill, a power cut or a full disk at any point, leaves no wrong index, is cleared up by the next, and takes turns with the other commands and with the mail server.

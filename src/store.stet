@@ -45,6 +45,8 @@ pub fn Store.damaged_end(self) -> Span {
 // Returns what has to go before a record that's added, so that a torn one stays torn. Otherwise the
 // next repair would find a message that clients had just been told was lost.
 pub fn Store.separator(self) -> List<u8> {
+  claim result.is_empty() or result == [0]
+
   if @is_completable { [0] } else { [] }
 }
 
@@ -120,7 +122,7 @@ pub fn Store.add(edit self, record: Record) {
       and known.generation == @counter.generation
   }
 
-  // A numbering reads back as it was written.
+  // A numbering reads back as it was written, and one that raises the generation starts unused.
   claim every counter: Counter {
     every numbers: List<(Number, MessageId)> {
       if record.payload == numbering_bytes(counter, numbers) {
@@ -128,6 +130,9 @@ pub fn Store.add(edit self, record: Record) {
           and @bindings == old @bindings + bindings_of(counter.generation, numbers)
           and @counter == (if (old @counter).is_behind(counter) { counter } else { old @counter })
           and identical(@messages, old @messages)
+          and if record.span.offset > 0 and counter.generation > (old @counter).generation {
+            @raised_from == old @counter
+          }
       }
     }
   }
