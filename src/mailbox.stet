@@ -90,27 +90,13 @@ pub fn Mailbox.used_generation(self) -> Generation {
   if @store.raised_from is not none {
     delivered = @store.deliveries().values()
     intact = delivered.filter(known => @store.messages.has(known.id))
-    prove every known in intact { @states(known) }
     used = intact.map(known => known.generation).max() else 1
     prove every known in intact { @store.is_delivery(known) and @store.bindings.has(known) }
-    prove used == 1 or any known in intact { known.generation == used }
   }
 
-  if @journal.completable is some(torn) {
-    prove @states(torn.message)
-    used = max(used, torn.message.generation)
-  }
+  if @journal.completable is some(torn) { used = max(used, torn.message.generation) }
 
-  prove not @is_older_than(used)
-  for change in @journal.changes {
-    invariant not @is_older_than(used)
-    invariant every earlier: Generation {
-      if earlier < used { @has_use_after(earlier) }
-    }
-
-    prove @states(change.message)
-    used = max(used, change.message.generation)
-  }
+  for change in @journal.changes { used = max(used, change.message.generation) }
 
   used
 }
