@@ -4,17 +4,15 @@ import random
 import server/scenarios {
   CommandResult, read_file_bytes, remove_file, run_command, wait, write_file,
 }
-import ./fake_server {
-  append, catch_up, contents, create, current_index, deliver, files_in, read_change, record_change,
-  stop_repair, truncate,
-}
-import ./identity { Counter, Generation, Number }
-import ./index { Entry, Index }
+import ./fake_server { contents, current_index, files_in, stop_repair }
+import ./history/harms { Crash, Delivery, Harm }
+import ./history/model { Change, State, World, head_size, read_stored, served, type_at, written_at }
+import ./identity { Generation }
+import ./index { Index }
 import ./journal { Action }
 import ./main
 import ./marks { Label }
 import ./records { FileKind }
-import ./store
 
 // The last three end as a journal record starts, so the next record can complete a torn one.
 const label_names: List<Label> = ["home", "work", "Work", "work ", "été"]
@@ -41,216 +39,21 @@ type Step =
 
 data Run { first: u8, more: u8 }
 
-// A number picks a byte of the file or of its last record, or one of the earlier indexes. A second
-// says how many more bytes are wiped. `records_gone` cuts between two records.
-type Harm =
-  | unharmed
-  | changed(u16)
-  | last_record_changed(u8)
-  | cut(u16)
-  | last_record_gone
-  | removed
-  | stale(u8)
-  | last_record_wiped(u8, u8)
-  | records_gone(u8)
-
-type Delivery = idle | torn(u8) | unindexed
-
-data Crash {
-  delivery: Delivery = :idle,
-  store: Harm = :unharmed,
-  journal: Harm = :unharmed,
-  index: Harm = :unharmed,
-  is_first_repair_stopped: Bool = false,
-}
-
-// The bytes that were added to a file. They're intact as long as they're still there.
-data Written { kind: FileKind, offset: Size, bytes: List<u8> }
-
-fn written(kind: FileKind, write: fn()) -> Written {
-  offset = contents(kind).size
-  write()
-  Written { kind, offset, bytes: copy contents(kind)[offset..] }
-}
-
-fn Written.is_intact(self) -> Bool {
-  contents(@kind).slice(@offset, @offset + @bytes.size) == @bytes[..]
-}
-
-fn Written.is_numbering(self) -> Bool { @bytes[records.header_size] == 2 }
-
-// Returns the counter that a record of the store gives.
-fn Written.counter(self) -> Counter {
-  payload = @bytes[records.header_size..]
-  number = Number(payload.load_le64(9))
-  Counter {
-    generation: Generation(payload.load_le64(1)),
-    next: if @is_numbering() { number } else { number + 1 },
-  }
-}
-
-// What a client should see of a message.
-data State { is_deleted: Bool = false, flags: u8 = 0, labels: Set<Label> = Set() }
-
-fn State.apply(edit self, action: Action) {
-  match action {
-    :delete => @is_deleted = true
-    :mark(:set_flags(bits)) => @flags |= bits
-    :mark(:clear_flags(bits)) => @flags -= @flags & bits
-    :mark(:add_label(name)) => @labels.add(name)
-    :mark(:remove_label(name)) => @labels.retain(label => label != name)
-  }
-}
-
-// `wanted` has every change that was made, whether or not a file still has it.
-data Mail { record: Written, changes: List<(Written, Action)> = [], wanted: State = State {} }
-
-// An index that was once in place, and what it should hold.
-data Snapshot {
-  bytes: List<u8> = [],
-  counter: Counter? = none,
-  store_size: Size = 0,
-  journal_size: Size = 0,
-  states: Map<Text, State> = Map(),
-}
-
-// A message is known by its text, which is unique, and not by the program's id for it.
-type World {
-  store_records: List<(Written, Counter)>,         // Each has the counter that it gives.
-  journal_records: List<(Written, Counter)> = [],  // Each has the counter just past its message.
-  mail: Map<Text, Mail> = Map(),
-  told: Map<(Int, Int), Text> = Map(),
-  told_counter: Counter,
-  indexed: Snapshot = Snapshot {},
-  old_indexes: List<Snapshot> = [],
-  unindexed_changes: List<(Number, Action)> = [],
-  was_journal_harmed: Bool = false,
-  ending: Text,  // How each message's text ends.
-}
-
-// What a client would download: each entry, and the text that it leads to.
-fn served(current: Index) -> List<(Text, Entry)> {
-  stored = contents(:store)
-  current.entries.map((_, entry) => {
-    start = entry.span.offset
-    (stored[start + store.min_message_size..start + entry.span.size].utf8_lossy(), entry)
-  })
-}
-
-fn World.sync_clients(edit self) {
-  current = current_index()
-  expect not current.counter.is_behind(@told_counter)
-  @told_counter = current.counter
-  generation = current.counter.generation
-  for (text, entry) in served(current) {
-    expect @told.get_or_insert((generation, entry.number), text) == text
-  }
-
-  expect @told.all((key, _) => key.0 != generation or key.1 < current.counter.next)
-  @indexed.bytes = contents(:index)
-  @indexed.counter = current.counter
-  @indexed.store_size = contents(:store).size
-  @old_indexes.push(@indexed)
-}
-
-fn World.change(edit self, pick: u8, action: Action) {
-  live = served(current_index())
-    .filter(((_, entry)) => not @unindexed_changes.has((entry.number, :delete)))
-  if live.is_empty() { return }
-  (text, entry) = live[Int(pick) % live.size]
-  record = written(:journal, () => record_change(entry.number, action))
-  @journal_records.push((record, Counter { ..@told_counter, next: entry.number + 1 }))
-  @unindexed_changes.push((entry.number, action))
-  @mail[text].changes.push((record, action))
-  @mail[text].wanted.apply(action)
-}
-
-fn World.catch_up(edit self) {
-  catch_up(@unindexed_changes)
-  for (number, action) in @unindexed_changes {
-    @indexed.states[@told[(@told_counter.generation, number)]].apply(action)
-  }
-
-  @note_journal_indexed()
-  @sync_clients()
-}
-
-fn World.note_journal_indexed(edit self) {
-  @unindexed_changes.clear()
-  @indexed.journal_size = contents(:journal).size
-}
-
-fn World.next_text(self) -> Text { "mail {@mail.size}{@ending}" }
-
-fn World.deliver(edit self) {
-  text = @next_text()
-  record = written(:store, () => _ = deliver(text))
-  @store_records.push((record, current_index().counter))
-  @mail[text] = Mail { record }
-  @indexed.states[text] = State {}
-  @sync_clients()
-}
-
-fn World.start_delivery(edit self, delivery: Delivery) {
-  if delivery == :idle { return }
-  text = @next_text()
-  Counter { generation, next } = current_index().counter
-  payload = store.message_payload(generation, next, text)
-  record = written(:store, () => append(:store, payload))
-  if delivery is :torn(at) {
-    truncate(:store, record.offset + Int(at) % record.bytes.size)
-  }
-
-  @store_records.push((record, Counter { generation, next: next + 1 }))
-  @mail[text] = Mail { record }
-}
-
-// Returns whether it did anything. Only an index can be stale, and a store isn't removed.
-fn World.harm(edit self, kind: FileKind, harm: Harm) -> Bool {
-  path = "box/{kind.name}"
-  var bytes = contents(kind)
-  last = bytes.find_last_bytes(kind.magic) else 0
-  match harm {
-    :changed(at) if bytes.size > 0 => bytes[Int(at) % bytes.size] +%= 1
-    :last_record_changed(at) if bytes.size > 0 => bytes[last + Int(at) % (bytes.size - last)] +%= 1
-    :last_record_wiped(at, more) if bytes.size > 0 => {
-      start = last + Int(at) % (bytes.size - last)
-      bytes[start..min(start + more + 1, bytes.size)].fill(0)
-      if bytes == contents(kind) { return false }
-    }
-    :cut(at) if bytes.size > 0 => bytes.truncate(bytes.size - 1 - Int(at) % bytes.size)
-    :last_record_gone if bytes.size > 0 => bytes.truncate(last)
-    :records_gone(more) if last > 0 => for _ in 0..=more % 8 {
-      if bytes.find_last_bytes(kind.magic) is some(start) and start > 0 { bytes.truncate(start) }
-    }
-    :stale(at) if kind == :index => {
-      @indexed = @old_indexes[Int(at) % @old_indexes.size]
-      bytes = @indexed.bytes
-    }
-    :removed if kind != :store and read_file_bytes(path) is not none => {}
-    else => return false
-  }
-
-  if harm == :removed { remove_file(path) } else { write_file(path, bytes) }
-  if kind == :index and harm is not :stale(_) { @indexed = Snapshot {} }
-  true
-}
-
 // Whether the files have all lost the counter that clients were told, and are just as a crash might
 // have left them before then. No program could tell, so the operator has to.
 fn World.looks_like_earlier_crash(self) -> Bool {
-  intact = @store_records.filter(((record, _)) => record.is_intact())
-  (last, _) = intact.last() else return false
-  (_, stored) =
-    intact.max_by(((_, counter)) => (counter.generation, counter.next)) else return false
-  is_journal_ahead = @journal_records.any(((record, counter)) => {
-    record.is_intact()
-      and stored.is_behind(counter)
-      and (@indexed.counter else stored).is_behind(counter)
+  intact = @intact_records(:store)
+  last = intact.last() else return false
+  stored = intact
+      .map(record => record.counter)
+      .max_by(counter => (counter.generation, counter.next))
+    else return false
+  is_journal_ahead = @intact_records(:journal).any(record => {
+    stored.is_behind(record.counter) and (@indexed.counter else stored).is_behind(record.counter)
   })
 
   if is_journal_ahead { return false }
-  ends_cleanly = last.offset + last.bytes.size == contents(:store).size
+  ends_cleanly = last.end() == contents(:store).size
   stored.is_behind(@told_counter) and match @indexed.counter {
     none => ends_cleanly
     some(saved) => saved.is_behind(@told_counter) and (ends_cleanly or not saved.is_behind(stored))
@@ -261,7 +64,7 @@ fn World.looks_like_earlier_crash(self) -> Bool {
 // in a place where the index has no message. That passes for damage which the index knew of.
 fn World.has_lost_trace_of_cut(self) -> Bool {
   saved = @indexed.counter else return false
-  @store_records.any(((record, counter)) => {
+  @stored.any(record => {
     is_on_message = @indexed.states.any((text, state) => {
       message = @mail[text].record
       not state.is_deleted and 0 <= record.offset - message.offset < message.bytes.size
@@ -269,7 +72,7 @@ fn World.has_lost_trace_of_cut(self) -> Bool {
 
     is_lost_numbering = record.is_numbering() and not record.is_intact()
     is_lost_numbering
-      and saved.is_behind(counter)
+      and saved.is_behind(record.counter)
       and record.offset < @indexed.store_size
       and not is_on_message
   })
@@ -278,15 +81,14 @@ fn World.has_lost_trace_of_cut(self) -> Bool {
 // Whether the index or any intact record still has the generation that clients were told.
 fn World.has_trace_of_generation(self) -> Bool {
   @indexed.counter?.generation == @told_counter.generation
-    or (@store_records + @journal_records).any(((record, counter)) => {
-      record.is_intact() and counter.generation == @told_counter.generation
-    })
+    or (@intact_records(:store) + @intact_records(:journal)).any(
+      record => record.counter.generation == @told_counter.generation
+    )
 }
 
 fn World.is_damaged_after_its_mail(self) -> Bool {
   intact = @mail.values().filter(mail => mail.record.is_intact())
-  stretches(:store, @store_records)
-    .any(damage => intact.all(mail => mail.record.offset < damage.offset))
+  @damage(:store).any(damage => intact.all(mail => mail.record.offset < damage.offset))
 }
 
 // Picks a number that clients know, and returns it with its message, unless a repair refuses it.
@@ -320,12 +122,12 @@ fn World.accepted_number(self, pick: u8) -> (Int, Text)? {
 
   // Otherwise only a later numbering can put an intact message's number in doubt, and not if the
   // index is from after it and has the message.
-  numberings = @store_records.count(((record, _)) => record.is_numbering())
+  numberings = @stored.count(record => record.is_numbering())
   is_listed = is_intact
     and @indexed.bytes == @old_indexes[@old_indexes.size - 1].bytes
     and not @indexed.states[text].is_deleted
     and not @has_stopped_raise()
-  expect not is_intact or (numberings > 1 and not is_listed) or not @store_records[0].0.is_intact()
+  expect not is_intact or (numberings > 1 and not is_listed) or not @stored[0].is_intact()
   none
 }
 
@@ -333,11 +135,9 @@ fn repair_command(wants_new_generation: Bool) -> Text {
   if wants_new_generation { "repair box --new-generation" } else { "repair box" }
 }
 
-// Returns the record that a repair has added to a store of this size, after any separator.
-fn added_numbering(size: Size) -> Written? {
-  bytes = contents(:store)
-  offset = if (try bytes.get(size)) == 0 { size + 1 } else { size }
-  Written { kind: :store, offset, bytes: copy bytes[offset..] }
+// Returns where a repair has added a numbering to a store of this size, after any separator.
+fn added_numbering_at(size: Size) -> Size? {
+  if (try contents(:store).get(size)) == 0 { size + 1 } else { size }
 }
 
 // Returns the exit code. `pick` picks a message to delete.
@@ -367,9 +167,14 @@ fn World.repair(edit self, wants_new_generation: Bool, pick: u8? = none) -> Int 
   }
 
   fresh = current_index()
-  if added_numbering(stored.size) is some(added) { @store_records.push((added, fresh.counter)) }
+  if added_numbering_at(stored.size) is some(at) {
+    @stored.push(written_at(:store, at, fresh.counter))
+  }
+
   changed = unjournaled.union(@upset_by_record_across(journaled.size))
-  expect @read_restored(journaled.size) == changed
+  added = @read_journal(from: journaled.size)
+  expect Set.of(added.map(change => change.text)) == changed
+  @journaled.append(added)
   expect stdout.lines().filter(line => line.starts_with("deleted:")).map(line => Text(line))
     == lines
   restored = changed.difference(deleted)
@@ -400,7 +205,7 @@ fn World.repair(edit self, wants_new_generation: Bool, pick: u8? = none) -> Int 
 fn World.check_without_index(self, fresh: Index) {
   for kind in [FileKind.store, :journal] { write_file("spare/{kind.name}", contents(kind)) }
   if run_command("repair spare").exit_code == 2 {
-    expect not @store_records[0].0.is_intact()
+    expect not @stored[0].is_intact()
     return
   }
 
@@ -416,22 +221,15 @@ fn World.stop_repair(edit self, wants_new_generation: Bool) {
   wait(1s)
   size = contents(:store).size
   stop_repair(repair_command(wants_new_generation))
-  if added_numbering(size) is some(added) { @store_records.push((added, added.counter())) }
-}
-
-// Whether the store was given a later generation than clients have, by a repair that was stopped.
-fn World.has_stopped_raise(self) -> Bool {
-  @store_records.any(((_, counter)) => counter.generation > @told_counter.generation)
+  if added_numbering_at(size) is some(at) { @stored.push(read_stored(at)) }
 }
 
 // Returns false if the mailbox is beyond repair.
 fn World.crash_and_repair(edit self, crash: Crash, pick: u8? = none) -> Bool {
   deleted = @indexed.states.keys().filter(text => @indexed.states[text].is_deleted)
   listed = served(current_index()).map(((text, _)) => text)
-  @start_delivery(crash.delivery)
-  is_store_harmed = @harm(:store, crash.store) or crash.delivery is :torn(_)
-  if @harm(:journal, crash.journal) { @was_journal_harmed = true }
-  is_index_harmed = @harm(:index, crash.index)
+  harmed = harms.inflict(edit self, crash)
+  (is_store_harmed, is_index_harmed) = (harmed.has(:store), harmed.has(:index))
   has_stopped_raise = @has_stopped_raise()
 
   // With a stale index, a wiped numbering is as good as cut off.
@@ -449,7 +247,7 @@ fn World.crash_and_repair(edit self, crash: Crash, pick: u8? = none) -> Bool {
     pick: if is_hidden and not @has_trace_of_generation() { none } else { pick },
   )
   if exit_code == 2 {
-    expect not @store_records[0].0.is_intact()
+    expect not @stored[0].is_intact()
     return false
   }
 
@@ -471,24 +269,7 @@ fn World.crash_and_repair(edit self, crash: Crash, pick: u8? = none) -> Bool {
 
 // Whether a message is gone from the store, and the journal has a change to it but no deletion.
 fn World.is_missed_by_journal(self, text: Text) -> Bool {
-  not @indexed.states.has(text) and @mail[text].changes.any(((record, _)) => record.is_intact())
-}
-
-// Works out what a fresh index should hold, from the old one and the records that are left.
-fn World.recover_states(edit self) {
-  var states = Map<Text, State>()
-  for text, mail in @mail {
-    var state = @indexed.states.get(text) else State {}
-    indexed_size = if @indexed.states.has(text) { @indexed.journal_size } else { 0 }
-    for (record, action) in mail.changes {
-      is_due = record.offset >= indexed_size or action == :delete
-      if is_due and record.is_intact() { state.apply(action) }
-    }
-
-    if state.is_deleted or mail.record.is_intact() { states[text] = state }
-  }
-
-  @indexed.states = states
+  not @indexed.states.has(text) and not @intact_changes(text).is_empty()
 }
 
 // Returns the intact messages that the journal alone would get wrong.
@@ -496,10 +277,7 @@ fn World.unjournaled(self) -> Set<Text> {
   var wrong = Set<Text>()
   for text, state in @indexed.states {
     var journaled = State {}
-    for (record, action) in @mail[text].changes {
-      if record.is_intact() { journaled.apply(action) }
-    }
-
+    for change in @intact_changes(text) { journaled.apply(change.action) }
     is_right = if state.is_deleted { journaled.is_deleted } else { journaled == state }
     if @mail[text].record.is_intact() and not is_right { wrong.add(text) }
   }
@@ -511,8 +289,8 @@ fn World.unjournaled(self) -> Set<Text> {
 fn World.upset_by_record_across(self, offset: Size) -> Set<Text> {
   var upset = Set<Text>()
   for text, state in @indexed.states {
-    for (record, action) in @mail[text].changes {
-      if not (0 < offset - record.offset < record.bytes.size and record.is_intact()) { continue }
+    for Change { action, record, .. } in @intact_changes(text) {
+      if not record.offset < offset < record.end() { continue }
       var changed = copy state
       changed.apply(action)
       if changed != state and not state.is_deleted { upset.add(text) }
@@ -520,27 +298,6 @@ fn World.upset_by_record_across(self, offset: Size) -> Set<Text> {
   }
 
   upset
-}
-
-// Takes note of the changes that a repair has added from this offset on, and returns their
-// messages.
-fn World.read_restored(edit self, start: Size) -> Set<Text> {
-  bytes = contents(:journal)
-  var changed = Set<Text>(), offset = start
-  while offset < bytes.size {
-    (size, message, action) = read_change(bytes[offset..])
-    text = @mail.keys().first_where(text => @mail[text].record.bytes.contains(message.id))
-      else panic("a change is for a message that was delivered")
-    expect (@told.get((message.generation, message.number)) else text) == text
-    record = Written { kind: :journal, offset, bytes: copy bytes[offset..offset + size] }
-    counter = Counter { generation: message.generation, next: message.number + 1 }
-    @journal_records.push((record, counter))
-    @mail[text].changes.push((record, action))
-    changed.add(text)
-    offset += size
-  }
-
-  changed
 }
 
 fn World.check_messages(self, fresh: Index) {
@@ -562,18 +319,18 @@ fn World.raise(edit self, pick: u8?) {
 
 fn World.compact(edit self) {
   (before, aside) = (files_in("box"), files_in("box/damaged"))
-  damage = stretches(:store, @store_records) + stretches(:journal, @journal_records)
+  damage = @damage(:store) + @damage(:journal)
   var after = copy self
   after.recover_states()
   wanted = after.compacted_changes()
 
   // A restored change can be the very bytes of the lost one, which then seems to be intact too.
-  intact = @journal_records.filter(((record, _)) => record.is_intact())
+  intact = @intact_records(:journal)
   is_needed = not damage.is_empty()
     or after.indexed.states.any(
       (text, state) => state.is_deleted and @mail[text].record.is_intact()
     )
-    or wanted.size < Set.of(intact.map(((record, _)) => record.offset)).size
+    or wanted.size < Set.of(intact.map(record => record.offset)).size
 
   exit_code = run_command("compact box").exit_code
   if exit_code == 2 {
@@ -601,34 +358,12 @@ fn World.compact(edit self) {
   @sync_clients()
 }
 
-// Returns the runs of bytes in a file that belong to none of the records that are still there.
-fn stretches(kind: FileKind, added: [(Written, Counter)]) -> List<Written> {
-  bytes = contents(kind)
-  intact = added.map(((record, _)) => record).filter(record => record.is_intact())
-  var found = List<Written>(), end = 0
-  for record in intact.sorted_by(record => record.offset) {
-    if record.offset > end {
-      found.push(Written { kind, offset: end, bytes: copy bytes[end..record.offset] })
-    }
-
-    end = record.offset + record.bytes.size
-  }
-
-  if bytes.size > end {
-    found.push(Written { kind, offset: end, bytes: copy bytes[end..] })
-  }
-
-  found
-}
-
 // Returns what a compacted journal has to hold.
 fn World.compacted_changes(self) -> Set<(Text, Action)> {
   var wanted = Set<(Text, Action)>()
   for text, state in @indexed.states {
     if state.is_deleted {
-      if @mail[text].changes.any(((record, _)) => record.is_intact()) {
-        wanted.add((text, :delete))
-      }
+      if not @intact_changes(text).is_empty() { wanted.add((text, :delete)) }
 
       continue
     }
@@ -642,34 +377,29 @@ fn World.compacted_changes(self) -> Set<(Text, Action)> {
 
 // The store has to be all records, with just the remaining messages, in the order that they came.
 fn World.read_compacted_store(edit self) {
-  bytes = contents(:store)
-  var texts = List<Text>(), offset = 0
-  @store_records.clear()
-  while offset < bytes.size {
-    size = records.header_size + Size(bytes.load_le64(offset + 20))
-    record = Written { kind: :store, offset, bytes: copy bytes[offset..offset + size] }
-    payload = record.bytes[records.header_size..]
-    if payload[0] == 1 {
-      text = payload[17..].utf8_lossy()
-      expect payload == @mail[text].record.bytes[records.header_size..]
+  var texts = List<Text>(), offset: Size = 0
+  @stored.clear()
+  while offset < contents(:store).size {
+    record = read_stored(offset)
+    if not record.is_numbering() {
+      text = record.bytes[head_size..].utf8_lossy()
+      expect record.bytes[type_at..] == @mail[text].record.bytes[type_at..]
       texts.push(text)
       @mail[text].record = record
     }
 
-    @store_records.push((record, record.counter()))
-    offset += size
+    @stored.push(record)
+    offset = record.end()
   }
 
-  expect texts == @indexed.states.keys().filter(text => not @indexed.states[text].is_deleted)
+  expect texts == @live()
 }
 
 fn World.read_compacted_journal(edit self, wanted: Set<(Text, Action)>) {
-  @journal_records.clear()
-  for _, edit mail in @mail { mail.changes.clear() }
-  _ = @read_restored(0)
+  @journaled = @read_journal(from: 0)
   @note_journal_indexed()
-  expect @journal_records.size == wanted.size
-  expect wanted.all(((text, action)) => @mail[text].changes.any(((_, made)) => made == action))
+  expect @journaled.size == wanted.size
+  expect Set.of(@journaled.map(change => (change.text, change.action))) == wanted
 }
 
 // Returns false if the mailbox is beyond repair.
@@ -684,7 +414,7 @@ fn World.take_step(edit self, step: Step) -> Bool {
     :flag(pick, bits, true) => @change(pick, :mark(:set_flags(bits)))
     :flag(pick, bits, false) => @change(pick, :mark(:clear_flags(bits)))
     :catch_up => @catch_up()
-    :rot(at) => if @harm(:journal, :changed(at)) { @was_journal_harmed = true }
+    :rot(at) => _ = harms.harm_file(edit self, :journal, :changed(at))
     :raise => @raise(pick: none)
     :raise_deleting(pick) => @raise(pick)
     :stop_raise => @stop_repair(wants_new_generation: true)
@@ -702,9 +432,7 @@ fn World.take_step(edit self, step: Step) -> Bool {
 // Every history starts with three deliveries, and ends with a repair.
 fn live_through(steps: [Step], generation: Generation = 5, ending: Str = ".") {
   scenarios.run(main.main, autostart: false, files: [("box/journal", "")], () => {
-    counter = Counter { generation, next: 1 }
-    first_record = written(:store, () => create(generation))
-    var world = World { store_records: [(first_record, counter)], told_counter: counter, ending }
+    var world = World(generation, ending)
     for _ in 0..3 { world.deliver() }
     for step in steps + [:crash(Crash {})] {
       if not world.take_step(step) { return }
