@@ -1,14 +1,12 @@
 // Runs a mailbox through a generated life of deliveries, changes, crashes, repairs and compactions,
 // and checks the rules in NOTES.md against what its clients were told.
 import random
-import server/scenarios {
-  CommandResult, read_file_bytes, remove_file, run_command, wait, write_file,
-}
-import ./fake_server { contents, current_index, files_in, stop_repair }
+import server/scenarios { run_command }
+import ./fake_server { contents, current_index, files_in }
 import ./history/harms { Crash, Delivery, Harm }
-import ./history/model { Change, State, World, head_size, read_stored, served, type_at, written_at }
+import ./history/model { World, head_size, read_stored, type_at }
+import ./history/repairs { crash_and_repair }
 import ./identity { Generation }
-import ./index { Index }
 import ./journal { Action }
 import ./main
 import ./marks { Label }
@@ -39,284 +37,6 @@ type Step =
 
 data Run { first: u8, more: u8 }
 
-// Whether the files have all lost the counter that clients were told, and are just as a crash might
-// have left them before then. No program could tell, so the operator has to.
-fn World.looks_like_earlier_crash(self) -> Bool {
-  intact = @intact_records(:store)
-  last = intact.last() else return false
-  stored = intact
-      .map(record => record.counter)
-      .max_by(counter => (counter.generation, counter.next))
-    else return false
-  is_journal_ahead = @intact_records(:journal).any(record => {
-    stored.is_behind(record.counter) and (@indexed.counter else stored).is_behind(record.counter)
-  })
-
-  if is_journal_ahead { return false }
-  ends_cleanly = last.end() == contents(:store).size
-  stored.is_behind(@told_counter) and match @indexed.counter {
-    none => ends_cleanly
-    some(saved) => saved.is_behind(@told_counter) and (ends_cleanly or not saved.is_behind(stored))
-  }
-}
-
-// Whether the index is from before the store was cut, and a numbering from after that is damaged,
-// in a place where the index has no message. That passes for damage which the index knew of.
-fn World.has_lost_trace_of_cut(self) -> Bool {
-  saved = @indexed.counter else return false
-  @stored.any(record => {
-    is_on_message = @indexed.states.any((text, state) => {
-      message = @mail[text].record
-      not state.is_deleted and 0 <= record.offset - message.offset < message.bytes.size
-    })
-
-    is_lost_numbering = record.is_numbering() and not record.is_intact()
-    is_lost_numbering
-      and saved.is_behind(record.counter)
-      and record.offset < @indexed.store_size
-      and not is_on_message
-  })
-}
-
-// Whether the index or any intact record still has the generation that clients were told.
-fn World.has_trace_of_generation(self) -> Bool {
-  @indexed.counter?.generation == @told_counter.generation
-    or (@intact_records(:store) + @intact_records(:journal)).any(
-      record => record.counter.generation == @told_counter.generation
-    )
-}
-
-fn World.is_damaged_after_its_mail(self) -> Bool {
-  intact = @mail.values().filter(mail => mail.record.is_intact())
-  @damage(:store).any(damage => intact.all(mail => mail.record.offset < damage.offset))
-}
-
-// Picks a number that clients know, and returns it with its message, unless a repair refuses it.
-fn World.accepted_number(self, pick: u8) -> (Int, Text)? {
-  known = @told.keys().filter(((generation, _)) => generation == @told_counter.generation)
-  if known.is_empty() { return none }
-  key = known[Int(pick) % known.size]
-  (number, text) = (key.1, @told[key])
-  is_intact = @mail[text].record.is_intact()
-  dry_run = run_command("repair box -n --delete {number}")
-  must_refuse = @indexed.counter is none and @is_damaged_after_its_mail()
-  if dry_run.exit_code != 2 {
-    expect not must_refuse
-    if is_intact { return (number, text) }
-
-    // A delivery that has left no trace after a raise makes this look like the raise's rerun.
-    expect @looks_like_earlier_crash()
-    expect @told.any((earlier, other) => earlier.1 == number and @mail[other].wanted.is_deleted)
-    return none
-  }
-
-  before = files_in("box")
-  expect run_command("repair box --delete {number}") == dry_run and files_in("box") == before
-
-  // Unless it's deleted, an intact message isn't said to be missing.
-  if is_intact and not @indexed.states[text].is_deleted {
-    expect not dry_run.stderr.contains("no intact message")
-  }
-
-  if must_refuse { return none }
-
-  // Otherwise only a later numbering can put an intact message's number in doubt, and not if the
-  // index is from after it and has the message.
-  numberings = @stored.count(record => record.is_numbering())
-  is_listed = is_intact
-    and @indexed.bytes == @old_indexes[@old_indexes.size - 1].bytes
-    and not @indexed.states[text].is_deleted
-    and not @has_stopped_raise()
-  expect not is_intact or (numberings > 1 and not is_listed) or not @stored[0].is_intact()
-  none
-}
-
-fn repair_command(wants_new_generation: Bool) -> Text {
-  if wants_new_generation { "repair box --new-generation" } else { "repair box" }
-}
-
-// Returns where a repair has added a numbering to a store of this size, after any separator.
-fn added_numbering_at(size: Size) -> Size? {
-  if (try contents(:store).get(size)) == 0 { size + 1 } else { size }
-}
-
-// Returns the exit code. `pick` picks a message to delete.
-fn World.repair(edit self, wants_new_generation: Bool, pick: u8? = none) -> Int {
-  (stored, journaled) = (contents(:store), contents(:journal))
-  @recover_states()
-  var command = repair_command(wants_new_generation)
-  var deleted = Set<Text>(), lines = List<Text>()
-  named = if pick is some(at) { @accepted_number(at) } else { none }
-  if named is some((number, text)) {
-    command.add(" --delete {number}")
-    if not @indexed.states[text].is_deleted {
-      deleted.add(text)
-      lines.push("deleted: message {number}")
-      @indexed.states[text].apply(:delete)
-      @mail[text].wanted.apply(:delete)
-    }
-  }
-
-  unjournaled = @unjournaled()
-  wait(1s)
-  CommandResult { exit_code, stdout, .. } = run_command(command)
-  expect contents(:store).starts_with(stored) and contents(:journal).starts_with(journaled)
-  if exit_code == 2 {
-    expect contents(:journal) == journaled
-    return exit_code
-  }
-
-  fresh = current_index()
-  if added_numbering_at(stored.size) is some(at) {
-    @stored.push(written_at(:store, at, fresh.counter))
-  }
-
-  changed = unjournaled.union(@upset_by_record_across(journaled.size))
-  added = @read_journal(from: journaled.size)
-  expect Set.of(added.map(change => change.text)) == changed
-  @journaled.append(added)
-  expect stdout.lines().filter(line => line.starts_with("deleted:")).map(line => Text(line))
-    == lines
-  restored = changed.difference(deleted)
-  count = restored.size.with_noun("message", "messages")
-  expect stdout.contains("changes restored for {count}\n") == (restored.size > 0)
-  for (generation, number), text in @told {
-    is_reported = stdout.contains("lost: message {number} of generation {generation}\n")
-    if is_reported { expect not @indexed.states.has(text) }
-  }
-
-  @note_journal_indexed()
-  @check_messages(fresh)
-  @check_without_index(fresh)
-
-  // Another repair would keep the generation and the mail, even if it's given the same number.
-  again = run_command("repair box -n")
-  totals =
-    stdout.lines().first_where(line => line.contains("next number")) else panic("it has totals")
-  expect again.stdout.contains("{totals}\ngeneration {fresh.counter.generation} kept\n")
-  if named is some((number, _)) {
-    expect run_command("repair box -n --delete {number}") == again
-  }
-
-  exit_code
-}
-
-// Repairs a copy of the mailbox that has lost its index, which has to serve the same mail.
-fn World.check_without_index(self, fresh: Index) {
-  for kind in [FileKind.store, :journal] { write_file("spare/{kind.name}", contents(kind)) }
-  if run_command("repair spare").exit_code == 2 {
-    expect not @stored[0].is_intact()
-    return
-  }
-
-  bytes = read_file_bytes("spare/index") else panic("the repair has saved it")
-  remove_file("spare/index")
-  rebuilt = index.parse(bytes[records.header_size..])
-  expect rebuilt.entries.map((id, entry) => (id, entry.marks))
-    == fresh.entries.map((id, entry) => (id, entry.marks))
-}
-
-// Stops a repair once it has added to the store, so that clients hear nothing of it.
-fn World.stop_repair(edit self, wants_new_generation: Bool) {
-  wait(1s)
-  size = contents(:store).size
-  stop_repair(repair_command(wants_new_generation))
-  if added_numbering_at(size) is some(at) { @stored.push(read_stored(at)) }
-}
-
-// Returns false if the mailbox is beyond repair.
-fn World.crash_and_repair(edit self, crash: Crash, pick: u8? = none) -> Bool {
-  deleted = @indexed.states.keys().filter(text => @indexed.states[text].is_deleted)
-  listed = served(current_index()).map(((text, _)) => text)
-  harmed = harms.inflict(edit self, crash)
-  (is_store_harmed, is_index_harmed) = (harmed.has(:store), harmed.has(:index))
-  has_stopped_raise = @has_stopped_raise()
-
-  // With a stale index, a wiped numbering is as good as cut off.
-  is_stale = crash.index is :stale(_)
-  is_cut = crash.store is :cut(_) | :last_record_gone | :records_gone(_)
-    or (is_stale and crash.store is :last_record_wiped(_, _))
-    or @has_lost_trace_of_cut()
-  wants_new_generation = is_cut and @looks_like_earlier_crash()
-  if crash.is_first_repair_stopped { @stop_repair(wants_new_generation) }
-
-  // README.md says not to delete by a number from a generation that has left no trace.
-  is_hidden = is_cut or (is_stale and crash.is_first_repair_stopped)
-  exit_code = @repair(
-    wants_new_generation,
-    pick: if is_hidden and not @has_trace_of_generation() { none } else { pick },
-  )
-  if exit_code == 2 {
-    expect not @stored[0].is_intact()
-    return false
-  }
-
-  // A deleted message can come back once both records of that are gone, and may need a number.
-  fresh = current_index()
-  is_any_back = served(fresh).any(((text, _)) => deleted.has(text))
-  is_raised = fresh.counter.generation != @told_counter.generation
-  if is_raised { expect exit_code == 1 }
-  if exit_code == 1 { expect is_raised or is_index_harmed }
-  if is_raised {
-    expect has_stopped_raise or (is_index_harmed and (is_store_harmed or is_any_back))
-  }
-
-  // A lost message isn't passed over if the journal names it.
-  if listed.any(text => @is_missed_by_journal(text)) { expect exit_code != 0 }
-  @sync_clients()
-  true
-}
-
-// Whether a message is gone from the store, and the journal has a change to it but no deletion.
-fn World.is_missed_by_journal(self, text: Text) -> Bool {
-  not @indexed.states.has(text) and not @intact_changes(text).is_empty()
-}
-
-// Returns the intact messages that the journal alone would get wrong.
-fn World.unjournaled(self) -> Set<Text> {
-  var wrong = Set<Text>()
-  for text, state in @indexed.states {
-    var journaled = State {}
-    for change in @intact_changes(text) { journaled.apply(change.action) }
-    is_right = if state.is_deleted { journaled.is_deleted } else { journaled == state }
-    if @mail[text].record.is_intact() and not is_right { wrong.add(text) }
-  }
-
-  wrong
-}
-
-// Returns the messages that a change would get wrong, if it was torn here and has been completed.
-fn World.upset_by_record_across(self, offset: Size) -> Set<Text> {
-  var upset = Set<Text>()
-  for text, state in @indexed.states {
-    for Change { action, record, .. } in @intact_changes(text) {
-      if not record.offset < offset < record.end() { continue }
-      var changed = copy state
-      changed.apply(action)
-      if changed != state and not state.is_deleted { upset.add(text) }
-    }
-  }
-
-  upset
-}
-
-fn World.check_messages(self, fresh: Index) {
-  listed = served(fresh)
-  live = @indexed.states.keys().filter(text => not @indexed.states[text].is_deleted)
-  expect listed.map(((text, _)) => text).sorted() == live.sorted()
-  for (text, entry) in listed {
-    state = State { flags: entry.marks.flags, labels: entry.marks.labels }
-    expect state == @indexed.states[text]
-    if not @was_journal_harmed { expect state == @mail[text].wanted }
-  }
-}
-
-fn World.raise(edit self, pick: u8?) {
-  expect @repair(wants_new_generation: true, pick: pick) == 1
-  expect current_index().counter.generation > @told_counter.generation
-  @sync_clients()
-}
-
 fn World.compact(edit self) {
   (before, aside) = (files_in("box"), files_in("box/damaged"))
   damage = @damage(:store) + @damage(:journal)
@@ -335,7 +55,8 @@ fn World.compact(edit self) {
   exit_code = run_command("compact box").exit_code
   if exit_code == 2 {
     expect files_in("box") == before and files_in("box/damaged") == aside
-    expect @repair(wants_new_generation: false) != 0 or contents(:journal) != before["journal"]
+    expect repairs.repair(edit self, wants_new_generation: false) != 0
+      or contents(:journal) != before["journal"]
     @sync_clients()
     return
   }
@@ -350,8 +71,7 @@ fn World.compact(edit self) {
   @read_compacted_store()
   @read_compacted_journal(wanted)
   expect current_index().counter == @told_counter
-  @check_messages(current_index())
-  @check_without_index(current_index())
+  repairs.check_index(self)
 
   // README.md says not to mix an index from before a compaction with the files from after it.
   @old_indexes.clear()
@@ -415,15 +135,15 @@ fn World.take_step(edit self, step: Step) -> Bool {
     :flag(pick, bits, false) => @change(pick, :mark(:clear_flags(bits)))
     :catch_up => @catch_up()
     :rot(at) => _ = harms.harm_file(edit self, :journal, :changed(at))
-    :raise => @raise(pick: none)
-    :raise_deleting(pick) => @raise(pick)
-    :stop_raise => @stop_repair(wants_new_generation: true)
+    :raise => repairs.raise(edit self)
+    :raise_deleting(pick) => repairs.raise(edit self, pick)
+    :stop_raise => repairs.stop(edit self, wants_new_generation: true)
     :compact => @compact()
-    :crash(faults) => return @crash_and_repair(faults)
-    :crash_deleting(pick, faults) => return @crash_and_repair(faults, pick)
-    :one_fault(:store, harm) => return @crash_and_repair(Crash { store: harm })
-    :one_fault(:journal, harm) => return @crash_and_repair(Crash { journal: harm })
-    :one_fault(:index, harm) => return @crash_and_repair(Crash { index: harm })
+    :crash(faults) => return crash_and_repair(edit self, faults)
+    :crash_deleting(pick, faults) => return crash_and_repair(edit self, faults, pick)
+    :one_fault(:store, harm) => return crash_and_repair(edit self, Crash { store: harm })
+    :one_fault(:journal, harm) => return crash_and_repair(edit self, Crash { journal: harm })
+    :one_fault(:index, harm) => return crash_and_repair(edit self, Crash { index: harm })
   }
 
   true
