@@ -1,163 +1,11 @@
-// Runs a mailbox through a generated life of deliveries, changes, crashes, repairs and compactions,
-// and checks the rules in NOTES.md against what its clients were told.
+// Runs a mailbox through histories of deliveries, changes, crashes, repairs and compactions, and
+// checks the rules in NOTES.md against what its clients were told. The model and the checks are in
+// history/, where steps.tests is the place to start.
 import random
-import server/scenarios { run_command }
-import ./fake_server { contents, current_index, files_in }
+import server/scenarios
 import ./history/harms { Crash, Delivery, Harm }
-import ./history/model { World, head_size, read_stored, type_at }
-import ./history/repairs { crash_and_repair }
-import ./identity { Generation }
-import ./journal { Action }
-import ./main
-import ./marks { Label }
-import ./records { FileKind }
-
-// The last three end as a journal record starts, so the next record can complete a torn one.
-const label_names: List<Label> = ["home", "work", "Work", "work ", "été"]
-  + List.filled_by(15, i => Label("list {i}"))
-  + [Label("SPAM"), Label("5 MB"), Label("MBJ1\u{7}")]
-
-// The first number picks a message. `label` adds or removes a run of `label_names`. `rot` changes a
-// byte of the journal, which goes unnoticed until the next repair. `raise_deleting` and
-// `crash_deleting` repair with --delete. The server carries on after `stop_raise`.
-type Step =
-  | deliver
-  | delete(u8)
-  | label(u8, Run, Bool)
-  | flag(u8, u8, Bool)
-  | catch_up
-  | rot(u16)
-  | raise
-  | compact
-  | crash(Crash)
-  | one_fault(FileKind, Harm)
-  | raise_deleting(u8)
-  | crash_deleting(u8, Crash)
-  | stop_raise
-
-data Run { first: u8, more: u8 }
-
-fn World.compact(edit self) {
-  (before, aside) = (files_in("box"), files_in("box/damaged"))
-  damage = @damage(:store) + @damage(:journal)
-  var after = copy self
-  after.recover_states()
-  wanted = after.compacted_changes()
-
-  // A restored change can be the very bytes of the lost one, which then seems to be intact too.
-  intact = @intact_records(:journal)
-  is_needed = not damage.is_empty()
-    or after.indexed.states.any(
-      (text, state) => state.is_deleted and @mail[text].record.is_intact()
-    )
-    or wanted.size < Set.of(intact.map(record => record.offset)).size
-
-  exit_code = run_command("compact box").exit_code
-  if exit_code == 2 {
-    expect files_in("box") == before and files_in("box/damaged") == aside
-    expect repairs.repair(edit self, wants_new_generation: false) != 0
-      or contents(:journal) != before["journal"]
-    @sync_clients()
-    return
-  }
-
-  expect exit_code == 0 and (files_in("box") != before) == is_needed
-  kept = files_in("box/damaged")
-  expect aside.all((name, bytes) => kept.get(name) == bytes)
-  expect kept.values().sorted() == (aside.values() + damage.map(stretch => stretch.bytes)).sorted()
-  if not is_needed { return }
-
-  self = after
-  @read_compacted_store()
-  @read_compacted_journal(wanted)
-  expect current_index().counter == @told_counter
-  repairs.check_index(self)
-
-  // README.md says not to mix an index from before a compaction with the files from after it.
-  @old_indexes.clear()
-  @sync_clients()
-}
-
-// Returns what a compacted journal has to hold.
-fn World.compacted_changes(self) -> Set<(Text, Action)> {
-  var wanted = Set<(Text, Action)>()
-  for text, state in @indexed.states {
-    if state.is_deleted {
-      if not @intact_changes(text).is_empty() { wanted.add((text, :delete)) }
-
-      continue
-    }
-
-    if state.flags != 0 { wanted.add((text, :mark(:set_flags(state.flags)))) }
-    for label in state.labels { wanted.add((text, :mark(:add_label(label)))) }
-  }
-
-  wanted
-}
-
-// The store has to be all records, with just the remaining messages, in the order that they came.
-fn World.read_compacted_store(edit self) {
-  var texts = List<Text>(), offset: Size = 0
-  @stored.clear()
-  while offset < contents(:store).size {
-    record = read_stored(offset)
-    if not record.is_numbering() {
-      text = record.bytes[head_size..].utf8_lossy()
-      expect record.bytes[type_at..] == @mail[text].record.bytes[type_at..]
-      texts.push(text)
-      @mail[text].record = record
-    }
-
-    @stored.push(record)
-    offset = record.end()
-  }
-
-  expect texts == @live()
-}
-
-fn World.read_compacted_journal(edit self, wanted: Set<(Text, Action)>) {
-  @journaled = @read_journal(from: 0)
-  @note_journal_indexed()
-  expect @journaled.size == wanted.size
-  expect Set.of(@journaled.map(change => (change.text, change.action))) == wanted
-}
-
-// Returns false if the mailbox is beyond repair.
-fn World.take_step(edit self, step: Step) -> Bool {
-  match step {
-    :deliver => @deliver()
-    :delete(pick) => @change(pick, :delete)
-    :label(pick, run, is_added) => for i in 0..=Int(run.more) % label_names.size {
-      name = label_names[(run.first + i) % label_names.size]
-      @change(pick, :mark(if is_added { :add_label(name) } else { :remove_label(name) }))
-    }
-    :flag(pick, bits, true) => @change(pick, :mark(:set_flags(bits)))
-    :flag(pick, bits, false) => @change(pick, :mark(:clear_flags(bits)))
-    :catch_up => @catch_up()
-    :rot(at) => _ = harms.harm_file(edit self, :journal, :changed(at))
-    :raise => repairs.raise(edit self)
-    :raise_deleting(pick) => repairs.raise(edit self, pick)
-    :stop_raise => repairs.stop(edit self, wants_new_generation: true)
-    :compact => @compact()
-    :crash(faults) => return crash_and_repair(edit self, faults)
-    :crash_deleting(pick, faults) => return crash_and_repair(edit self, faults, pick)
-    :one_fault(:store, harm) => return crash_and_repair(edit self, Crash { store: harm })
-    :one_fault(:journal, harm) => return crash_and_repair(edit self, Crash { journal: harm })
-    :one_fault(:index, harm) => return crash_and_repair(edit self, Crash { index: harm })
-  }
-
-  true
-}
-
-// Every history starts with three deliveries, and ends with a repair.
-fn live_through(steps: [Step], generation: Generation = 5, ending: Str = ".") {
-  scenarios.run(main.main, autostart: false, files: [("box/journal", "")], () => {
-    var world = World(generation, ending)
-    for _ in 0..3 { world.deliver() }
-    for step in steps + [:crash(Crash {})] {
-      if not world.take_step(step) { return }
-    }
-  })
+import ./history/steps {
+  Run, Step, completable_label, completable_labels, live_through, plain_labels,
 }
 
 test "the rules hold through any history" (steps: List<Step>) with scenarios {
@@ -406,7 +254,7 @@ test "the rules hold in generations that are ahead of the clock" (seed: Int) wit
 
 test "marks that the server has indexed outlast the journal, as their bits move" with scenarios {
   live_through([
-    :label(0, Run { first: 0, more: 19 }, true),
+    :label(0, Run { first: 0, more: u8(plain_labels.size - 1) }, true),
     :label(1, Run { first: 7, more: 9 }, true),
     :flag(1, 0b1111, true),
     :flag(1, 0b0101, false),
@@ -420,10 +268,10 @@ test "marks that the server has indexed outlast the journal, as their bits move"
 test "the rules hold when the next record may complete a torn change" with scenarios {
   set_time_limit(120s)
   is_on = each(true, false)
-  first = each<u8?>(none, 20, 21, 22)
-  changes = [not is_on, is_on].map(is_set => match first {
-    some(at) => Step.label(0, Run { first: at, more: 0 }, is_set)
-    none => Step.flag(0, 'M', is_set)
+  label = each([none] + List.filled_by(completable_labels.size, at => some(completable_label(at))))
+  changes = [not is_on, is_on].map(is_set => match label {
+    some(run) => Step.label(0, run, is_set)
+    none => Step.flag(0, 'M', is_set)  // These flags are the byte that a record starts with.
   })
 
   // Another message's flag is lost too if it rots, so then there's always something to restore.
@@ -460,7 +308,7 @@ test "the rules hold when the store's end keeps losing a few bytes" (seed: Int) 
   ending = one_of(edit rng, endings)
   for _ in 0..6 {
     (pick, at) = (u8(rng.below(256)), u16(ending.size - 1))
-    label: Step = :label(pick, Run { first: 20, more: 0 }, true)
+    label: Step = :label(pick, completable_label(0), true)
     steps.push(:deliver)
     steps.push(one_of<Step>(edit rng, [:deliver, :delete(pick), label, label, :raise]))
     crash = Crash {
