@@ -1,8 +1,8 @@
 // Runs a mailbox through histories of deliveries, changes, crashes, repairs and compactions, and
 // checks the rules in NOTES.md against what its clients were told. The model and the checks are in
 // history/, where steps.tests is the place to start.
-import random
 import server/scenarios
+import ./history/dice { Dice }
 import ./history/harms { Crash, Delivery, Harm }
 import ./history/steps {
   Run, Step, completable_label, completable_labels, live_through, plain_labels,
@@ -13,38 +13,20 @@ test "the rules hold through any history" (steps: List<Step>) with scenarios {
   live_through(steps)
 }
 
-fn one_of<T: Copy>(edit rng: random.Rng, items: [T]) -> T { items[rng.below(items.size)] }
-
-// Generated steps soon ruin the store, so these only harm the part that's been added lately.
-fn crash_near_end(edit rng: random.Rng) -> Crash {
-  (byte, old_index) = (u8(rng.below(256)), u8(rng.below(256)))
-  Crash {
-    delivery: one_of<Delivery>(edit rng, [:idle, :idle, :torn(byte), :unindexed]),
-    store: one_of<Harm>(edit rng, [
-      :unharmed,
-      :last_record_changed(byte),
-      :last_record_changed(byte % 82),
-      :cut(byte),
-      :last_record_gone,
-    ]),
-    index: one_of<Harm>(edit rng, [:unharmed, :unharmed, :removed, :stale(old_index)]),
-  }
-}
-
 test "the rules hold through a long run of crashes" (seed: Int) with scenarios {
   set_time_limit(120s)
-  var rng = random.new(seed), steps = List<Step>()
+  var dice = Dice(seed), steps = List<Step>()
   for _ in 0..8 {
-    pick = u8(rng.below(256))
+    pick = dice.byte()
     steps.push(:deliver)
-    steps.push(one_of<Step>(edit rng, [
+    steps.push(dice.one_of<Step>([
       :deliver,
       :delete(pick),
       :flag(pick, pick, true),
       :catch_up,
       :raise,
     ]))
-    for _ in 0..=rng.below(2) { steps.push(:crash(crash_near_end(edit rng))) }
+    for _ in 0..dice.one_to(2) { steps.push(:crash(dice.crash_near_end())) }
   }
 
   live_through(steps)
@@ -52,19 +34,13 @@ test "the rules hold through a long run of crashes" (seed: Int) with scenarios {
 
 test "the rules hold when the journal keeps losing changes" (seed: Int) with scenarios {
   set_time_limit(120s)
-  var rng = random.new(seed), steps = List<Step>()
+  var dice = Dice(seed), steps = List<Step>()
   for _ in 0..6 {
-    for _ in 0..4 {
-      (pick, bits, is_on) = (u8(rng.below(256)), u8(rng.below(256)), rng.below(2) == 0)
-      run = Run { first: bits % 4, more: bits % 3 }
-      change = one_of<Step>(edit rng, [:flag(pick, bits, is_on), :label(pick, run, is_on)])
-      steps.push(one_of<Step>(edit rng, [change, change, change, :deliver, :delete(pick)]))
-    }
-
-    at = u16(rng.below(1 << 16))
-    journal = one_of<Harm>(edit rng, [:changed(at), :cut(at), :cut(at % 500), :removed])
-    crash = if rng.below(4) == 0 { crash_near_end(edit rng) } else { Crash {} }
-    steps.push(one_of<Step>(edit rng, [:catch_up, :catch_up, :raise, :deliver]))
+    steps.append(dice.traffic(deliveries: 1, is_on: [true, false]))
+    at = dice.offset()
+    journal = dice.one_of<Harm>([:changed(at), :cut(at), :cut(at % 500), :removed])
+    crash = if dice.one_in(4) { dice.crash_near_end() } else { Crash {} }
+    steps.push(dice.one_of<Step>([:catch_up, :catch_up, :raise, :deliver]))
     steps.push(:crash(Crash { ..crash, journal }))
   }
 
@@ -73,25 +49,14 @@ test "the rules hold when the journal keeps losing changes" (seed: Int) with sce
 
 test "the rules hold through crashes between compactions" (seed: Int) with scenarios {
   set_time_limit(120s)
-  var rng = random.new(seed), steps = List<Step>()
+  var dice = Dice(seed), steps = List<Step>()
   for _ in 0..5 {
-    for _ in 0..4 {
-      (pick, bits, is_on) = (u8(rng.below(256)), u8(rng.below(256)), rng.below(3) > 0)
-      run = Run { first: bits % 4, more: bits % 3 }
-      change = one_of<Step>(edit rng, [:flag(pick, bits, is_on), :label(pick, run, is_on)])
-      steps.push(one_of<Step>(edit rng, [change, change, :deliver, :deliver, :delete(pick)]))
-    }
-
-    at = u16(rng.below(1 << 16))
-    steps.push(one_of<Step>(edit rng, [
-      :catch_up,
-      :raise,
-      :rot(at),
-      :one_fault(:store, :changed(at)),
-    ]))
+    steps.append(dice.traffic(deliveries: 2, is_on: [false, true, true]))
+    at = dice.offset()
+    steps.push(dice.one_of<Step>([:catch_up, :raise, :rot(at), :one_fault(:store, :changed(at))]))
     steps.push(:compact)
-    steps.push(one_of<Step>(edit rng, [
-      :crash(crash_near_end(edit rng)),
+    steps.push(dice.one_of<Step>([
+      :crash(dice.crash_near_end()),
       :crash(Crash { store: :changed(at), index: :removed }),
       :one_fault(:journal, :cut(at)),
     ]))
@@ -102,14 +67,14 @@ test "the rules hold through crashes between compactions" (seed: Int) with scena
 
 test "the rules hold when repairs delete messages" (seed: Int) with scenarios {
   set_time_limit(120s)
-  var rng = random.new(seed), steps = List<Step>()
+  var dice = Dice(seed), steps = List<Step>()
   for _ in 0..6 {
-    (pick, at) = (u8(rng.below(256)), u16(rng.below(1 << 16)))
+    (pick, at) = (dice.byte(), dice.offset())
     steps.push(:deliver)
-    steps.push(one_of<Step>(edit rng, [:deliver, :delete(pick), :flag(pick, 1, true), :compact]))
-    steps.push(one_of<Step>(edit rng, [:deliver, :catch_up, :raise, :raise_deleting(pick)]))
-    journal = one_of<Harm>(edit rng, [:unharmed, :unharmed, :changed(at), :cut(at), :removed])
-    steps.push(:crash_deleting(u8(rng.below(256)), Crash { ..crash_near_end(edit rng), journal }))
+    steps.push(dice.one_of<Step>([:deliver, :delete(pick), :flag(pick, 1, true), :compact]))
+    steps.push(dice.one_of<Step>([:deliver, :catch_up, :raise, :raise_deleting(pick)]))
+    journal = dice.one_of<Harm>([:unharmed, :unharmed, :changed(at), :cut(at), :removed])
+    steps.push(:crash_deleting(dice.byte(), Crash { ..dice.crash_near_end(), journal }))
   }
 
   live_through(steps)
@@ -129,22 +94,22 @@ test "a repair deletes the message that clients mean, or none, just after a rais
 test "a repair deletes the message that clients mean, however a raise is wiped" (seed: Int)
     with scenarios {
   set_time_limit(120s)
-  var rng = random.new(seed), steps = List<Step>()
+  var dice = Dice(seed), steps = List<Step>()
   for _ in 0..4 {
-    (pick, at, more) = (u8(rng.below(256)), u8(rng.below(256)), u8(rng.below(256)))
+    (pick, at, more) = (dice.byte(), dice.byte(), dice.byte())
     steps.extend([:deliver, :deliver, :delete(pick), :raise])
     crash = Crash {
-      store: one_of<Harm>(edit rng, [
+      store: dice.one_of<Harm>([
         :last_record_changed(at),
         :last_record_wiped(at, more),
         :last_record_wiped(at % 20, more),
       ]),
-      journal: one_of<Harm>(edit rng, [:unharmed, :removed]),
-      index: one_of<Harm>(edit rng, [:unharmed, :removed, :changed(at), :stale(at)]),
-      is_first_repair_stopped: rng.below(2) == 0,
+      journal: dice.one_of<Harm>([:unharmed, :removed]),
+      index: dice.one_of<Harm>([:unharmed, :removed, :changed(at), :stale(at)]),
+      is_first_repair_stopped: dice.one_in(2),
     }
 
-    steps.push(:crash_deleting(u8(rng.below(256)), crash))
+    steps.push(:crash_deleting(dice.byte(), crash))
   }
 
   live_through(steps)
@@ -152,12 +117,12 @@ test "a repair deletes the message that clients mean, however a raise is wiped" 
 
 test "the rules hold when the server carries on after a stopped raise" (seed: Int) with scenarios {
   set_time_limit(120s)
-  var rng = random.new(seed), steps = List<Step>()
+  var dice = Dice(seed), steps = List<Step>()
   for _ in 0..4 {
     steps.push(:deliver)
     for _ in 0..6 {
-      pick = u8(rng.below(256))
-      steps.push(one_of<Step>(edit rng, [
+      pick = dice.byte()
+      steps.push(dice.one_of<Step>([
         :stop_raise,
         :stop_raise,
         :deliver,
@@ -165,18 +130,18 @@ test "the rules hold when the server carries on after a stopped raise" (seed: In
         :delete(pick),
         :delete(pick),
         :flag(pick, 1, true),
-        one_of<Step>(edit rng, [:raise, :compact, :catch_up]),
+        dice.one_of<Step>([:raise, :compact, :catch_up]),
       ]))
     }
 
-    (pick, at) = (u8(rng.below(256)), u16(rng.below(1 << 16)))
-    crash = one_of<Crash>(edit rng, [
+    (pick, at) = (dice.byte(), dice.offset())
+    crash = dice.one_of<Crash>([
       Crash {},
       Crash { index: :removed },
       Crash { store: :changed(at), index: :removed },
-      crash_near_end(edit rng),
+      dice.crash_near_end(),
     ])
-    steps.push(one_of<Step>(edit rng, [:crash(crash), :crash_deleting(pick, crash)]))
+    steps.push(dice.maybe_deleting(pick, crash))
   }
 
   live_through(steps)
@@ -240,12 +205,12 @@ test "the rules hold when a compacted store is cut between any two records" with
 // Nothing is cut here, since only the clock can make up for a numbering that has left no trace.
 test "the rules hold in generations that are ahead of the clock" (seed: Int) with scenarios {
   set_time_limit(120s)
-  var rng = random.new(seed), steps = List<Step>()
+  var dice = Dice(seed), steps = List<Step>()
   for _ in 0..8 {
-    steps.push(one_of<Step>(edit rng, [:deliver, :raise]))
-    for _ in 0..=rng.below(3) {
-      harm: Harm = :last_record_changed(u8(rng.below(256)))
-      steps.push(:crash(Crash { ..crash_near_end(edit rng), store: harm }))
+    steps.push(dice.one_of<Step>([:deliver, :raise]))
+    for _ in 0..dice.one_to(3) {
+      harm: Harm = :last_record_changed(dice.byte())
+      steps.push(:crash(Crash { ..dice.crash_near_end(), store: harm }))
     }
   }
 
@@ -304,20 +269,20 @@ test "the rules hold when the next record may complete a torn message" with scen
 
 test "the rules hold when the store's end keeps losing a few bytes" (seed: Int) with scenarios {
   set_time_limit(120s)
-  var rng = random.new(seed), steps = List<Step>()
-  ending = one_of(edit rng, endings)
+  var dice = Dice(seed), steps = List<Step>()
+  ending = dice.one_of(endings)
   for _ in 0..6 {
-    (pick, at) = (u8(rng.below(256)), u16(ending.size - 1))
+    (pick, at) = (dice.byte(), u16(ending.size - 1))
     label: Step = :label(pick, completable_label(0), true)
     steps.push(:deliver)
-    steps.push(one_of<Step>(edit rng, [:deliver, :delete(pick), label, label, :raise]))
+    steps.push(dice.one_of<Step>([:deliver, :delete(pick), label, label, :raise]))
     crash = Crash {
-      ..crash_near_end(edit rng),
-      store: one_of<Harm>(edit rng, [:cut(at), :cut(at), :cut(0)]),
-      journal: one_of<Harm>(edit rng, [:unharmed, :cut(0)]),
+      ..dice.crash_near_end(),
+      store: dice.one_of<Harm>([:cut(at), :cut(at), :cut(0)]),
+      journal: dice.one_of<Harm>([:unharmed, :cut(0)]),
     }
 
-    steps.push(one_of<Step>(edit rng, [:crash(crash), :crash_deleting(pick, crash)]))
+    steps.push(dice.maybe_deleting(pick, crash))
   }
 
   live_through(steps, ending: ending)
