@@ -13,14 +13,19 @@ pub const ours: MailboxId = [7; 16]
 // Returns a made-up id, for a test that has no real store.
 pub fn id_of(name: u8) -> MessageId { [name; 32] }
 
-// Saves a file with a record for each payload, and opens it.
-pub fn file_of(kind: FileKind, payloads: [List<u8>]) -> io.File {
+// Returns the bytes of a file that has a record for each payload.
+pub fn records_of(kind: FileKind, payloads: [List<u8>]) -> List<u8> {
   var bytes = List<u8>()
   for payload in payloads {
     bytes.append(records.encode(kind, ours, bytes.size, payload))
   }
 
-  io.save("file", bytes)
+  bytes
+}
+
+// Saves such a file, and opens it.
+pub fn file_of(kind: FileKind, payloads: [List<u8>]) -> io.File {
+  io.save("file", records_of(kind, payloads))
   io.open("file")
 }
 

@@ -8,7 +8,7 @@ import server/scenarios {
   write_file,
 }
 import ./fake_server {
-  append, catch_up, contents, create, current_index, deliver, flip, record_change, stop_repair,
+  append, catch_up, contents, current_index, deliver, files_in, flip, record_change, stop_repair,
   truncate,
 }
 import ./helpers { ours }
@@ -17,46 +17,17 @@ import ./index { Index }
 import ./journal { Action }
 import ./marks { Edit }
 import ./records
+import ./scenes {
+  as_dry_run, expect_refusal, kept, raised, sample_damage, sample_kept, sample_listing,
+  sample_totals, with_compacted_sample, with_empty_mailbox, with_mailbox, with_sample,
+}
 import ./store
-
-// Runs a test's commands beside a healthy mailbox in generation 5, with messages 1 to 3. In the
-// store, they start at offsets 81, 165 and 249, and it ends at 333.
-fn with_mailbox(scene: fn()) {
-  scenarios.run(main, autostart: false, files: [("box/journal", "")], () => {
-    create(5)
-    for text in ["one", "two", "six"] { _ = deliver(text) }
-    scene()
-  })
-}
-
-fn all_files() -> List<List<u8>?> {
-  ["store", "journal", "index"].map(name => read_file_bytes("box/{name}"))
-}
-
-fn kept(exit_code: Int, findings: Str) -> CommandResult {
-  verdict = "generation 5 kept\nclients can keep the numbers that they have from it\n"
-  CommandResult { exit_code, stdout: "{findings}\n{verdict}" }
-}
-
-fn raised(findings: Str, reason: Str) -> CommandResult {
-  verdict = "generation raised to {current_index().counter.generation}, since {reason}"
-  CommandResult {
-    exit_code: 1,
-    stdout: "{findings}\n{verdict}\nclients must download everything again\n",
-  }
-}
-
-fn expect_refusal(message: Str, command: Str = "repair box") {
-  before = all_files()
-  expect run_command(command) == CommandResult { exit_code: 2, stderr: "reindex: {message}\n" }
-  expect all_files() == before
-}
 
 test "a healthy mailbox is left as it was" with scenarios {
   with_mailbox(() => {
-    before = all_files()
+    before = files_in("box")
     expect run_command("repair box") == kept(0, "3 messages, 0 deleted, next number 4")
-    expect all_files() == before
+    expect files_in("box") == before
   })
 }
 
@@ -67,11 +38,11 @@ test "a lost index is rebuilt with the same numbers" with scenarios {
     expect run_command("repair box")
       == kept(0, "index: missing\n2 messages, 1 deleted, next number 4")
 
-    before = all_files()
+    before = files_in("box")
     flip(:index, 70)
     expect run_command("repair box")
       == kept(0, "index: damaged\n2 messages, 1 deleted, next number 4")
-    expect all_files() == before
+    expect files_in("box") == before
   })
 }
 
@@ -179,28 +150,22 @@ test "what a repair kept from a lost journal outlasts the index" with scenarios 
 }
 
 test "the sample's changes are restored once, and outlast its index" with scenarios {
-  scenarios.run(main, autostart: false, () => {
-    torn = "store: 90 bytes damaged at offset 397\n"
-    restored = "journal: 583 bytes missing from the end\njournal: changes restored for 3 messages\n"
-    rest = "2 messages, 1 deleted, next number 6\ngeneration 1 kept\n"
-      + "clients can keep the numbers that they have from it\n"
-    expect run_command("sample demo") == CommandResult {}
-    expect run_command("repair demo") == CommandResult { exit_code: 3, stdout: torn + rest }
+  with_sample(() => {
+    findings = "{sample_damage}\n{sample_totals}"
+    expect run_command("repair box") == sample_kept(3, findings)
 
-    write_file("demo/journal", "")
-    report = torn + restored + rest
-    expect run_command("repair -n demo")
-      == CommandResult { exit_code: 3, stdout: report + "dry run: nothing was written\n" }
-    expect read_file_bytes("demo/journal") == []
-    expect run_command("repair demo") == CommandResult { exit_code: 3, stdout: report }
-    expect run_command("repair demo") == CommandResult { stdout: torn + rest }
+    write_file("box/journal", "")
+    restored = "journal: 583 bytes missing from the end\njournal: changes restored for 3 messages"
+    report = sample_kept(3, "{sample_damage}\n{restored}\n{sample_totals}")
+    expect run_command("repair -n box") == as_dry_run(report)
+    expect read_file_bytes("box/journal") == []
+    expect run_command("repair box") == report
+    expect run_command("repair box") == sample_kept(0, findings)
 
-    write_file("demo/index", "")
-    expect run_command("repair demo")
-      == CommandResult { exit_code: 3, stdout: "{torn}index: damaged\n{rest}" }
-    lines = "2 2f07f700b6cd seen \"travel\"\n3 de1ef6c22882 \"work\"\n"
-    expect run_command("show demo")
-      == CommandResult { stdout: "generation 1, next number 6\n{lines}" }
+    write_file("box/index", "")
+    expect run_command("repair box")
+      == sample_kept(3, "{sample_damage}\nindex: damaged\n{sample_totals}")
+    expect run_command("show box") == CommandResult { stdout: sample_listing }
   })
 }
 
@@ -242,10 +207,10 @@ test "what an earlier repair left in the index alone is restored, and isn't a lo
     counts = "2 messages, 1 deleted, next number 4"
     expect run_command("repair box") == kept(0, "journal: changes restored for 1 message\n{counts}")
 
-    before = all_files()
+    before = files_in("box")
     remove_file("box/index")
     expect run_command("repair box") == kept(0, "index: missing\n{counts}")
-    expect all_files() == before
+    expect files_in("box") == before
   })
 }
 
@@ -375,8 +340,7 @@ test "restored changes don't pass for the server's having used a raised generati
 }
 
 test "a new mailbox's first numbering isn't taken for a raise" with scenarios {
-  scenarios.run(main, autostart: false, files: [("box/journal", "")], () => {
-    create(5)
+  with_empty_mailbox(() => {
     remove_file("box/index")
     expect run_command("repair box")
       == kept(0, "index: missing\n0 messages, 0 deleted, next number 1")
@@ -387,10 +351,10 @@ test "a dry run writes nothing" with scenarios {
   with_mailbox(() => {
     remove_file("box/index")
     truncate(:store, 300)
-    before = all_files()
+    before = files_in("box")
     outcome = run_command("repair --dry-run box")
     expect outcome.exit_code == 1 and outcome.stdout.ends_with("dry run: nothing was written\n")
-    expect all_files() == before
+    expect files_in("box") == before
   })
 }
 
@@ -449,9 +413,9 @@ test "show lists the index as it stands" with scenarios {
 
 test "a sample never overwrites a mailbox" with scenarios {
   with_mailbox(() => {
-    before = all_files()
+    before = files_in("box")
     outcome = run_command("sample box")
-    expect outcome.exit_code == 2 and outcome.stderr.contains("empty") and all_files() == before
+    expect outcome.exit_code == 2 and outcome.stderr.contains("empty") and files_in("box") == before
   })
 }
 
@@ -724,26 +688,21 @@ test "several repairs at once raise the generation only once" with scenarios {
 }
 
 test "the sample's messages are deleted by their numbers" with scenarios {
-  scenarios.run(main, autostart: false, () => {
-    torn = "store: 90 bytes damaged at offset 397\n"
-    verdict = "generation 1 kept\nclients can keep the numbers that they have from it\n"
-    (one_left, none_left) =
-      ("1 message, 2 deleted, next number 6\n", "0 messages, 3 deleted, next number 6\n")
-    expect run_command("sample box") == CommandResult {}
+  with_sample(() => {
+    one_left = "1 message, 2 deleted, next number 6"
+    none_left = "0 messages, 3 deleted, next number 6"
     expect_refusal(
       "can't delete message 4: no intact message has that number",
       "repair box --delete 2 --delete 4",
     )
 
-    before = all_files()
-    expect run_command("repair box -n --delete 3 --delete 2 --delete 3") == CommandResult {
-      exit_code: 3,
-      stdout: "{torn}deleted: message 2\ndeleted: message 3\n{none_left}{verdict}{dry_run_line}",
-    }
+    before = files_in("box")
+    both = sample_kept(3, "{sample_damage}\ndeleted: message 2\ndeleted: message 3\n{none_left}")
+    expect run_command("repair box -n --delete 3 --delete 2 --delete 3") == as_dry_run(both)
+    expect files_in("box") == before
 
-    expect all_files() == before
     expect run_command("repair box --delete 3 --delete 1")
-      == CommandResult { exit_code: 3, stdout: "{torn}deleted: message 3\n{one_left}{verdict}" }
+      == sample_kept(3, "{sample_damage}\ndeleted: message 3\n{one_left}")
     expect run_command("show box")
       == CommandResult { stdout: "generation 1, next number 6\n2 2f07f700b6cd seen \"travel\"\n" }
     wrong = run_command("repair box --delete 0")
@@ -751,11 +710,10 @@ test "the sample's messages are deleted by their numbers" with scenarios {
 
     removed = "store: 2 deleted messages removed, 211 bytes\nstore: 90 damaged bytes set aside\n"
     expect run_command("compact box") == CommandResult {
-      stdout: "{removed}journal: 6 changes reduced to 4\n{one_left}generation 1 kept\n",
+      stdout: "{removed}journal: 6 changes reduced to 4\n{one_left}\ngeneration 1 kept\n",
     }
 
-    expect run_command("repair box --delete 2")
-      == CommandResult { stdout: "deleted: message 2\n{none_left}{verdict}" }
+    expect run_command("repair box --delete 2") == sample_kept(0, "deleted: message 2\n{none_left}")
   })
 }
 
@@ -765,7 +723,7 @@ test "a deletion leaves the files as its user's would, with or without an index"
     (journaled, indexed) = (contents(:journal), contents(:index))
     record_change(2, :delete)
     _ = run_command("repair box")
-    wanted = all_files()
+    wanted = files_in("box")
 
     write_file("box/journal", journaled)
     has_index = each(true, false)
@@ -774,8 +732,8 @@ test "a deletion leaves the files as its user's would, with or without an index"
     counts = "2 messages, 1 deleted, next number 4"
     command = "repair box --delete 2 --delete=02"
     expect run_command(command) == kept(0, "{findings}deleted: message 2\n{counts}")
-    expect all_files() == wanted
-    expect run_command(command) == kept(0, counts) and all_files() == wanted
+    expect files_in("box") == wanted
+    expect run_command(command) == kept(0, counts) and files_in("box") == wanted
   })
 }
 
@@ -845,7 +803,7 @@ test "a number that no intact message has refuses the whole repair" with scenari
 
 test "anything but a whole number from 1 up is a wrong command line" with scenarios {
   with_mailbox(() => {
-    before = all_files()
+    before = files_in("box")
     for value in [
       "", "=", " 0", " 00", " -1", " +1", " 1.0", " 1,2", " 1e0", " 0x1", " two", " ２",
     ] {
@@ -853,7 +811,7 @@ test "anything but a whole number from 1 up is a wrong command line" with scenar
       expect outcome.exit_code == 2 and outcome.stdout == "" and outcome.stderr.contains("--delete")
     }
 
-    expect all_files() == before
+    expect files_in("box") == before
     expect run_command("repair --help").stdout.contains("--delete NUMBER")
   })
 }
@@ -966,14 +924,6 @@ test "several repairs at once delete a message only once, and no other" with sce
   })
 }
 
-// Runs a test's commands beside a new sample, where "Your flight" is 2 and "Minutes" is 3.
-fn with_sample(scene: fn()) {
-  scenarios.run(main, autostart: false, () => {
-    expect run_command("sample box") == CommandResult {}
-    scene()
-  })
-}
-
 fn deliver_after_stopped_raise() {
   _ = run_command("repair box")
   stop_repair("repair box --new-generation")
@@ -999,8 +949,7 @@ test "a delivery after a stopped raise doesn't keep it from being reported" with
     deliver_after_stopped_raise()
     record_change(6, :delete)
     remove_file("box/index")
-    findings =
-      "store: 90 bytes damaged at offset 397\nindex: missing\n2 messages, 2 deleted, next number 3"
+    findings = "{sample_damage}\nindex: missing\n2 messages, 2 deleted, next number 3"
     expect run_command("repair box")
       == raised(findings, "an earlier repair raised it, and may not have finished")
   })
@@ -1042,35 +991,26 @@ test "the sample's torn delivery refuses a number until its index is rebuilt" wi
 }
 
 test "a compacted sample's message is deleted without an index" with scenarios {
-  with_sample(() => {
-    for command in ["repair box", "compact box"] { _ = run_command(command) }
+  with_compacted_sample(() => {
     write_file("box/index", "")
-    expect run_command("repair box --delete 3") == CommandResult {
-      stdout: "index: damaged\ndeleted: message 3\n1 message, 2 deleted, next number 6\n"
-        + "generation 1 kept\nclients can keep the numbers that they have from it\n",
-    }
+    expect run_command("repair box --delete 3")
+      == sample_kept(0, "index: damaged\ndeleted: message 3\n1 message, 2 deleted, next number 6")
   })
 }
 
 test "mail that's cut from a compacted store is reported lost, without an index" with scenarios {
-  with_sample(() => {
-    for command in ["repair box", "compact box"] { _ = run_command(command) }
+  with_compacted_sample(() => {
     truncate(:store, 186)
     remove_file("box/index")
-    rest = "1 message, 1 deleted, next number 6\ngeneration 1 kept\n"
-      + "clients can keep the numbers that they have from it\n"
-    expect run_command("repair box") == CommandResult {
-      exit_code: 3,
-      stdout: "lost: message 3 of generation 1\nindex: missing\n{rest}",
-    }
-
-    expect run_command("repair box") == CommandResult { stdout: rest }
+    totals = "1 message, 1 deleted, next number 6"
+    expect run_command("repair box")
+      == sample_kept(3, "lost: message 3 of generation 1\nindex: missing\n{totals}")
+    expect run_command("repair box") == sample_kept(0, totals)
   })
 }
 
 test "a compacted store's cut is no loss if it only took a numbering" with scenarios {
-  with_sample(() => {
-    for command in ["repair box", "compact box"] { _ = run_command(command) }
+  with_compacted_sample(() => {
     truncate(:store, 287)
     remove_file("box/index")
     expect run_command("repair box").exit_code == 0
@@ -1102,9 +1042,11 @@ test "a deletion can be repeated when only the index had its number" with scenar
     expect first.stdout.contains("deleted: message 2\n")
     expect run_command("show box").stdout.ends_with("\n1 2f07f700b6cd seen \"travel\"\n")
 
-    before = all_files()
+    before = files_in("box")
     again = run_command("repair box --delete 2")
-    expect again.exit_code == 0 and not again.stdout.contains("deleted:") and all_files() == before
+    expect again.exit_code == 0
+      and not again.stdout.contains("deleted:")
+      and files_in("box") == before
 
     // The deletion still doesn't pass for the server's having used the generation.
     remove_file("box/index")
@@ -1119,8 +1061,8 @@ test "a second repair keeps the generation after a message has lost its last M" 
     first = run_command("repair box")
     expect first.exit_code == 3 and first.stdout.contains("lost: message 4 of generation 5\n")
 
-    before = all_files()
-    expect run_command("repair box").exit_code == 0 and all_files() == before
+    before = files_in("box")
+    expect run_command("repair box").exit_code == 0 and files_in("box") == before
     expect current_index().counter.generation == 5
   })
 }

@@ -1,15 +1,8 @@
 import codec
 import system { FakeDisk }
+import ./helpers { ours, records_of }
 
 with Fs, Disk, FileInfo, FileControl = FakeDisk.new()
-
-const ours: MailboxId = [7; 16]
-
-fn file_of(payloads: [List<u8>]) -> List<u8> {
-  var bytes = List<u8>()
-  for payload in payloads { bytes.append(encode(:store, ours, bytes.size, payload)) }
-  bytes
-}
 
 fn scan_bytes(bytes: [u8]) -> (List<List<u8>>, Condition) {
   Fs.files["file"] = copy bytes
@@ -30,12 +23,12 @@ test "the layout is the one in FORMAT.md" {
 }
 
 test "records read back" (payloads: List<List<u8>>) {
-  bytes = file_of(payloads)
+  bytes = records_of(:store, payloads)
   expect scan_bytes(bytes) == (payloads, Condition { size: bytes.size, intact_end: bytes.size })
 }
 
 test "a changed byte costs just the record that it's in" {
-  var bytes = file_of(["one", "two", "six"])
+  var bytes = records_of(:store, ["one", "two", "six"])
   bytes[67 + each(0..67)] ^= each(u8(1), 0x80)
   (payloads, condition) = scan_bytes(bytes)
   expect payloads == ["one", "six"]
@@ -44,7 +37,7 @@ test "a changed byte costs just the record that it's in" {
 
 test "a torn record is completable exactly when the next one would make it intact" {
   payload = concat(["one", marker(:store, ours)[..each(0, 1, 4, 19)]])
-  whole = file_of(["two", payload])
+  whole = records_of(:store, ["two", payload])
   torn = whole[..each(67..whole.size)]
   (later, _) = scan_bytes(concat([torn, encode(:store, ours, torn.size, "six")]))
   (_, condition) = scan_bytes(torn)
@@ -61,13 +54,13 @@ test "a torn record is completable exactly when the next one would make it intac
 
 test "a file that's cut short keeps its whole records" {
   left = each(1..67)
-  (payloads, condition) = scan_bytes(file_of(["one", "two"])[..67 + left])
+  (payloads, condition) = scan_bytes(records_of(:store, ["one", "two"])[..67 + left])
   expect payloads == ["one"]
   expect condition.damage == [Span { offset: 67, size: left }] and condition.intact_end == 67
 }
 
 test "a record that was added after a torn one is found" {
-  var bytes = file_of([List.filled(100, u8('x'))])
+  var bytes = records_of(:store, [List.filled(100, u8('x'))])
   bytes.truncate(each(1..164))
   bytes.append(encode(:store, ours, bytes.size, "later"))
   expect scan_bytes(bytes).0 == ["later"]
@@ -85,13 +78,13 @@ test "a record inside a damaged message isn't taken for a real one" {
     encode(:store, ours, 0, "from a backup"),
     encode(:journal, ours, header_size, "from another file"),
   )
-  var bytes = file_of([planted, "real"])
+  var bytes = records_of(:store, [planted, "real"])
   bytes[0] ^= 1
   expect scan_bytes(bytes).0 == ["real"]
 }
 
 test "a size that's beyond the file is damage" {
-  var bytes = file_of(["one"])
+  var bytes = records_of(:store, ["one"])
   bytes.store_le64(marker_size, each(u64(4), 1 << 55, ~u64(0)))
   bytes.store_le32(checked_size, header_checksum(0, bytes[..checked_size]))
   expect scan_bytes(bytes).1 == Condition { size: 67, damage: [Span { offset: 0, size: 67 }] }
@@ -100,7 +93,7 @@ test "a size that's beyond the file is damage" {
 test "a record is found even if its first bytes happen to complete a torn one" {
   lost = each(1..=4)
   torn = concat(["TEA", "MBS1".bytes[..lost]])
-  var bytes = file_of([torn])
+  var bytes = records_of(:store, [torn])
   bytes.truncate(bytes.size - lost)
   bytes.append(encode(:store, ours, bytes.size, "later"))
   expect scan_bytes(bytes) == ([torn, "later"], Condition { size: 136, intact_end: 136 })
@@ -123,7 +116,7 @@ test "a remnant is found wherever the reads happen to end, despite one wrong byt
 
 test "a torn record doesn't take its head from the next one" {
   left = each(1..=68)
-  bytes = file_of(["first"])[..left] + encode(:store, ours, left, "later")[..67]
+  bytes = records_of(:store, ["first"])[..left] + encode(:store, ours, left, "later")[..67]
   heads = remnants_of(bytes).map(remnant => remnant.head.utf8_lossy())
   expect heads.join(" ") == if left < 67 { "lat" } else { "fir lat" }
 }

@@ -7,46 +7,34 @@ import server/scenarios {
   write_file,
 }
 import ./fake_server {
-  append, catch_up, contents, create, current_index, deliver, files_in, flip, record_change,
-  truncate,
+  append, catch_up, contents, current_index, deliver, files_in, flip, record_change, truncate,
 }
 import ./helpers { ours }
 import ./identity { Counter, MessageId }
-import ./main
 import ./marks { Marks }
+import ./scenes {
+  as_dry_run, expect_refusal, sample_damage, sample_kept, sample_listing, sample_totals,
+  with_mailbox, with_sample,
+}
 import ./store
 
-// The mailbox is in generation 5. Messages 1 to 3 start at offsets 81, 165 and 249, and end at 333.
-fn with_mailbox(scene: fn()) {
-  scenarios.run(main.main, autostart: false, files: [("box/journal", "")], () => {
-    create(5)
-    for text in ["one", "two", "six"] { _ = deliver(text) }
-    scene()
-  })
-}
+const needs_repair = "the mailbox can't be compacted as it is, so run a repair first"
 
 fn compacted(findings: Str) -> CommandResult {
   CommandResult { stdout: "{findings}\ngeneration 5 kept\n" }
 }
 
 test "the sample is compacted once it has been repaired" with scenarios {
-  scenarios.run(main.main, autostart: false, () => {
-    totals = "2 messages, 1 deleted, next number 6\ngeneration 1 kept\n"
-    advice = "clients can keep the numbers that they have from it\n"
-    expect run_command("sample box") == CommandResult {}
-    refused = run_command("compact box")
-    expect refused.exit_code == 2 and refused.stdout == "" and refused.stderr.contains("repair")
-    expect run_command("repair box") == CommandResult {
-      exit_code: 3,
-      stdout: "store: 90 bytes damaged at offset 397\n{totals}{advice}",
-    }
+  with_sample(() => {
+    totals = "{sample_totals}\ngeneration 1 kept\n"
+    expect_refusal(needs_repair, "compact box")
+    expect run_command("repair box") == sample_kept(3, "{sample_damage}\n{sample_totals}")
 
     before = files_in("box")
     report = "store: 1 deleted message removed, 110 bytes\nstore: 90 damaged bytes set aside\n"
       + "journal: 5 changes reduced to 4\n{totals}"
     for option in ["-n", "--dry-run"] {
-      expect run_command("compact {option} box")
-        == CommandResult { stdout: "{report}dry run: nothing was written\n" }
+      expect run_command("compact {option} box") == as_dry_run(CommandResult { stdout: report })
     }
 
     expect files_in("box") == before and files_in("box/damaged").is_empty()
@@ -58,11 +46,9 @@ test "the sample is compacted once it has been repaired" with scenarios {
 
     after = files_in("box")
     write_file("box/index", "")
-    expect run_command("repair box") == CommandResult { stdout: "index: damaged\n{totals}{advice}" }
+    expect run_command("repair box") == sample_kept(0, "index: damaged\n{sample_totals}")
     expect files_in("box") == after
-    lines = "2 2f07f700b6cd seen \"travel\"\n3 de1ef6c22882 \"work\"\n"
-    expect run_command("show box")
-      == CommandResult { stdout: "generation 1, next number 6\n{lines}" }
+    expect run_command("show box") == CommandResult { stdout: sample_listing }
   })
 }
 
@@ -137,13 +123,8 @@ test "a mailbox that needs a repair isn't compacted" with scenarios {
       }
     }
 
-    before = files_in("box")
-    message = "reindex: the mailbox can't be compacted as it is, so run a repair first\n"
-    for command in ["compact box", "compact -n box"] {
-      expect run_command(command) == CommandResult { exit_code: 2, stderr: message }
-    }
-
-    expect files_in("box") == before and files_in("box/damaged").is_empty()
+    for command in ["compact box", "compact -n box"] { expect_refusal(needs_repair, command) }
+    expect files_in("box/damaged").is_empty()
   })
 }
 
