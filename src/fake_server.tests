@@ -25,6 +25,15 @@ pub fn truncate(kind: FileKind, size: Size) {
   write_file("box/{kind.name}", contents(kind)[..size])
 }
 
+// Tears the file's last record, by cutting off one byte.
+pub fn tear(kind: FileKind) { truncate(kind, contents(kind).size - 1) }
+
+pub fn overwrite(kind: FileKind, offset: Size, text: Str) {
+  var bytes = contents(kind)
+  bytes[offset..offset + text.size].copy_from(text)
+  write_file("box/{kind.name}", bytes)
+}
+
 pub fn flip(kind: FileKind, offset: Size) {
   var bytes = contents(kind)
   bytes[offset] ^= 1
@@ -144,6 +153,9 @@ pub fn catch_up(changes: [(Number, Action)]) {
   fresh.journal_size = contents(:journal).size
   save_index(fresh)
 }
+
+// Leaves changes in the index alone, as a repair that didn't restore them would have.
+pub fn leave_in_index(changes: [(Number, Action)]) { catch_up(changes) }
 
 // Leaves the files as a repair does if it's stopped once it has added to the store.
 pub fn stop_repair(command: Str) {

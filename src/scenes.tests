@@ -1,6 +1,6 @@
 // The mailboxes that tests run the real main beside, on a simulated machine, and what it reports.
-import server/scenarios { CommandResult, run_command }
-import ./fake_server { create, current_index, deliver, files_in }
+import server/scenarios { CommandResult, main_host, run_command }
+import ./fake_server { create, current_index, deliver, files_in, stop_repair }
 import ./main
 
 // Runs a test's commands beside a mailbox in generation 5 that has had no mail.
@@ -36,6 +36,13 @@ pub fn with_compacted_sample(scene: fn()) {
   })
 }
 
+// Delivers message 6 to the sample in generation 1, though its store has a later one.
+pub fn deliver_after_stopped_raise() {
+  _ = run_command("repair box")
+  stop_repair("repair box --new-generation")
+  expect deliver("Subject: New\r\n\r\n").number == 6
+}
+
 // What a repair finds in the sample, and what `show` lists afterwards.
 pub const sample_damage = "store: 90 bytes damaged at offset 397"
 pub const sample_totals = "2 messages, 1 deleted, next number 6"
@@ -69,3 +76,12 @@ pub fn expect_refusal(message: Str, command: Str = "repair box") {
   expect run_command(command) == CommandResult { exit_code: 2, stderr: "reindex: {message}\n" }
   expect files_in("box") == before
 }
+
+// The index has to list just the message "two", under this number and labeled "work".
+pub fn expect_only_second_message(number: Int) {
+  lines = run_command("show box").stdout.lines().map(line => Text(line))
+  expect lines[1..] == ["{number} b62fc194a853 \"work\""]
+}
+
+// Whether a file still has bytes that could be neither synced nor cut off.
+pub fn has_doomed_bytes() -> Bool { main_host().edit_disk(disk => disk.has_lost_writes()) }
