@@ -4,7 +4,7 @@ import server/scenarios { CommandResult, remove_file, run_command, write_file }
 import ./fake_server { append, contents, current_index, files_in, flip, record_change, truncate }
 import ./helpers { ours }
 import ./records
-import ./scenes { expect_refusal, kept, with_mailbox }
+import ./scenes { expect_refusal, kept, sample_damage, sample_kept, with_mailbox, with_sample }
 import ./store
 
 test "a healthy mailbox is left as it was" with scenarios {
@@ -84,5 +84,36 @@ test "a sample never overwrites a mailbox" with scenarios {
     before = files_in("box")
     outcome = run_command("sample box")
     expect outcome.exit_code == 2 and outcome.stderr.contains("empty") and files_in("box") == before
+  })
+}
+
+test "the sample is shown, repaired and compacted, until it's beyond repair" with scenarios {
+  with_sample(() => {
+    again = run_command("sample box")
+    expect again.exit_code == 2 and again.stdout == "" and again.stderr.contains("empty")
+    lines = "1 4bb06df64240 \"adverts\"\n2 2f07f700b6cd \"travel\"\n3 de1ef6c22882\n"
+    expect run_command("show box")
+      == CommandResult { stdout: "generation 1, next number 4\n{lines}" }
+
+    write_file("box/journal", "torn")
+    totals = "3 messages, 0 deleted, next number 6"
+    expect run_command("repair box") == sample_kept(3, """
+      {sample_damage}
+      journal: 4 bytes damaged at offset 0
+      journal: 235 bytes missing from the end
+      journal: changes restored for 2 messages
+      {totals}
+      """)
+
+    set_aside = "store: 90 damaged bytes set aside\njournal: 4 damaged bytes set aside"
+    expect run_command("compact box")
+      == CommandResult { stdout: "{set_aside}\n{totals}\ngeneration 1 kept\n" }
+
+    write_file("box/index", "")
+    expect_refusal("the index is missing or damaged, so repair the mailbox first", "show box")
+    write_file("box/store", "junk")
+    expect_refusal("the store has no intact record")
+    write_file("bare/journal", "")
+    expect_refusal("there's no store", "repair bare")
   })
 }
