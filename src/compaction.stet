@@ -154,11 +154,11 @@ fn changes_to_keep(changes: [Change], fresh: Index) -> List<(Binding, Action)> {
       and any change in changes { change.message == message }
   }
 
-  named = last_names(changes)
-  deletions = named.keys().filter(id => fresh.deleted.has(id)).map(id => (id, Action.delete))
+  names = last_names(changes)
+  deletions = names.keys().filter(id => fresh.deleted.has(id)).map(id => (id, Action.delete))
   added = deletions + repair.lost_edits([], fresh)
   kept = added.map(((id, action)) => {
-    (named.get(id) else panic("its marks came from the journal"), action)
+    (names.get(id) else panic("its marks came from the journal"), action)
   })
 
   proof repair.gives_marks(fresh, added, kept)
@@ -171,9 +171,9 @@ fn last_names(changes: [Change]) -> Map<MessageId, Binding> {
     message.id == id and any change in changes { change.message == message }
   }
 
-  var named = Map<MessageId, Binding>()
-  for change in changes { named[change.message.id] = change.message }
-  named
+  var names = Map<MessageId, Binding>()
+  for change in changes { names[change.message.id] = change.message }
+  names
 }
 
 // Whether the remaining messages' own records give their numbers, and the last gives the counter.

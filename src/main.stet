@@ -73,7 +73,7 @@ fn repair_mailbox(path: Path, options: RepairOptions) -> Report {
   }
 
   // Nothing is planned, and so nothing is written, unless each number has been found.
-  claim before repair.plan(named: given) {
+  claim before repair.plan(targets: given) {
     last deleting.find_messages returned found and identical(found, given)
   }
 
@@ -98,9 +98,9 @@ fn repair_mailbox(path: Path, options: RepairOptions) -> Report {
   folder = if options.dry_run { io.Folder.open_to_read(path) } else { io.Folder.open_to_edit(path) }
   _lock = folder.lock(shared: options.dry_run)
   (id, files) = disk.load(folder)
-  named =
+  targets =
     deleting.find_messages(files, Set.of(options.delete.map(digits => message_number(digits))))
-  plan = repair.plan(files, Clock.now(), options.new_generation, named)
+  plan = repair.plan(files, Clock.now(), options.new_generation, targets)
   var summary = report.describe(files, plan)
   if options.dry_run {
     summary.text.add(dry_run_line)

@@ -12,10 +12,10 @@ import ./store { Store }
 
 pub data Plan {
   index: Index,
-  obstacle: Obstacle?,               // Why the generation is raised, or none if it's kept.
-  store_payload: List<u8>?,          // A numbering to add to the store, before the index is saved.
+  obstacle: Obstacle?,  // Why the generation is raised, or none if it's kept.
+  store_payload: List<u8>?,  // A numbering to add to the store, before the index is saved.
   changes: List<(Binding, Action)>,  // Changes to add to the journal, also before that.
-  deleted: Map<Number, MessageId>,   // The named messages that weren't deleted already.
+  newly_deleted: Map<Number, MessageId>,  // The targets that weren't deleted already.
 }
 
 // Whether the old index or an intact journal record says that the message was deleted.
@@ -59,20 +59,20 @@ pub spec fn has_copy(stored: Store, fresh: Index) -> Bool {
 }
 
 // Whether the old index gives a named message this number, and the store doesn't.
-spec fn is_only_in_index(files: Mailbox, named: Map<Number, MessageId>, known: Binding) -> Bool {
-  named.get(known.number) == known.id
+spec fn is_only_in_index(files: Mailbox, targets: Map<Number, MessageId>, known: Binding) -> Bool {
+  targets.get(known.number) == known.id
     and files.index is some(saved)
     and saved.counter.generation == known.generation
     and saved.entries.get(known.id)?.number == known.number
     and not files.store.bindings.has(known)
 }
 
-// `named` has the messages that the operator wants deleted, by the numbers that were given.
+// `targets` are the messages that the operator wants deleted, by the numbers that were given.
 pub fn plan(
   files: Mailbox,
   now: Moment,
   wants_new_generation: Bool,
-  named: Map<Number, MessageId> = Map(),
+  targets: Map<Number, MessageId> = Map(),
 ) -> Plan {
   // A number that any file gives in the fresh index's generation still means the same message, or
   // nothing, and is never given out again.
@@ -127,7 +127,7 @@ pub fn plan(
       and numbering.can_preserve(
         files,
         live_messages(files.store, deleted_messages(files.index, files.journal.changes))
-          .filter(id => not named.values().has(id)),
+          .filter(id => not targets.values().has(id)),
       ) {
     succeeds and result.obstacle is none
   }
@@ -135,29 +135,29 @@ pub fn plan(
   // It's only refused if the generations have run out.
   claim if numbering.has_generations_left(files) { succeeds }
 
-  // It lists exactly the stored messages that weren't deleted or named, and remembers the others.
+  // It lists exactly the stored messages that aren't deleted or targets, and remembers the others.
   claim if succeeds {
     every id: MessageId {
-      is_deleted = was_deleted(files.index, files.journal.changes, id) or named.values().has(id)
+      is_deleted = was_deleted(files.index, files.journal.changes, id) or targets.values().has(id)
       result.index.entries.has(id) == (files.store.messages.has(id) and not is_deleted)
         and result.index.deleted.has(id) == is_deleted
     }
   }
 
-  // It reports just the named messages that weren't deleted already.
+  // It reports just the targets that weren't deleted already.
   claim if succeeds {
     every number: Number {
       every id: MessageId {
-        (result.deleted.get(number) == id)
-          == (named.get(number) == id and not was_deleted(files.index, files.journal.changes, id))
+        (result.newly_deleted.get(number) == id)
+          == (targets.get(number) == id and not was_deleted(files.index, files.journal.changes, id))
       }
     }
   }
 
-  // A named number only stays in use if the files already give it to a message that isn't named.
+  // A target's number only stays in use if the files already give it to a message that stays.
   claim if succeeds {
     every id, entry in result.index.entries {
-      if named.has(entry.number) {
+      if targets.has(entry.number) {
         generation = result.index.counter.generation
         files.states(Binding { generation, number: entry.number, id })
       }
@@ -191,7 +191,7 @@ pub fn plan(
     every (message, action) in result.changes {
       is_in_force(result.index, message.id, action)
         and (files.store.is_delivery(message)
-          or (is_only_in_index(files, named, message)
+          or (is_only_in_index(files, targets, message)
             and message.generation < result.index.counter.generation))
     }
   }
@@ -204,12 +204,12 @@ pub fn plan(
   // A numbering is added to the store exactly when it has no copy. It's the fresh index's, with any
   // number of that generation which is named and which the store lacks.
   claim if succeeds {
-    retired = numbers_in(result.index.counter.generation, only_in_index(files, named))
+    retired = numbers_in(result.index.counter.generation, only_in_index(files, targets))
     (result.store_payload is none) == (has_copy(files.store, result.index) and retired.is_empty())
   }
 
   claim if succeeds and result.store_payload is some(payload) {
-    retired = numbers_in(result.index.counter.generation, only_in_index(files, named))
+    retired = numbers_in(result.index.counter.generation, only_in_index(files, targets))
     payload == store.numbering_bytes(result.index.counter, result.index.numbers() + retired)
   }
 
@@ -225,11 +225,11 @@ pub fn plan(
   }
 
   var deleted = deleted_messages(files.index, files.journal.changes)
-  newly_deleted = named.filter((_, id) => not deleted.has(id))
-  deleted.extend(named.values())
+  newly_deleted = targets.filter((_, id) => not deleted.has(id))
+  deleted.extend(targets.values())
   live = live_messages(files.store, deleted)
   (chosen, obstacle) =
-    choose_numbering(files, live, now, wants_new_generation, Set.of(named.keys()))
+    choose_numbering(files, live, now, wants_new_generation, Set.of(targets.keys()))
   var fresh = Index {
     counter: chosen.counter,
     store_size: files.store.condition.size,
@@ -240,12 +240,12 @@ pub fn plan(
 
   // A named number has to outlast the old index, or the same command would fail the next time. The
   // store gets it if its generation goes on, since a change in it would pass for the server's.
-  unrecorded = only_in_index(files, named)
+  unrecorded = only_in_index(files, targets)
   retired = numbers_in(fresh.counter.generation, unrecorded)
   former = unrecorded.filter(known => known.generation < fresh.counter.generation)
 
   // With no index and nothing to delete, the fresh index comes from the journal alone.
-  changes = if files.index is none and named.is_empty() {
+  changes = if files.index is none and targets.is_empty() {
     []
   } else {
     lost_changes(files, fresh, former)
@@ -253,13 +253,13 @@ pub fn plan(
 
   fresh.journal_size += journal.encoded_size(changes)
   if tells_numbering(files.store, fresh) and retired.is_empty() {
-    return Plan { index: fresh, obstacle, store_payload: none, changes, deleted: newly_deleted }
+    return Plan { index: fresh, obstacle, store_payload: none, changes, newly_deleted }
   }
 
   // The store has to hold a second copy of the numbering, in case this index is lost in its turn.
   store_payload = store.numbering_payload(fresh.counter, fresh.numbers() + retired)
   fresh.store_size += files.store.separator().size + records.header_size + store_payload.size
-  Plan { index: fresh, obstacle, store_payload, changes, deleted: newly_deleted }
+  Plan { index: fresh, obstacle, store_payload, changes, newly_deleted }
 }
 
 pub fn deleted_messages(saved: Index?, changes: [Change]) -> Set<MessageId> {
@@ -281,12 +281,12 @@ pub fn live_messages(stored: Store, deleted: Set<MessageId>) -> List<MessageId> 
   stored.messages.keys().filter(id => not deleted.has(id))
 }
 
-fn only_in_index(files: Mailbox, named: Map<Number, MessageId>) -> List<Binding> {
-  claim every known: Binding { result.has(known) == is_only_in_index(files, named, known) }
+fn only_in_index(files: Mailbox, targets: Map<Number, MessageId>) -> List<Binding> {
+  claim every known: Binding { result.has(known) == is_only_in_index(files, targets, known) }
 
   saved = files.index else return []
-  stored = Set.of(files.store.bindings.filter(known => named.has(known.number)))
-  named
+  stored = Set.of(files.store.bindings.filter(known => targets.has(known.number)))
+  targets
     .map((number, id) => Binding { generation: saved.counter.generation, number, id })
     .filter(known => saved.entries.get(known.id)?.number == known.number and not stored.has(known))
 }

@@ -71,7 +71,7 @@ test "the store is told the numbering when it has lost track of it" {
   expect made.index.store_size == 200 + records.header_size + payload.size
 }
 
-fn named(pairs: [(Number, u8)]) -> Map<Number, MessageId> {
+fn targets(pairs: [(Number, u8)]) -> Map<Number, MessageId> {
   Map.of(pairs, ((number, name)) => (number, id_of(name)))
 }
 
@@ -79,8 +79,9 @@ test "a named message is deleted as if by its user, unless it already was" {
   var files = healthy("abc")
   if each(true, false) { files.index = none }
   add_change(edit files, binding(5, 1, 'a'), :delete)
-  made = plan(files, now, false, named([(1, 'a'), (3, 'c')]))
-  expect made.changes == [(binding(5, 3, 'c'), Action.delete)] and made.deleted == named([(3, 'c')])
+  made = plan(files, now, false, targets([(1, 'a'), (3, 'c')]))
+  expect made.changes == [(binding(5, 3, 'c'), Action.delete)]
+    and made.newly_deleted == targets([(3, 'c')])
 
   add_change(edit files, binding(5, 3, 'c'), :delete)
   expect made.index == Index { ..plan(files, now, false).index, journal_size: 100 + 113 }
@@ -89,10 +90,10 @@ test "a named message is deleted as if by its user, unless it already was" {
 test "a raise gives no message a number that was named" {
   var files = healthy("abcde")
   add_change(edit files, binding(5, 1, 'a'), :delete)
-  made = plan(files, now, true, named([(1, 'a'), (2, 'b'), (4, 'd')]))
+  made = plan(files, now, true, targets([(1, 'a'), (2, 'b'), (4, 'd')]))
   expect numbers(made) == [('c', 3), ('e', 5)] and made.index.counter.next == 6
 
-  last = plan(files, now, true, named([(5, 'e')]))
+  last = plan(files, now, true, targets([(5, 'e')]))
   expect numbers(last) == [('b', 1), ('c', 2), ('d', 3)] and last.index.counter.next == 4
 }
 
@@ -100,18 +101,18 @@ test "a message that's back doesn't raise the generation if it's named" {
   var files = healthy("ab")
   if edit files.index is some(saved) { _ = saved.entries.swap_remove(id_of('b')) }
   expect plan(files, now, false).obstacle == :returned
-  expect plan(files, now, false, named([(2, 'b')])).obstacle is none
+  expect plan(files, now, false, targets([(2, 'b')])).obstacle is none
 }
 
 test "a named number that only the index has is recorded, though nothing else needs a numbering" {
   var files = healthy("abc")
   files.store.bindings[1] = binding(4, 7, 'b')
-  kept = plan(files, now, false, named([(2, 'b')]))
+  kept = plan(files, now, false, targets([(2, 'b')]))
   listed: List<(Number, MessageId)> = [(1, id_of('a')), (3, id_of('c')), (2, id_of('b'))]
   expect kept.store_payload == store.numbering_payload(kept.index.counter, listed)
   expect kept.changes == [(binding(4, 7, 'b'), Action.delete)]
 
-  raised = plan(files, now, true, named([(2, 'b')]))
+  raised = plan(files, now, true, targets([(2, 'b')]))
   expect raised.store_payload
     == store.numbering_payload(raised.index.counter, raised.index.numbers())
   expect raised.changes == [(binding(5, 2, 'b'), Action.delete)]

@@ -27,7 +27,7 @@ pub fn describe(files: Mailbox, plan: Plan) -> Report {
   }
 
   changed = Set.of(plan.changes.map(((message, _)) => message.id))
-  restored = changed.difference(Set.of(plan.deleted.values())).size
+  restored = changed.difference(Set.of(plan.newly_deleted.values())).size
   if restored > 0 {
     report.add("journal: changes restored for {restored.with_noun("message", "messages")}")
   }
@@ -40,7 +40,7 @@ pub fn describe(files: Mailbox, plan: Plan) -> Report {
     report.add(if files.missing.has(:index) { "index: missing" } else { "index: damaged" })
   }
 
-  for number in plan.deleted.keys().sorted() { report.add("deleted: message {number}") }
+  for number in plan.newly_deleted.keys().sorted() { report.add("deleted: message {number}") }
 
   counter = plan.index.counter
   report.add_totals(plan.index)

@@ -21,13 +21,13 @@ pub fn deletes_no_other(
     every _, entry in result.entries { not numbers.has(entry.number) }
   }
 
-  named = find_messages(files, numbers)
-  fresh = repair.plan(files, now, wants_new_generation, named).index
+  targets = find_messages(files, numbers)
+  fresh = repair.plan(files, now, wants_new_generation, targets).index
   prove not is_superseded(files, fresh.counter.generation)
   prove every id, entry in fresh.entries {
-    if named.get(entry.number) is some(meant) { meant == id }
+    if targets.get(entry.number) is some(meant) { meant == id }
   }
 
-  prove every _, id in named { named.values().has(id) and not fresh.entries.has(id) }
+  prove every _, id in targets { targets.values().has(id) and not fresh.entries.has(id) }
   fresh
 }
