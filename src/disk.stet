@@ -83,10 +83,9 @@ pub fn commit(folder: io.Folder, id: MailboxId, files: Mailbox, plan: Plan) {
   claim before io.Appender.add(appender, bytes) {
     last io.Folder.open_appender(_, name) returned _
       and if name == "store" {
-        separator = files.store.separator()
         plan.store_payload is some(payload)
-          and bytes
-            == separator + records.encode(:store, id, appender.size + separator.size, payload)
+          and appender.size == files.store.condition.size
+          and bytes == files.store.addition(id, payload)
       } else {
         bytes == journal.encode(id, appender.size, plan.changes)
       }
@@ -118,9 +117,7 @@ pub fn commit(folder: io.Folder, id: MailboxId, files: Mailbox, plan: Plan) {
   folder.sync(FileKind.store.name)
   folder.sync(FileKind.journal.name)
   if plan.store_payload is some(payload) {
-    (end, separator) = (files.store.condition.size, files.store.separator())
-    record = records.encode(:store, id, end + separator.size, payload)
-    append(folder, :store, end, separator + record)
+    append(folder, :store, files.store.condition.size, files.store.addition(id, payload))
   }
 
   if not plan.changes.is_empty() {

@@ -215,13 +215,10 @@ pub fn plan(
 
   // The index gives the size that the store will have.
   claim if succeeds {
-    added = if result.store_payload is some(payload) {
-      files.store.separator().size + 64 + payload.size
-    } else {
-      0
+    result.index.store_size == match result.store_payload {
+      some(payload) => files.store.size_with(payload)
+      none => files.store.condition.size
     }
-
-    result.index.store_size == files.store.condition.size + added
   }
 
   var deleted = deleted_messages(files.index, files.journal.changes)
@@ -258,7 +255,7 @@ pub fn plan(
 
   // The store has to hold a second copy of the numbering, in case this index is lost in its turn.
   store_payload = store.numbering_payload(fresh.counter, fresh.numbers() + retired)
-  fresh.store_size += files.store.separator().size + records.header_size + store_payload.size
+  fresh.store_size = files.store.size_with(store_payload)
   Plan { index: fresh, obstacle, store_payload, changes, newly_deleted }
 }
 

@@ -44,10 +44,28 @@ pub fn Store.damaged_end(self) -> Span {
 
 // Returns what has to go before a record that's added, so that a torn one stays torn. Otherwise the
 // next repair would find a message that clients had just been told was lost.
-pub fn Store.separator(self) -> List<u8> {
+fn Store.separator(self) -> List<u8> {
   claim result.is_empty() or result == [0]
 
   if @is_completable { [0] } else { [] }
+}
+
+fn Store.next_offset(self) -> Int { @condition.size + @separator().size }
+
+// Returns the bytes to append to the file, to give it a record with this payload.
+pub fn Store.addition(self, mailbox: MailboxId, payload: [u8]) -> List<u8> {
+  claim result
+    == @separator() + records.encode(:store, mailbox, @condition.size + @separator().size, payload)
+  claim @condition.size + result.size == @size_with(payload)
+
+  @separator() + records.encode(:store, mailbox, @next_offset(), payload)
+}
+
+// Returns the size that the file has after that addition.
+pub fn Store.size_with(self, payload: [u8]) -> Int {
+  claim result == @condition.size + @separator().size + 64 + payload.size
+
+  @next_offset() + records.header_size + payload.size
 }
 
 // Whether this is the first number that the store gives the message.
