@@ -1,5 +1,5 @@
 // Reconciles the three files. This works out what a repair will write, and touches no file.
-part restoring, proofs/repair, proofs/restoring
+part orphans, restoring, proofs/repair, proofs/restoring
 
 import ./identity { Binding, Generation, MessageId, Number }
 import ./index { Entry, Index }
@@ -58,13 +58,15 @@ pub spec fn has_copy(stored: Store, fresh: Index) -> Bool {
     }
 }
 
-// Whether the old index gives a named message this number, and the store doesn't.
-spec fn is_only_in_index(files: Mailbox, targets: Map<Number, MessageId>, known: Binding) -> Bool {
-  targets.get(known.number) == known.id
-    and files.index is some(saved)
-    and saved.counter.generation == known.generation
-    and saved.entries.get(known.id)?.number == known.number
-    and not files.store.bindings.has(known)
+// The numbering that the store lacks, if any. It's the fresh index's, with any orphans.
+spec fn lacking_numbering(
+  files: Mailbox,
+  fresh: Index,
+  targets: Map<Number, MessageId>,
+) -> List<u8>? {
+  extra = orphans_for_store(files, fresh.counter.generation, targets)
+  if has_copy(files.store, fresh) and extra.is_empty() { return none }
+  store.numbering_bytes(fresh.counter, fresh.numbers() + extra)
 }
 
 // `targets` are the messages that the operator wants deleted, by the numbers that were given.
@@ -190,9 +192,7 @@ pub fn plan(
   claim if succeeds {
     every (message, action) in result.changes {
       is_in_force(result.index, message.id, action)
-        and (files.store.is_delivery(message)
-          or (is_only_in_index(files, targets, message)
-            and message.generation < result.index.counter.generation))
+        and is_safe_name(files, result.index, targets, message)
     }
   }
 
@@ -201,16 +201,9 @@ pub fn plan(
     result.index.journal_size == files.journal.condition.size + journal.records_size(result.changes)
   }
 
-  // A numbering is added to the store exactly when it has no copy. It's the fresh index's, with any
-  // number of that generation which is named and which the store lacks.
+  // A numbering is added to the store exactly when it lacks one.
   claim if succeeds {
-    retired = numbers_in(result.index.counter.generation, only_in_index(files, targets))
-    (result.store_payload is none) == (has_copy(files.store, result.index) and retired.is_empty())
-  }
-
-  claim if succeeds and result.store_payload is some(payload) {
-    retired = numbers_in(result.index.counter.generation, only_in_index(files, targets))
-    payload == store.numbering_bytes(result.index.counter, result.index.numbers() + retired)
+    result.store_payload == lacking_numbering(files, result.index, targets)
   }
 
   // The index gives the size that the store will have.
@@ -235,27 +228,13 @@ pub fn plan(
     deleted,
   }
 
-  // A named number has to outlast the old index, or the same command would fail the next time. The
-  // store gets it if its generation goes on, since a change in it would pass for the server's.
-  unrecorded = only_in_index(files, targets)
-  retired = numbers_in(fresh.counter.generation, unrecorded)
-  former = unrecorded.filter(known => known.generation < fresh.counter.generation)
+  // The other two files have to hold a copy of all that, in case this index is lost in its turn.
+  store_payload = numbering_to_add(files, fresh, targets)
+  if store_payload is some(payload) { fresh.store_size = files.store.size_with(payload) }
 
-  // With no index and nothing to delete, the fresh index comes from the journal alone.
-  changes = if files.index is none and targets.is_empty() {
-    []
-  } else {
-    lost_changes(files, fresh, former)
-  }
-
+  is_from_journal = files.index is none and targets.is_empty()
+  changes = if is_from_journal { [] } else { lost_changes(files, fresh, targets) }
   fresh.journal_size += journal.encoded_size(changes)
-  if tells_numbering(files.store, fresh) and retired.is_empty() {
-    return Plan { index: fresh, obstacle, store_payload: none, changes, newly_deleted }
-  }
-
-  // The store has to hold a second copy of the numbering, in case this index is lost in its turn.
-  store_payload = store.numbering_payload(fresh.counter, fresh.numbers() + retired)
-  fresh.store_size = files.store.size_with(store_payload)
   Plan { index: fresh, obstacle, store_payload, changes, newly_deleted }
 }
 
@@ -276,20 +255,6 @@ pub fn live_messages(stored: Store, deleted: Set<MessageId>) -> List<MessageId> 
   }
 
   stored.messages.keys().filter(id => not deleted.has(id))
-}
-
-fn only_in_index(files: Mailbox, targets: Map<Number, MessageId>) -> List<Binding> {
-  claim every known: Binding { result.has(known) == is_only_in_index(files, targets, known) }
-
-  saved = files.index else return []
-  stored = Set.of(files.store.bindings.filter(known => targets.has(known.number)))
-  targets
-    .map((number, id) => Binding { generation: saved.counter.generation, number, id })
-    .filter(known => saved.entries.get(known.id)?.number == known.number and not stored.has(known))
-}
-
-fn numbers_in(generation: Generation, bindings: [Binding]) -> List<(Number, MessageId)> {
-  bindings.filter(known => known.generation == generation).map(known => (known.number, known.id))
 }
 
 fn choose_numbering(
@@ -399,6 +364,14 @@ fn current_marks(saved: Index?, changes: [Change]) -> Map<MessageId, Marks> {
 fn is_in_index(saved: Index?, change: Change) -> Bool {
   known = saved else return false
   change.offset < known.journal_size and known.entries.has(change.message.id)
+}
+
+fn numbering_to_add(files: Mailbox, fresh: Index, targets: Map<Number, MessageId>) -> List<u8>? {
+  claim result == lacking_numbering(files, fresh, targets)
+
+  extra = orphans_for_store(files, fresh.counter.generation, targets)
+  if tells_numbering(files.store, fresh) and extra.is_empty() { return none }
+  store.numbering_payload(fresh.counter, fresh.numbers() + extra)
 }
 
 // Whether the numbering could be recovered from the store alone.

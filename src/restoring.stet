@@ -34,26 +34,20 @@ pub spec fn is_in_force(fresh: Index, id: MessageId, action: Action) -> Bool {
 
 // Returns the changes that the journal lacks, if it's to give what the fresh index does by itself.
 // Each one only states what that index has, so making some of them, or all twice, does no harm.
-// It names its message as `former` does, or else as it was delivered.
-fn lost_changes(files: Mailbox, fresh: Index, former: [Binding]) -> List<(Binding, Action)> {
+fn lost_changes(
+  files: Mailbox,
+  fresh: Index,
+  targets: Map<Number, MessageId>,
+) -> List<(Binding, Action)> {
   claim has_journal_copy(changes_after(files.journal, result), files.store, fresh)
   claim if has_journal_copy(files.journal.changes, files.store, fresh) { result.is_empty() }
   claim every (message, action) in result { is_in_force(fresh, message.id, action) }
-  claim every (message, _) in result { files.store.is_delivery(message) or former.has(message) }
+  claim every (message, _) in result { is_safe_name(files, fresh, targets, message) }
 
   lost = lost_edits(files.journal.changes, fresh) + lost_deletions(files, fresh)
   if lost.is_empty() { return [] }
 
-  // A number from a later numbering would pass for the server's having used that generation.
-  var names = files.store.deliveries()
-  for known in former {
-    invariant every id, name in names {
-      name.id == id and (files.store.is_delivery(name) or former.has(name))
-    }
-
-    names[known.id] = known
-  }
-
+  names = safe_names(files, fresh, targets)
   added = undo_completable(files.journal, fresh) + lost
   restored = added.map(((id, action)) => {
     (names.get(id) else panic("every stored message was delivered"), action)
@@ -61,6 +55,27 @@ fn lost_changes(files: Mailbox, fresh: Index, former: [Binding]) -> List<(Bindin
 
   proof restores(files.journal, files.store, fresh, added, restored)
   restored
+}
+
+// Returns how an added change names each message, which is as it was delivered unless it has an
+// orphan. A number from a later numbering would pass for the server's having used that generation.
+fn safe_names(
+  files: Mailbox,
+  fresh: Index,
+  targets: Map<Number, MessageId>,
+) -> Map<MessageId, Binding> {
+  claim every id, name in result { name.id == id and is_safe_name(files, fresh, targets, name) }
+
+  var names = files.store.deliveries()
+  for orphan in orphans_for_journal(files, fresh.counter.generation, targets) {
+    invariant every id, name in names {
+      name.id == id and is_safe_name(files, fresh, targets, name)
+    }
+
+    names[orphan.id] = orphan
+  }
+
+  names
 }
 
 // The first change that's added may complete a torn one, which the fresh index goes without.
