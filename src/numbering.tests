@@ -1,4 +1,5 @@
 import ./helpers { add_change, binding, healthy, id_of }
+import ./journal { Action, Change }
 
 fn preserve_all(files: Mailbox) -> Numbering { preserve(files, files.store.messages.keys()) }
 
@@ -47,6 +48,20 @@ test "a damaged numbering shows that the index is stale, unless the index would 
 test "the journal can show that both other files have lost writes" {
   var files = healthy("ab")
   add_change(edit files, each(binding(5, 3, 'c'), binding(6, 1, 'a')), :delete)
+  expect preserve_all(files) fails Obstacle.unknown_next
+}
+
+test "a torn change's number is no obstacle if the store's torn end retires it" {
+  var files = healthy("ab")
+  (message, action) = (binding(5, 3, 'c'), Action.mark(:add_label("SPAM")))
+  files.journal.completable = Change { offset: 0, message, action }
+  expect preserve_all(files) fails Obstacle.unknown_next
+
+  files.store.condition.size += 1
+  expect preserve_all(files).counter == Counter { generation: 5, next: 4 }
+
+  files.journal.completable = none
+  add_change(edit files, message, action)
   expect preserve_all(files) fails Obstacle.unknown_next
 }
 
