@@ -1,7 +1,7 @@
 // The journal of flag changes and deletions.
 import cursor
 import io
-import ./identity { Binding, Counter, InvalidField, UnknownRecord, int_bytes }
+import ./identity { Binding, Counter, Generation, InvalidField, UnknownRecord, int_bytes }
 import ./marks { Edit }
 import ./records { Condition, MailboxId, Record }
 
@@ -10,14 +10,38 @@ pub type Action = mark(Edit) | delete
 pub data Change { offset: Size, message: Binding, action: Action }
 
 // The changes in a journal's intact records, in the order that they were made. `completable` is a
-// torn change after them, which adding any record would make intact.
+// torn change after them, which adding any record would make intact. Its edit is lost, but its
+// number mostly counts, or completing it would spring that number on the next repair.
 pub data Journal {
   changes: List<Change> = [],
   condition: Condition = Condition {},
   completable: Change? = none,
 }
 
-// Whether it mentions a number that hadn't been given out as of this counter.
+// Whether a change, intact or completable, says that this number means this message.
+pub spec fn Journal.states(self, known: Binding) -> Bool {
+  @changes.any(change => change.message == known) or @completable?.message == known
+}
+
+pub fn Journal.bindings(self) -> List<Binding> {
+  claim every known: Binding { result.has(known) == @states(known) }
+
+  var stated = @changes.map(change => change.message)
+  if @completable is some(torn) { stated.push(torn.message) }
+  stated
+}
+
+// Returns the latest generation that has a change, or 1 if none has.
+pub fn Journal.used_generation(self, counts_completable: Bool) -> Generation {
+  var used: Generation = 1
+  if counts_completable and @completable is some(torn) { used = torn.message.generation }
+  for change in @changes { used = max(used, change.message.generation) }
+  used
+}
+
+// Whether an intact change has a number that hadn't been given out as of this counter. Counting the
+// completable one would raise a generation that's kept today, when the store's damaged end retires
+// its number anyway. If it doesn't, that number still forces a raise, as one of the `bindings`.
 pub fn Journal.is_ahead_of(self, counter: Counter) -> Bool {
   @changes.any(change => {
     (change.message.generation, change.message.number) >= (counter.generation, counter.next)

@@ -13,12 +13,10 @@ pub data Mailbox {
   missing: List<FileKind> = [],
 }
 
-// Whether any of the files says that this number means this message. A torn change counts if
-// the next one would complete it, or that would spring a new number on the next repair.
+// Whether any of the files says that this number means this message.
 pub spec fn Mailbox.states(self, known: Binding) -> Bool {
   @store.bindings.has(known)
-    or @journal.changes.any(change => change.message == known)
-    or @journal.completable?.message == known
+    or @journal.states(known)
     or (@index is some(saved)
       and saved.counter.generation == known.generation
       and saved.entries.get(known.id)?.number == known.number)
@@ -36,8 +34,7 @@ pub spec fn Mailbox.is_older_than(self, generation: Generation) -> Bool {
 pub fn Mailbox.bindings(self) -> List<Binding> {
   claim every known: Binding { result.has(known) == @states(known) }
 
-  var stated = @store.bindings + @journal.changes.map(change => change.message)
-  if @journal.completable is some(change) { stated.push(change.message) }
+  stated = @store.bindings + @journal.bindings()
   saved = @index else return stated
   generation = saved.counter.generation
   stated + saved.entries.map((id, entry) => Binding { generation, number: entry.number, id })
@@ -58,15 +55,6 @@ pub fn Mailbox.latest_generation(self) -> Generation {
   latest
 }
 
-// Returns the counter from before the store's last raise, unless the server has made a delivery or
-// a change in the raised generation.
-pub fn Mailbox.before_unused_raise(self) -> Counter? {
-  earlier = try @store.raised_from
-  generation = @store.counter.generation
-  if @journal.changes.any(change => change.message.generation == generation) { return none }
-  earlier
-}
-
 // Whether the store or the journal shows that the server has used a later generation than this.
 pub spec fn Mailbox.has_use_after(self, generation: Generation) -> Bool {
   (@store.raised_from is none and @store.counter.generation > generation)
@@ -77,8 +65,10 @@ pub spec fn Mailbox.has_use_after(self, generation: Generation) -> Bool {
     }
 }
 
-// Returns the latest generation that the server is known to have used. Clients may never have been
-// told of a later one, since the repair that raised it may not have finished.
+// Returns the latest generation that the server is known to have used, by a delivery or a change.
+// Clients may never have been told of a later one, since the repair that raised it may not have
+// finished. The completable change counts, so that a repair which deletes a number and completes
+// that change reads the number as its rerun will.
 pub fn Mailbox.used_generation(self) -> Generation {
   claim every earlier: Generation {
     if earlier < result { @has_use_after(earlier) }
@@ -86,17 +76,17 @@ pub fn Mailbox.used_generation(self) -> Generation {
 
   claim not @is_older_than(result)
 
-  var used = @store.counter.generation
-  if @store.raised_from is not none {
-    delivered = @store.deliveries().values()
-    intact = delivered.filter(known => @store.messages.has(known.id))
-    used = intact.map(known => known.generation).max() else 1
-    prove every known in intact { @store.is_delivery(known) and @store.bindings.has(known) }
-  }
+  max(@store.used_generation(), @journal.used_generation(counts_completable: true))
+}
 
-  if @journal.completable is some(torn) { used = max(used, torn.message.generation) }
-
-  for change in @journal.changes { used = max(used, change.message.generation) }
-
-  used
+// Returns the counter from before the store's last raise, if the server hasn't used that raise. A
+// repair that finds no index then reports the raise again.
+//
+// This is `used_generation`'s question, asked of one generation, so `raised_from` answers for the
+// store. The completable change is left out on purpose: counting it would turn such a report into
+// "kept", and a raise that's reported once too often does no harm.
+pub fn Mailbox.before_unused_raise(self) -> Counter? {
+  earlier = try @store.raised_from
+  is_used = @journal.used_generation(counts_completable: false) >= @store.counter.generation
+  if is_used { none } else { earlier }
 }

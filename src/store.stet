@@ -86,6 +86,22 @@ pub fn Store.deliveries(self) -> Map<MessageId, Binding> {
   first
 }
 
+// Returns the latest generation that the store shows the server to have used, or 1 if it shows
+// none.
+pub fn Store.used_generation(self) -> Generation {
+  claim if @raised_from is none { result == @counter.generation }
+  claim if @raised_from is not none and result > 1 {
+    any known in @bindings {
+      @is_delivery(known) and @messages.has(known.id) and known.generation == result
+    }
+  }
+
+  if @raised_from is none { return @counter.generation }
+  intact = @deliveries().values().filter(known => @messages.has(known.id))
+  prove every known in intact { @is_delivery(known) and @bindings.has(known) }
+  intact.map(known => known.generation).max() else 1
+}
+
 pub fn load(file: io.File, mailbox: MailboxId) -> Store {
   var store = Store {}
   condition = records.scan(file, :store, mailbox, record => {
