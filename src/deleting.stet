@@ -6,6 +6,7 @@ import ./index { Index }
 import ./mailbox { Mailbox }
 import ./numbering
 import ./repair
+import ./store { Store }
 
 pub table Reason | explanation: Str {
   unknown        | "no intact message has that number"
@@ -16,13 +17,17 @@ pub table Reason | explanation: Str {
 // `number` is as text, since the operator may give one that's too large for any message.
 pub data CannotDelete { number: Text, reason: Reason }
 
-// What the files show about the generation that a number is from.
+// All that the files show about some numbers. Clients have one of the generations from
+// `oldest_held` to `latest`, and those only differ if a raise may not have finished.
 data Evidence {
-  told: Generation,  // Clients have had this one, and may have any up to the latest.
+  stored: read Store,
+  mentions: Map<Number, List<Binding>>,  // What each has meant since the server last wrote.
+  oldest_held: Generation,
   latest: Generation,
+  may_hide_raise: Bool,  // Clients may have a still later generation, whose numbering is damaged.
+  has_lost_numbers: Bool,  // No file says what number some message has in `oldest_held`.
   left_out: Set<MessageId>,  // The stored messages that a raise has just left without a number.
   deleted: Set<MessageId>,
-  has_lost_numbers: Bool,  // No file says what number some message has in the `told` generation.
 }
 
 // Whether the index, a delivery or a change shows that clients have moved on from this generation.
@@ -87,57 +92,109 @@ pub fn find_messages(files: Mailbox, numbers: Set<Number>) -> Map<Number, Messag
   }
 
   var found = Map<Number, MessageId>()
-  if numbers.is_empty() { return found }
-
-  used = files.used_generation()
-  told = max(used, files.index?.counter.generation else used)
-  deleted = repair.deleted_messages(files.index, files.journal.changes)
-  evidence = Evidence {
-    told,
-    latest: files.latest_generation(),
-    left_out: left_out_by_raise(files),
-    has_lost_numbers: has_lost_numbers(files, told, deleted),
-    deleted,
-  }
-
-  is_raise_hidden = numbering.may_hide_raise(files, evidence.told)
-  spec is_settled = files.index?.counter.generation == evidence.latest
-  prove if is_settled { evidence.told == evidence.latest }
-  prove every known: Binding {
-    if files.states(known) { known.generation <= evidence.latest }
-  }
-
-  mentions = mentions_of(files, numbers, used)
   rising = numbers.keys().sorted()
+  lowest = rising.first() else return found
+
+  // A hidden raise puts every number in doubt. Otherwise each is judged by itself.
+  evidence = Evidence(files, numbers)
+  if evidence.may_hide_raise {
+    fail CannotDelete { number: "{lowest}", reason: :renumbered }
+  }
+
   for at, number in rising {
     invariant every done in rising[..at] { found.has(done) }
     invariant every done, id in found { numbers.has(done) and is_meant(files, done, id) }
 
-    prove if is_settled and is_plain(files, evidence.told, number) {
-      mentions.get(number) is some(stated) and any meant in stated {
-        meant.generation == evidence.told
-          and files.store.messages.has(meant.id)
-          and every known in stated { known.generation < evidence.told or known.id == meant.id }
-      }
+    prove if evidence.oldest_held == evidence.latest and is_plain(files, evidence.latest, number) {
+      evidence.is_clear(number)
     }
 
-    if is_raise_hidden {
-      fail CannotDelete { number: "{number}", reason: :renumbered }
-    }
-
-    id = evidence.one_meaning(mentions.get(number) else []) catch reason {
-      fail CannotDelete { number: "{number}", reason }
-    }
-
-    if not files.store.messages.has(id) {
-      fail CannotDelete { number: "{number}", reason: :unknown }
-    }
-
+    id = evidence.meaning(number) catch reason { fail CannotDelete { number: "{number}", reason } }
     prove is_meant(files, number, id)
     found[number] = id
   }
 
   found
+}
+
+fn Evidence.new(files: Mailbox, numbers: Set<Number>) -> Evidence {
+  claim identical(result.stored, files.store)
+  claim every number, stated in result.mentions {
+    every known in stated {
+      files.states(known) and known.number == number and known.generation <= result.latest
+    }
+  }
+
+  claim every known: Binding {
+    if files.states(known)
+        and known.generation >= result.oldest_held
+        and numbers.has(known.number) {
+      result.mentions.get(known.number) is some(stated) and stated.has(known)
+    }
+  }
+
+  // Clients have moved on to the index's generation even if the server has written nothing in it.
+  // The numbers from before it still matter then, since the same command may be run again.
+  last_written = files.used_generation()
+  oldest_held = max(last_written, files.index?.counter.generation else last_written)
+  deleted = repair.deleted_messages(files.index, files.journal.changes)
+  Evidence {
+    stored: files.store,
+    mentions: mentions_of(files, numbers, from: last_written),
+    oldest_held,
+    latest: files.latest_generation(),
+    may_hide_raise: may_hide_raise(files, oldest_held),
+    has_lost_numbers: has_lost_numbers(files, oldest_held, deleted),
+    left_out: left_out_by_raise(files),
+    deleted,
+  }
+}
+
+// Whether there's just one generation that clients can have, and the number has one meaning in it.
+spec fn Evidence.is_clear(self, number: Number) -> Bool {
+  @oldest_held == @latest and @mentions.get(number) is some(stated) and any meant in stated {
+    meant.generation == @latest
+      and @stored.messages.has(meant.id)
+      and every known in stated { known.generation < @latest or known.id == meant.id }
+  }
+}
+
+fn Evidence.meaning(self, number: Number) -> MessageId fails Reason {
+  claim if succeeds {
+    @stored.messages.has(result)
+      and @mentions.get(number) is some(stated)
+      and (any known in stated { known.id == result })
+      and every known in stated { known.generation < @oldest_held or known.id == result }
+  }
+
+  claim if @is_clear(number) { succeeds }
+
+  mentions = @mentions.get(number) else []
+  held = mentions.filter(known => known.generation >= @oldest_held)
+  if held.is_empty() {
+    // A deleted message answers to its old number until the server uses the raise that left it out.
+    gone = mentions.first_where(known => @left_out.has(known.id) and @deleted.has(known.id))
+    if gone is some(known) and @stored.messages.has(known.id) { return known.id }
+
+    // A number that no file gives may be one that was lost with its numbering.
+    fail if @has_lost_numbers { Reason.renumbered } else { Reason.unknown }
+  }
+
+  // Clients may not know a number that only an unfinished raise gives.
+  meant = held.first_where(known => known.generation == @oldest_held) else fail Reason.renumbered
+
+  // No other message may have it, in that generation or in any later one.
+  if held.first_where(known => known.id != meant.id) is some(other) {
+    fail if other.generation == @oldest_held { Reason.conflict } else { Reason.renumbered }
+  }
+
+  // The message has to have it still, unless the raise left it out, as a stopped --delete does.
+  is_current = held.any(known => known.generation == @latest)
+  if not is_current and not @left_out.has(meant.id) { fail Reason.renumbered }
+
+  // A message that's been damaged or compacted away can't be deleted.
+  if not @stored.messages.has(meant.id) { fail Reason.unknown }
+  meant.id
 }
 
 // Returns what the files say about each of the numbers, from a generation on.
@@ -161,35 +218,13 @@ fn mentions_of(
     .group_by(known => known.number)
 }
 
-// `mentions` are all of one number. If the latest generation doesn't have it, it may only mean a
-// message that was left out, as it is when the same command has raised the generation and stopped.
-fn Evidence.one_meaning(self, mentions: [Binding]) -> MessageId fails Reason {
-  claim if succeeds {
-    (any known in mentions { known.id == result })
-      and every known in mentions { known.generation < @told or known.id == result }
-  }
-
-  claim if @told == @latest and any meant in mentions {
-    meant.generation == @told
-      and every known in mentions { known.generation < @told or known.id == meant.id }
-  } {
-    succeeds and any known in mentions { known.generation == @told and known.id == result }
-  }
-
-  current = mentions.filter(known => known.generation >= @told)
-  if current.is_empty() {
-    gone = mentions.first_where(known => @left_out.has(known.id) and @deleted.has(known.id))
-    return gone?.id else fail if @has_lost_numbers { Reason.renumbered } else { Reason.unknown }
-  }
-
-  meant = current.first_where(known => known.generation == @told) else fail Reason.renumbered
-  if current.first_where(known => known.id != meant.id) is some(other) {
-    fail if other.generation == @told { Reason.conflict } else { Reason.renumbered }
-  }
-
-  is_current = current.any(known => known.generation == @latest)
-  if not is_current and not @left_out.has(meant.id) { fail Reason.renumbered }
-  meant.id
+// Whether damage may hide a raise from this generation. Without an index, only a later delivery
+// rules that out, whatever the damage looks like.
+fn may_hide_raise(files: Mailbox, generation: Generation) -> Bool {
+  saved = files.index else return files.store.has_damage_after_messages()
+  files.store.damaged_numberings.any(lost => {
+    numbering.is_newer_than_index(lost, files.store, saved) and lost.generation != u64(generation)
+  })
 }
 
 fn has_lost_numbers(files: Mailbox, generation: Generation, deleted: Set<MessageId>) -> Bool {

@@ -192,7 +192,7 @@ pub fn safe_counter(files: Mailbox) -> Counter? {
 
   if files.index is some(saved) and not saved.counter.is_behind(files.store.counter) {
     if files.store.has_damaged_end() and files.journal.is_ahead_of(saved.counter) { return none }
-    if files.store.damaged_numberings.any(lost => is_later(lost, files.store, saved)) {
+    if files.store.damaged_numberings.any(lost => is_newer_than_index(lost, files.store, saved)) {
       return none
     }
 
@@ -205,20 +205,11 @@ pub fn safe_counter(files: Mailbox) -> Counter? {
   if files.store.has_damaged_end() { none } else { files.store.counter }
 }
 
-// Whether damage may hide a raise from this generation, which clients may have had. Without an
-// index, only a later delivery rules that out, whatever the damage looks like.
-pub fn may_hide_raise(files: Mailbox, generation: Generation) -> Bool {
-  saved = files.index else return files.store.has_damage_after_messages()
-  files.store.damaged_numberings.any(lost => {
-    is_later(lost, files.store, saved) and lost.generation != u64(generation)
-  })
-}
-
 fn room_for_messages(bytes: Size) -> Size { bytes.ceil_div(store.min_message_size) }
 
 // Whether this numbering is newer than the index, and isn't one that a repair with that index could
 // have written. If the index has another message in its place, the store was cut in between.
-fn is_later(lost: DamagedNumbering, stored: Store, saved: Index) -> Bool {
+pub fn is_newer_than_index(lost: DamagedNumbering, stored: Store, saved: Index) -> Bool {
   is_same_generation = lost.generation == u64(saved.counter.generation)
   next = saved.counter.next + room_for_messages(max(lost.offset - stored.condition.intact_end, 0))
   if is_same_generation and u64(saved.counter.next) <= lost.next <= u64(next) { return false }
