@@ -7,9 +7,9 @@ import ./journal { Action, Change }
 import ./mailbox { Mailbox }
 import ./marks
 import ./numbering
+import ./outcome { Outcome }
 import ./records { Span }
 import ./repair
-import ./report
 import ./store { Store }
 
 // The new store has the numbering `opening`, the index's messages, and then any `closing` one.
@@ -48,7 +48,7 @@ pub fn plan(files: Mailbox, now: Moment) -> Compaction {
   claim if repair.plan(files, now, false) returns repaired {
     succeeds
       == (files.index is not none
-        and report.describe(files, repaired).verdict == :kept
+        and Outcome(files, repaired).verdict == :kept
         and repair.has_copy(files.store, repaired.index)
         and repair.has_journal_copy(files.journal.changes, files.store, repaired.index))
   }
@@ -131,7 +131,7 @@ pub fn plan(files: Mailbox, now: Moment) -> Compaction {
 // Whether the operator has seen every loss, and the store and the journal can do without the index.
 fn is_settled(files: Mailbox, repaired: repair.Plan) -> Bool {
   files.index is not none
-    and report.describe(files, repaired).verdict == :kept
+    and Outcome(files, repaired).verdict == :kept
     and repaired.store_payload is none
     and repaired.changes.is_empty()
 }

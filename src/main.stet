@@ -8,8 +8,9 @@ import ./disk
 import ./identity { Number, UnknownRecord }
 import ./listing
 import ./numbering { NoGenerationLeft }
+import ./outcome { Outcome }
 import ./repair
-import ./report { Report }
+import ./report
 import ./rewrite
 import ./sample
 
@@ -65,7 +66,8 @@ fn message_number(digits: Digits) -> Number {
   fail CannotDelete { number: digits, reason: :unknown }
 }
 
-fn repair_mailbox(path: Path, options: RepairOptions) -> Report {
+// Returns the report, and the exit code.
+fn repair_mailbox(path: Path, options: RepairOptions) -> (Text, u8) {
   claim before repair.plan(files: given, wants_new_generation: is_wanted) {
     is_wanted == options.new_generation
       and last disk.load returned loaded
@@ -101,17 +103,13 @@ fn repair_mailbox(path: Path, options: RepairOptions) -> Report {
   targets =
     deleting.find_messages(files, Set.of(options.delete.map(digits => message_number(digits))))
   plan = repair.plan(files, Clock.now(), options.new_generation, targets)
-  var summary = report.describe(files, plan)
-  if options.dry_run {
-    summary.text.add(dry_run_line)
-  } else {
-    disk.commit(folder, id, files, plan)
-  }
-
-  summary
+  outcome = Outcome(files, plan)
+  var summary = report.describe_repair(files, plan, outcome)
+  if options.dry_run { summary.add(dry_run_line) } else { disk.commit(folder, id, files, plan) }
+  (summary, outcome.verdict.exit_code)
 }
 
-fn compact_mailbox(path: Path, options: CompactOptions) -> Report {
+fn compact_mailbox(path: Path, options: CompactOptions) -> Text {
   claim before compaction.plan(files: given) {
     last disk.load returned loaded and identical(loaded.1, given)
   }
@@ -137,7 +135,7 @@ fn compact_mailbox(path: Path, options: CompactOptions) -> Report {
   plan = compaction.plan(files, Clock.now())
   var summary = report.describe_compaction(files, plan)
   if options.dry_run {
-    summary.text.add(dry_run_line)
+    summary.add(dry_run_line)
   } else {
     rewrite.clear_leftovers(folder)
     if plan.is_needed(files) { rewrite.commit(folder, id, files, plan) }
@@ -149,11 +147,8 @@ fn compact_mailbox(path: Path, options: CompactOptions) -> Report {
 // Returns what to print, and the exit code.
 fn run(command: Command) -> (Text, u8) {
   match command {
-    :repair(mailbox, options) => {
-      summary = repair_mailbox(mailbox.path(), options)
-      (summary.text, summary.verdict.exit_code)
-    }
-    :compact(mailbox, options) => (compact_mailbox(mailbox.path(), options).text, 0)
+    :repair(mailbox, options) => repair_mailbox(mailbox.path(), options)
+    :compact(mailbox, options) => (compact_mailbox(mailbox.path(), options), 0)
     :show(mailbox) => {
       saved = disk.load_index(io.Folder.open_to_read(mailbox.path())) else fail NoIndex {}
       (listing.of(saved), 0)
