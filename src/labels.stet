@@ -88,13 +88,6 @@ pub fn unpack(names: [Label], bitmap: [u8]) -> Set<Label> {
   labels
 }
 
-// Whichever bits a table has chosen, a message gets back exactly the labels that it had.
-pub fn keeps_names(table: LabelTable, labels: Set<Label>) -> Bool {
-  claim succeeds and result
-
-  unpack(table.names, table.pack(labels)) == labels
-}
-
 fn is_set(bitmap: [u8], bit: Size) -> Bool {
   claim result == has_bit(bitmap, bit)
 
