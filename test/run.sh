@@ -36,11 +36,19 @@ generation 1, next number 6
 3 de1ef6c22882 "work"
 END
 
-rm demo/index
-truncate -s -1 demo/store
-expect_exit 1 repair demo
+expect_exit 0 repair demo --delete 3
+expect_text out 'deleted: message 3'
+expect_exit 0 compact demo
+expect_text out 'store: 2 deleted messages removed, 211 bytes'
+
+# Without the index or the store's end, the generation is raised.
+expect_exit 0 sample raised
+expect_exit 3 repair raised
+rm raised/index
+truncate -s -1 raised/store
+expect_exit 1 repair raised
 expect_text out 'clients must download everything again'
-expect_exit 0 show demo
+expect_exit 0 show raised
 expect_text out '1 2f07f700b6cd seen "travel"'
 expect_text out '2 de1ef6c22882 "work"'
 
