@@ -11,7 +11,7 @@ pub data Change { offset: Size, message: Binding, action: Action }
 
 // The changes in a journal's intact records, in the order that they were made. `completable` is a
 // torn change after them, which adding any record would make intact. Its edit is lost, but its
-// number mostly counts, or completing it would spring that number on the next repair.
+// number counts as given out, or completing it would spring that number on the next repair.
 pub data Journal {
   changes: List<Change> = [],
   condition: Condition = Condition {},

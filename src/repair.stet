@@ -232,6 +232,7 @@ pub fn plan(
   store_payload = numbering_to_add(files, fresh, targets)
   if store_payload is some(payload) { fresh.store_size = files.store.size_with(payload) }
 
+  // With no old index and nothing to delete, the journal can't lack anything.
   is_from_journal = files.index is none and targets.is_empty()
   changes = if is_from_journal { [] } else { lost_changes(files, fresh, targets) }
   fresh.journal_size += journal.encoded_size(changes)
