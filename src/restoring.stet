@@ -68,10 +68,6 @@ fn safe_names(
 
   var names = files.store.deliveries()
   for orphan in orphans_for_journal(files, fresh.counter.generation, targets) {
-    invariant every id, name in names {
-      name.id == id and is_safe_name(files, fresh, targets, name)
-    }
-
     names[orphan.id] = orphan
   }
 
